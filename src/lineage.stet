@@ -1,0 +1,139 @@
+// How labels descend from one another. Names play no part here, so no rename can move a tag.
+part proofs/lineage
+
+// A label's position in one node's lineage. Another node may number the same label differently.
+pub type Label = Size
+
+// A label is current until it has a successor. A combination gives several labels the same
+// successor, and a split gives one label several.
+pub type Lineage { successors: List<List<Label>> }
+  // No label descends from itself.
+  claim points_forward(@successors)
+
+spec fn points_forward(successors: [List<Label>]) -> Bool {
+  every label in 0..successors.size {
+    every next in successors[label] { label < next < successors.size }
+  }
+}
+
+// Whether a chain of combinations and splits, which may be empty, goes from one label to the other.
+spec fn has_path(successors: [List<Label>], start: Int, end: Int) -> Bool {
+  decreases successors.size - start
+
+  if not (0 <= start < successors.size) { return false }
+  start == end or any next in successors[start] { next > start and has_path(successors, next, end) }
+}
+
+pub spec fn Lineage.leads_to(self, label: Int, later: Int) -> Bool {
+  has_path(@successors, label, later)
+}
+
+// A label's heirs are the current labels that it has become. A current label is its own heir.
+pub spec fn Lineage.has_heir(self, label: Int, heir: Int) -> Bool {
+  0 <= heir < @successors.size and @successors[heir].size == 0 and @leads_to(label, heir)
+}
+
+pub fn Lineage.new() -> Lineage { Lineage { successors: [] } }
+
+pub fn Lineage.count(self) -> Size { @successors.size }
+
+pub fn Lineage.is_current(self, label: Label) -> Bool { @successors[label].is_empty() }
+
+// Adds a label that succeeds each of the parents, and so retires them.
+pub fn Lineage.add(edit self, parents: [Label]) -> Label {
+  require parents.all(parent => parent < @count())
+  claim result == old @count() and @count() == result + 1
+  claim @is_current(result)
+
+  // Whatever led to a parent now leads to the new label, and every other heir is kept.
+  claim every label: Label, heir: Label {
+    if label < result and heir < result {
+      @has_heir(label, heir) == ((old self).has_heir(label, heir) and not parents.has(heir))
+    }
+  }
+
+  claim every label: Label {
+    if label < result {
+      @has_heir(label, result) == any parent in parents { (old self).leads_to(label, parent) }
+    }
+  }
+
+  spec before = @successors
+  added = @successors.size
+  @successors.push([])
+  for at, parent in parents {
+    invariant is_extension(before, @successors, parents[..at])
+    invariant points_forward(@successors)
+
+    @successors[parent].push(added)
+  }
+
+  prove every start: Label, end: Label {
+    if start < added and end < added {
+      has_path(@successors, start, end) == has_path(before, start, end)
+    }
+  } by {
+    old_paths_remain(before, @successors, parents, start, end)
+  }
+
+  prove every start: Label {
+    if start < added {
+      has_path(@successors, start, added)
+        == any parent in parents { has_path(before, start, parent) }
+    }
+  } by {
+    new_paths_pass_a_parent(before, @successors, parents, start, added)
+  }
+
+  added
+}
+
+// Translates labels through the history, to every current label that one of them has become.
+pub fn Lineage.heirs(self, labels: [Label]) -> Set<Label> {
+  require labels.all(label => label < @count())
+  claim every heir: Label {
+    result.has(heir) == any label in labels { @has_heir(label, heir) }
+  }
+
+  claim if labels.size > 0 { result.size > 0 }
+
+  var reached = Set.of(labels), visited = 0
+  while visited < reached.size {
+    invariant 0 <= visited <= reached.size
+    invariant every start in labels { reached.has(start) }
+    invariant every found in reached { found < @successors.size }
+    invariant every found in reached {
+      every end: Label {
+        if @leads_to(found, end) {
+          any start in labels { @leads_to(start, end) }
+        }
+      }
+    }
+
+    invariant every at in 0..visited {
+      every next in @successors[reached.key_at(at)] { reached.has(next) }
+    }
+
+    label = reached.key_at(visited)
+    prove every next in @successors[label] {
+      every end: Label {
+        if @leads_to(next, end) { @leads_to(label, end) }
+      }
+    }
+
+    reached.extend(@successors[label])
+    visited += 1
+  }
+
+  prove every start in labels {
+    every end: Label {
+      if @leads_to(start, end) { reached.has(end) }
+    }
+  } by {
+    paths_stay_inside(@successors, reached, start, end)
+  }
+
+  heirs = reached.filter(label => @is_current(label))
+  prove if labels.size > 0 { heirs.has(first_heir(@successors, labels[0])) }
+  heirs
+}

@@ -1,0 +1,31 @@
+test "a label is its own heir until it's retired" {
+  var lineage = Lineage()
+  label = lineage.add([])
+  expect lineage.is_current(label)
+  expect lineage.heirs([label]) == Set.of([label])
+}
+
+test "heirs are found through splits and combinations" {
+  var lineage = Lineage()
+  home = lineage.add([])
+  sport = lineage.add([])
+  kitchen = lineage.add([home])
+  garden = lineage.add([home])
+  outdoors = lineage.add([garden, sport])
+  expect not lineage.is_current(home)
+  expect lineage.heirs([home]) == Set.of([kitchen, outdoors])
+  expect lineage.heirs([sport, garden]) == Set.of([outdoors])
+}
+
+test "a label that's split and rejoined many times has one heir, which is found quickly" {
+  var lineage = Lineage()
+  first = lineage.add([])
+  var latest = first
+  for _ in 0..200 {
+    left = lineage.add([latest])
+    right = lineage.add([latest])
+    latest = lineage.add([left, right])
+  }
+
+  expect lineage.heirs([first]) == Set.of([latest])
+}
