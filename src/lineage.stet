@@ -33,6 +33,12 @@ pub spec fn Lineage.has_heir(self, label: Int, heir: Int) -> Bool {
   0 <= heir < @successors.size and @successors[heir].size == 0 and @leads_to(label, heir)
 }
 
+pub spec fn Lineage.keeps_heirs_of(self, earlier: Lineage) -> Bool {
+  every label: Label, heir: Label {
+    if label < earlier.successors.size { @has_heir(label, heir) == earlier.has_heir(label, heir) }
+  }
+}
+
 pub fn Lineage.new() -> Lineage { Lineage { successors: [] } }
 
 pub fn Lineage.count(self) -> Size { @successors.size }

@@ -1,0 +1,30 @@
+// The changes that nodes record and exchange. They refer to labels by id and never by name, so
+// each means the same on every node, however late it arrives.
+
+// The node that made a change, and its place among that node's changes, counting from 1.
+pub data ChangeId { node: Text, number: Int }
+
+// The change that made a label. A split numbers its parts from 1, and any other label is part 0.
+pub data LabelId { change: ChangeId, part: Int = 0 }
+
+// Decides which of two edits to one name wins: the one with the greater stamp. `seen` is how many
+// changes the node had when it made this one, so an edit always beats those that its author saw.
+pub data Stamp { seen: Size, id: ChangeId }
+
+pub ChangeId is Ordered
+pub LabelId is Ordered
+pub Stamp is Ordered
+
+pub LabelId is Shown {
+  fn text(self) -> Text {
+    suffix = if @part == 0 { "" } else { ".{@part}" }
+    "@{@change.node}.{@change.number}{suffix}"
+  }
+}
+
+// A change to the vocabulary.
+pub type Revision =
+  | create(name: Text)
+  | rename(label: LabelId, name: Text)
+  | combine(labels: List<LabelId>, name: Text)
+  | split(label: LabelId, names: List<Text>)
