@@ -1,0 +1,135 @@
+// Files and their tags. A tag is never rewritten when its label changes. It's translated through
+// the lineage when it's read, so it doesn't matter whether the tag or the change arrived first.
+import ./change { ChangeId, Tagging }
+import ./lineage { Label, Lineage }
+import ./vocabulary { Vocabulary }
+
+pub data Choice { id: ChangeId, label: Label }
+
+// A tag has several choices only if people made them without seeing each other's.
+pub data Tag { id: ChangeId, label: Label, choices: List<Choice> = [] }
+
+pub type Catalog { pub readonly files: Map<Text, List<Tag>> }
+
+// Whether the tag could mean this current label, given what people have chosen so far.
+pub spec fn Tag.could_mean(self, lineage: Lineage, heir: Label) -> Bool {
+  if @choices.size == 0 { return lineage.has_heir(@label, heir) }
+  any choice in @choices { lineage.has_heir(choice.label, heir) }
+}
+
+pub spec fn Tag.can_only_mean(self, lineage: Lineage, label: Label) -> Bool {
+  @could_mean(lineage, label)
+    and every other: Label { other == label or not @could_mean(lineage, other) }
+}
+
+pub fn Tag.options(self, lineage: Lineage) -> Set<Label> {
+  claim every heir: Label { result.has(heir) == @could_mean(lineage, heir) }
+
+  // No history leaves a tag with nowhere to go.
+  claim result.size > 0
+
+  if @choices.is_empty() { return lineage.heirs([@label]) }
+  lineage.heirs(@choices.map(choice => choice.label))
+}
+
+// The label that the tag puts its file under, or none if a person has to choose.
+pub fn Tag.assignment(self, lineage: Lineage) -> Label? {
+  claim every label: Label { (result == label) == @can_only_mean(lineage, label) }
+
+  options = @options(lineage)
+  if options.size == 1 { options.key_at(0) } else { none }
+}
+
+pub fn Catalog.new() -> Catalog { Catalog { files: Map() } }
+
+pub fn Catalog.tags(self, file: Str) -> List<Tag> { @files.get(file) else [] }
+
+pub fn Catalog.apply(edit self, vocabulary: Vocabulary, id: ChangeId, file: Str, tagging: Tagging) {
+  edit tags = @files.get_or_insert(file, [])
+  match tagging {
+    :tag(label) => tags.push(Tag { id, label: vocabulary.label(label) })
+    :untag(removed) => tags.retain(tag => not removed.has(tag.id))
+    :choose(settled, replaces, label) => for edit tag in tags {
+      if not settled.has(tag.id) { continue }
+      tag.choices.retain(choice => not replaces.has(choice.id))
+      tag.choices.push(Choice { id, label: vocabulary.label(label) })
+    }
+  }
+}
+
+pub spec fn is_under(lineage: Lineage, tags: [Tag], label: Label) -> Bool {
+  any tag in tags { tag.can_only_mean(lineage, label) }
+}
+
+fn assignments(lineage: Lineage, tags: [Tag]) -> Set<Label> {
+  claim every label: Label { result.has(label) == is_under(lineage, tags, label) }
+
+  var labels = Set<Label>()
+  for at, tag in tags {
+    invariant every label: Label { labels.has(label) == is_under(lineage, tags[..at], label) }
+
+    if tag.assignment(lineage) is some(label) { labels.add(label) }
+  }
+
+  labels
+}
+
+// The files under each label, indexed by label.
+pub fn Catalog.files_by_label(self, lineage: Lineage) -> List<List<Text>> {
+  claim result.size == lineage.count()
+
+  // A file is listed exactly once, however many of its tags lead to the label.
+  claim every label in 0..result.size {
+    every file: Text {
+      result[label].count_of(file)
+        == Int(@files.has(file) and is_under(lineage, @files[file], label))
+    }
+  }
+
+  var lists = List.filled(lineage.count(), List<Text>())
+  for file, tags in @files {
+    invariant lists.size == lineage.count()
+    invariant every label in 0..lists.size {
+      every name: Text {
+        lists[label].count_of(name) == Int(
+          @files.has(name) and not _rest.has(name) and is_under(lineage, @files[name], label)
+        )
+      }
+    }
+
+    add_file(edit lists, assignments(lineage, tags), file)
+  }
+
+  lists
+}
+
+fn add_file(edit lists: [List<Text>], labels: Set<Label>, file: Text) {
+  claim every label in 0..lists.size {
+    every name: Text {
+      lists[label].count_of(name)
+        == (old lists)[label].count_of(name) + Int(name == file and labels.has(label))
+    }
+  }
+
+  for label in labels {
+    invariant every other in 0..lists.size {
+      lists[other]
+        == if labels.has(other) and not _rest.has(other) {
+          (old lists)[other] + [file]
+        } else {
+          (old lists)[other]
+        }
+    }
+
+    lists[label].push(file)
+  }
+}
+
+// The file's tags that need a person's choice.
+pub fn Catalog.tags_in_review(self, lineage: Lineage, file: Str) -> List<Tag> {
+  claim every tag in @tags(file) {
+    result.has(tag) == not any label: Label { tag.can_only_mean(lineage, label) }
+  }
+
+  @tags(file).filter(tag => tag.assignment(lineage) is none)
+}

@@ -1,0 +1,63 @@
+import ./change { LabelId, Revision, Stamp }
+
+fn id(number: Int) -> ChangeId { ChangeId { node: "paris", number } }
+
+fn label_id(number: Int, part: Int = 0) -> LabelId { LabelId { change: id(number), part } }
+
+fn Vocabulary.revise(edit self, number: Size, revision: Revision) {
+  @apply(Stamp { seen: number, id: id(number) }, revision)
+}
+
+const home = label_id(1)
+const kitchen = label_id(2, 1)
+const garden = label_id(2, 2)
+
+// Home has been divided, and pan.jpg has a tag for it, which is change 3.
+fn divided_home() -> (Vocabulary, Catalog) {
+  var vocabulary = Vocabulary(), catalog = Catalog()
+  vocabulary.revise(1, :create("Home"))
+  vocabulary.revise(2, :split(home, ["Kitchen", "Garden"]))
+  catalog.apply(vocabulary, id(3), "pan.jpg", :tag(home))
+  (vocabulary, catalog)
+}
+
+fn Catalog.summary(self, vocabulary: Vocabulary) -> List<Text> {
+  var assigned = List<Text>()
+  for label, files in @files_by_label(vocabulary.lineage) {
+    for file in files { assigned.push("{file} in {vocabulary.name(label)}") }
+  }
+
+  assigned + @tags_in_review(vocabulary.lineage, "pan.jpg").map(tag => "review {tag.id.number}")
+}
+
+test "a tag for a divided label waits for a choice" {
+  var (vocabulary, catalog) = divided_home()
+  expect catalog.summary(vocabulary) == ["review 3"]
+  catalog.apply(vocabulary, id(4), "pan.jpg", :choose([id(3)], [], kitchen))
+  expect catalog.summary(vocabulary) == ["pan.jpg in Kitchen"]
+}
+
+test "choices that disagree go back to review, until one replaces them both" {
+  var (vocabulary, catalog) = divided_home()
+  catalog.apply(vocabulary, id(4), "pan.jpg", :choose([id(3)], [], kitchen))
+  catalog.apply(vocabulary, id(5), "pan.jpg", :choose([id(3)], [], garden))
+  expect catalog.summary(vocabulary) == ["review 3"]
+  catalog.apply(vocabulary, id(6), "pan.jpg", :choose([id(3)], [id(4), id(5)], garden))
+  expect catalog.summary(vocabulary) == ["pan.jpg in Garden"]
+}
+
+test "a file with a tag for each of the combined labels is counted once" {
+  var (vocabulary, catalog) = divided_home()
+  catalog.apply(vocabulary, id(4), "pan.jpg", :tag(kitchen))
+  catalog.apply(vocabulary, id(5), "pan.jpg", :tag(garden))
+  vocabulary.revise(6, :combine([kitchen, garden], "Living"))
+  expect catalog.summary(vocabulary) == ["pan.jpg in Living"]
+}
+
+test "a removal spares a tag that it didn't see, and a late choice doesn't undo it" {
+  var (vocabulary, catalog) = divided_home()
+  catalog.apply(vocabulary, id(4), "pan.jpg", :tag(home))
+  catalog.apply(vocabulary, id(5), "pan.jpg", :untag([id(3)]))
+  catalog.apply(vocabulary, id(6), "pan.jpg", :choose([id(3)], [], kitchen))
+  expect catalog.summary(vocabulary) == ["review 4"]
+}
