@@ -35,3 +35,6 @@ pub type Tagging =
   | tag(label: LabelId)
   | untag(tags: List<ChangeId>)
   | choose(tags: List<ChangeId>, replaces: List<ChangeId>, label: LabelId)
+
+// One condition of a search: that a file is under any of these labels, or under none of them.
+pub data Clause<L> { labels: List<L>, is_excluded: Bool = false }

@@ -1,0 +1,35 @@
+import ./change { ChangeId, Stamp }
+
+fn judge(labels: [Label], is_excluded: Bool, tags: [List<Label>]) -> Verdict {
+  verdict([Condition { labels: Set.of(labels), is_excluded }], tags.map(options => Set.of(options)))
+}
+
+test judge {
+  [1], false, []            => :no
+  [1], true, []             => :yes
+  [1], false, [[1]]         => :yes
+  [1], true, [[1]]          => :no
+  [1], false, [[1, 2]]      => :maybe
+  [1], true, [[1, 2]]       => :maybe
+  [1], false, [[1, 2], [1]] => :yes
+  [1, 2], false, [[1, 2]]   => :yes
+  [1, 2], true, [[1, 2]]    => :no
+  [3], false, [[1, 2]]      => :no
+}
+
+fn id(number: Int) -> ChangeId { ChangeId { node: "paris", number } }
+
+test "a search for a divided label keeps its files, and one for a part holds them as pending" {
+  home = LabelId { change: id(1) }
+  kitchen = LabelId { change: id(2), part: 1 }
+  var vocabulary = Vocabulary(), catalog = Catalog()
+  vocabulary.apply(Stamp { seen: 0, id: id(1) }, :create("Home"))
+  vocabulary.apply(Stamp { seen: 1, id: id(2) }, :split(home, ["Kitchen", "Garden"]))
+  catalog.apply(vocabulary, id(3), "rake.jpg", :tag(home))
+  catalog.apply(vocabulary, id(4), "pan.jpg", :tag(kitchen))
+
+  expect run(vocabulary, catalog, translate(vocabulary, [Clause { labels: [home] }]))
+    == Results { matches: ["pan.jpg", "rake.jpg"] }
+  expect run(vocabulary, catalog, translate(vocabulary, [Clause { labels: [kitchen] }]))
+    == Results { matches: ["pan.jpg"], pending: ["rake.jpg"] }
+}
