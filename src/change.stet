@@ -38,3 +38,10 @@ pub type Tagging =
 
 // One condition of a search: that a file is under any of these labels, or under none of them.
 pub data Clause<L> { labels: List<L>, is_excluded: Bool = false }
+
+pub type Action =
+  | revise(Revision)
+  | retag(file: Text, Tagging)
+  | save_search(name: Text, clauses: List<Clause<LabelId>>)
+
+pub data Change { stamp: Stamp, action: Action }

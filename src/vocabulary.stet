@@ -1,4 +1,5 @@
 // One node's labels: their ids, the names that they've had, and their lineage.
+import shlex
 import unicode
 import ./change { ChangeId, LabelId, Revision, Stamp }
 import ./lineage { Label, Lineage }
@@ -14,6 +15,15 @@ pub type Vocabulary {
 
 // How a person points at a label.
 pub type Reference = name(Text) | id(LabelId)
+
+pub Reference is Shown {
+  fn text(self) -> Text {
+    match self {
+      :name(name) => shlex.quote(name)
+      :id(id) => "{id}"
+    }
+  }
+}
 
 pub fn Vocabulary.new() -> Vocabulary {
   Vocabulary { lineage: Lineage(), entries: [], by_id: Map(), by_name: Map() }
@@ -40,13 +50,18 @@ pub fn Vocabulary.all_meanings(self, reference: Reference) -> List<Label> {
   }
 }
 
+// The current labels that have this name. Offices that were out of touch may have made several.
+pub fn Vocabulary.holders(self, name: Str) -> List<Label> {
+  key = unicode.name_key(name)
+  @all_meanings(:name(name))
+    .filter(label => @lineage.is_current(label) and unicode.name_key(@name(label)) == key)
+}
+
 // What a reference means today. It's ambiguous if this returns several labels.
 pub fn Vocabulary.meanings(self, reference: Reference) -> List<Label> {
   labels = @all_meanings(reference)
   :name(name) = reference else return labels
-  key = unicode.name_key(name)
-  holders =
-    labels.filter(label => @lineage.is_current(label) and unicode.name_key(@name(label)) == key)
+  holders = @holders(name)
   if not holders.is_empty() { return holders }
 
   // An old name that several labels have had is still clear if they've all ended up together.

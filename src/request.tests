@@ -1,0 +1,85 @@
+import ./change { Change, ChangeId, Stamp }
+
+// The library after paris has divided Home and made Sport, and then made these requests.
+fn after(requests: [Request]) -> Library {
+  setup: List<Request> = [
+    :create("Home"),
+    :split(:name("Home"), ["Kitchen", "Garden"]),
+    :create("Sport"),
+  ]
+  var library = Library()
+  for seen, request in setup + requests {
+    stamp = Stamp { seen, id: ChangeId { node: "paris", number: seen + 1 } }
+    library.apply(Change { stamp, action: request.action(library) })
+  }
+
+  library
+}
+
+fn Library.labels_of(self, file: Str) -> List<Text> {
+  @catalog.tags(file).map(tag => {
+    if tag.assignment(@vocabulary.lineage) is some(label) {
+      "{@vocabulary.name(label)}"
+    } else {
+      "?"
+    }
+  })
+}
+
+const home = Reference.name("Home")
+const kitchen = Reference.name("Kitchen")
+const garden = Reference.name("Garden")
+const sport = Reference.name("Sport")
+
+test "each refusal" {
+  expect after([:tag("a", :name("Toys"))]) fails :unknown(_)
+  expect after([:create("SPORT")]) fails :name_taken(_)
+  expect after([:rename(garden, "Sport")]) fails :name_taken(_)
+  expect after([:combine([kitchen, garden], "Sport")]) fails :name_taken(_)
+  expect after([:split(garden, ["Lawn", "Sport"])]) fails :name_taken(_)
+  expect after([:rename(home, "House")]) fails :retired(_)
+  expect after([:combine([sport], "Play")]) fails :too_few_or_repeated
+  expect after([:combine([sport, sport], "Play")]) fails :too_few_or_repeated
+  expect after([:split(sport, ["Golf", "golf"])]) fails :too_few_or_repeated
+  expect after([:tag("a", home), :untag("a", garden)]) fails :not_tagged(_)
+  expect after([:tag("a", sport), :choose("a", sport, sport)]) fails :not_in_review(_)
+  expect after([:tag("a", home), :choose("a", home, sport)]) fails :not_an_option(_)
+  expect after([:create("Home"), :rename(home, "Smart"), :tag("a", home)]) fails :ambiguous(_, _)
+}
+
+test "a part may keep the divided label's name, and still doesn't get its files" {
+  steps: List<Request> = [:tag("a", sport), :split(sport, ["Sport", "Fitness"])]
+  expect after(steps).labels_of("a") == ["?"]
+  expect after(steps + [:choose("a", sport, sport)]).labels_of("a") == ["Sport"]
+}
+
+test "a choice settles only the tag that it names" {
+  library = after([
+    :tag("a", home),
+    :tag("a", sport),
+    :split(sport, ["Golf", "Gym"]),
+    :combine([garden, :name("Golf")], "Lawn"),
+    :choose("a", sport, :name("Lawn")),
+  ])
+  expect library.labels_of("a") == ["?", "Lawn"]
+}
+
+test "removing a combined label removes every tag that leads to it" {
+  library = after([
+    :tag("a", garden),
+    :tag("a", sport),
+    :tag("a", kitchen),
+    :combine([garden, sport], "Sport"),
+    :untag("a", sport),
+  ])
+  expect library.labels_of("a") == ["Kitchen"]
+}
+
+test "saving a search again replaces it" {
+  library = after([
+    :save_search("mine", [Clause { labels: [home] }]),
+    :save_search("Mine", [Clause { labels: [sport] }]),
+  ])
+  expect library.searches.values().map(saved => "{saved.name} {saved.clauses[0].labels[0]}")
+    == ["Mine @paris.3"]
+}
