@@ -1,0 +1,92 @@
+// The rules that each node follows. A node knows nothing of the network: it's handed messages, and
+// returns the ones to send.
+import ./change { Action, Change, ChangeId, Stamp }
+import ./journal { Journal, Version }
+import ./library { Library }
+
+pub type Message =
+  | ask(have: Version)
+  // The changes are in the sender's order, and depend only on each other and on those in `base`.
+  | news(base: Version, changes: List<Change>)
+
+// The first `flushed` changes of the journal are on the node's disk. A crash loses all the rest.
+pub type Node {
+  pub readonly name: Text,
+  pub readonly journal: Journal,
+  pub readonly library: Library,
+  flushed: Size,
+}
+  claim @flushed <= @journal.changes.size
+  claim every at in @flushed..@journal.changes.size { @journal.changes[at].stamp.id.node != @name }
+
+pub fn Node.new(name: Str) -> Node {
+  Node { name, journal: Journal(), library: Library(), flushed: 0 }
+}
+
+// Makes a change, and returns the news for the other nodes.
+pub fn Node.commit(edit self, take action: Action) -> Message {
+  claim (old @journal.changes).is_prefix_of(@journal.changes)
+  claim @journal.changes.last() is some(last)
+    and last.action == action
+    and last.stamp.id.node == @name
+
+  base = @journal.version
+  id = ChangeId { node: @name, number: base.count(@name) + 1 }
+  change = Change { stamp: Stamp { seen: @journal.changes.size, id }, action }
+  @apply(change)
+  :news(base, [change])
+}
+
+// Asks a peer for whatever this node lacks. Asking again and again makes up for any lost message.
+pub fn Node.ask(self) -> Message { :ask(@journal.version) }
+
+// Returns the reply, if there is one.
+pub fn Node.receive(edit self, message: Message) -> Message? {
+  claim (old @journal.changes).is_prefix_of(@journal.changes)
+
+  match message {
+    :ask(have) => {
+      missing = @journal.missing_from(have)
+      if not missing.is_empty() { return :news(have, missing) }
+    }
+    // News may have overtaken its base, or a crash may have lost that. It'll be asked for again.
+    :news(base, changes) => if @journal.version.covers(base) {
+      for change in changes {
+        if not @journal.version.has(change.stamp.id) { @apply(change) }
+      }
+    }
+  }
+
+  none
+}
+
+pub fn Node.flush(edit self) { @flushed = @journal.changes.size }
+
+// The node as it comes back from a crash, with only what was on its disk.
+pub fn Node.recovered(self) -> Node {
+  // No change that was made here is lost.
+  claim every change in @journal.changes {
+    if change.stamp.id.node == @name { result.journal.changes.has(change) }
+  }
+
+  var node = Node(@name)
+  for at, change in @journal.changes[..@flushed] {
+    invariant node.journal.changes == @journal.changes[..at]
+
+    node.apply(change)
+  }
+
+  node.flush()
+  node
+}
+
+fn Node.apply(edit self, change: Change) {
+  claim @journal.changes == old @journal.changes + [change] and @name == old @name
+
+  @library.apply(change)
+  @journal.append(change)
+
+  // Other nodes' changes can be fetched again. This node's own go to disk before anyone hears of
+  // them, or a crash could lose one and its number would be used twice.
+  if change.stamp.id.node == @name { @flushed = @journal.changes.size }
+}
