@@ -1,0 +1,98 @@
+// A library as lines of text. Everything is sorted, so nodes with the same changes print the same.
+import shlex
+import unicode
+import ./change { Clause, LabelId }
+import ./library { Library }
+import ./lineage { Label }
+import ./search
+import ./vocabulary { Vocabulary }
+
+// The current labels with their files, and then the retired ones with what they've become.
+pub fn vocabulary_lines(library: Library) -> List<Text> {
+  vocabulary = library.vocabulary
+  files = library.catalog.files_by_label(vocabulary.lineage)
+  var current = List<Text>(), retired = List<Text>()
+  for label in in_order(vocabulary, List.filled_by(files.size, label => Label(label))) {
+    if vocabulary.lineage.is_current(label) {
+      current.push("{heading(vocabulary, label)}: {files[label].size.with_noun("file", "files")}")
+      for file in files[label].sorted() { current.push("  {shlex.quote(file)}") }
+    } else {
+      heirs = alternatives(vocabulary, vocabulary.lineage.heirs([label]))
+      retired.push("{heading(vocabulary, label)}: retired, now {heirs}")
+    }
+  }
+
+  current + retired
+}
+
+pub fn saved_search_lines(library: Library) -> List<Text> {
+  var lines = List<Text>()
+  for key in library.searches.keys().sorted() {
+    saved = library.searches[key]
+    lines += search_lines(library, saved.clauses, prefix: "{shlex.quote(saved.name)} = ")
+  }
+
+  lines
+}
+
+// The search in today's labels, and what it finds.
+pub fn search_lines(library: Library, clauses: [Clause<LabelId>], prefix: Str = "") -> List<Text> {
+  conditions = search.translate(library.vocabulary, clauses)
+  results = search.run(library.vocabulary, library.catalog, conditions)
+  phrases = conditions.map(condition => {
+    keyword = if condition.is_excluded { "without" } else { "with" }
+    "{keyword} {alternatives(library.vocabulary, condition.labels)}"
+  })
+
+  query = phrases.join(" ")
+  var lines: List<Text> = [
+    "{prefix}{query.trim_prefix("with ")}: {results.matches.size.with_noun("file", "files")}",
+  ]
+  for file in results.matches { lines.push("  {shlex.quote(file)}") }
+  for file in results.pending { lines.push("  {shlex.quote(file)} (depends on review)") }
+  lines
+}
+
+// The choices that are waiting for a person. Tags that pose the same question share a line.
+pub fn review_lines(library: Library) -> List<Text> {
+  vocabulary = library.vocabulary
+  var lines = Set<Text>()
+  for file, _ in library.catalog.files {
+    for tag in library.catalog.tags_in_review(vocabulary.lineage, file) {
+      options = alternatives(vocabulary, tag.options(vocabulary.lineage))
+      lines.put("{shlex.quote(file)}, tagged {title(vocabulary, tag.label)}: choose {options}")
+    }
+  }
+
+  lines.keys().sorted()
+}
+
+fn heading(vocabulary: Vocabulary, label: Label) -> Text {
+  former = vocabulary.former_names(label).map(name => shlex.quote(name))
+  suffix = if former.is_empty() { "" } else { ", formerly {former.join(", ")}" }
+  "{shlex.quote(vocabulary.name(label))} ({vocabulary.id(label)}{suffix})"
+}
+
+// A label's name, with its id if the name could be taken for another label's.
+fn title(vocabulary: Vocabulary, label: Label) -> Text {
+  name = vocabulary.name(label)
+  namesakes = if vocabulary.lineage.is_current(label) {
+    vocabulary.holders(name)
+  } else {
+    vocabulary.all_meanings(:name(name))
+  }
+
+  if namesakes.size == 1 {
+    shlex.quote(name)
+  } else {
+    "{shlex.quote(name)} ({vocabulary.id(label)})"
+  }
+}
+
+fn alternatives(vocabulary: Vocabulary, labels: Set<Label>) -> Text {
+  in_order(vocabulary, labels.keys()).map(label => title(vocabulary, label)).join(" or ")
+}
+
+fn in_order(vocabulary: Vocabulary, labels: [Label]) -> List<Label> {
+  labels.sorted_by(label => (unicode.name_key(vocabulary.name(label)), vocabulary.id(label)))
+}
