@@ -1,0 +1,96 @@
+// Offices that act at the same time. No time passes between commands, so those that have no sync
+// between them are made without knowledge of each other.
+import ./script { parse }
+
+const storm = Faults { max_delay: 5, loss: 40, repeats: 40, crashes: 30 }
+
+// Runs the commands on nodes that all know A, B and C. Then expects each node to show these lines.
+fn expect_outcome(commands: [Str], view: Str, lines: [Text]) {
+  setup = "nodes x y z\nx: create A\nx: create B\nx: create C\nsync"
+  for node in ["x", "y", "z"] {
+    script = parse("{setup}\n{commands.join("\n")}\nsync\n{node}: {view}")
+    for seed in 0..5 {
+      expect run(script, storm, seed) == Transcript { text: section("{node}: {view}", lines) }
+    }
+  }
+}
+
+test "tags stay with their labels when two labels swap names" {
+  expect_outcome(
+    ["x: rename A to T", "x: rename B to A", "x: rename T to B", "y: tag a A", "z: tag b B"],
+    "vocabulary",
+    [
+      "A (@x.2, formerly B): 1 file",
+      "  b",
+      "B (@x.1, formerly A, T): 1 file",
+      "  a",
+      "C (@x.3): 0 files",
+    ],
+  )
+}
+
+test "a label that's combined in two different ways counts as divided" {
+  expect_outcome(
+    ["x: combine A B into X", "y: combine B C into Y", "z: tag a A", "z: tag b B"],
+    "review",
+    ["b, tagged B: choose X or Y"],
+  )
+}
+
+test "different splits of one label keep their parts apart, even those with the same name" {
+  expect_outcome(["x: split A into P Other", "y: split A into Q Other", "z: tag a A"], "review", [
+    "a, tagged A: choose Other (@x.4.2) or Other (@y.1.2) or P or Q",
+  ])
+}
+
+test "a rename doesn't undo a split" {
+  expect_outcome(["x: split A into P Q", "y: rename A to New", "y: tag a New"], "review", [
+    "a, tagged New: choose P or Q",
+  ])
+}
+
+test "choices that agree settle a tag, and those that don't are reviewed again" {
+  expect_outcome(
+    [
+      "x: tag a A",
+      "x: tag b A",
+      "x: split A into P Q R",
+      "sync",
+      "x: choose a A as P",
+      "y: choose a A as P",
+      "x: choose b A as P",
+      "y: choose b A as Q",
+    ],
+    "review",
+    ["b, tagged A: choose P or Q"],
+  )
+}
+
+test "a chosen part that's divided needs another choice" {
+  expect_outcome(
+    ["x: tag a A", "x: split A into P Q", "sync", "x: split P into R S", "y: choose a A as P"],
+    "review",
+    ["a, tagged A: choose R or S"],
+  )
+}
+
+test "a search that's saved under old names is translated" {
+  expect_outcome(
+    [
+      "x: rename A to New",
+      "x: split B into A P",
+      "y: save s as A without B",
+      "z: tag a A",
+      "z: tag b A",
+      "z: tag b B",
+    ],
+    "searches",
+    ["s = New without A or P: 1 file", "  a"],
+  )
+}
+
+test "offline nodes are alone, and partitioned ones are together" {
+  (event, count) = each(("offline", "0 changes"), ("partition", "1 change"))
+  text = run(parse("nodes x y z\n{event} x y\nx: create A\nsync\nnetwork"), storm, 1).text
+  expect text.contains("y: up, {count}\n  z: up, 0 changes")
+}
