@@ -43,6 +43,36 @@ test "different splits of one label keep their parts apart, even those with the 
   ])
 }
 
+test "the same combination, made twice, makes one label and counts each file once" {
+  expect_outcome(
+    [
+      "z: combine A B into mobile",
+      "y: combine B A into Mobile",
+      "y: tag a Mobile",
+      "z: tag a mobile",
+      "x: tag a A",
+      "x: tag b B",
+    ],
+    "vocabulary",
+    [
+      "C (@x.3): 0 files",
+      "Mobile (@y.1): 2 files",
+      "  a",
+      "  b",
+      "A (@x.1): retired, now Mobile",
+      "B (@x.2): retired, now Mobile",
+    ],
+  )
+}
+
+test "the same split, made twice, makes one set of parts and doesn't undo a part's rename" {
+  expect_outcome(
+    ["x: split A into P Q", "y: split A into Q P", "y: rename P to R", "z: tag a A"],
+    "review",
+    ["a, tagged A: choose Q or R"],
+  )
+}
+
 test "a rename doesn't undo a split" {
   expect_outcome(["x: split A into P Q", "y: rename A to New", "y: tag a New"], "review", [
     "a, tagged New: choose P or Q",

@@ -6,11 +6,16 @@ import ./lineage { Label, Lineage }
 
 type Entry { id: LabelId, name: Text, renamed_at: Stamp? = none, all_names: Set<Text> = Set() }
 
+// A combination or a split, whoever made it. Offices that carry out the same plan while they're out
+// of touch get the same labels, and not rival copies that would send every file to review.
+data Plan { parents: List<Label>, name_keys: List<Text> }
+
 pub type Vocabulary {
   pub readonly lineage: Lineage,
   entries: List<Entry>,
   by_id: Map<LabelId, Label>,
   by_name: Map<Text, List<Label>>,  // Every label that has ever had a name, under its name_key.
+  by_plan: Map<Plan, Map<Text, Label>>,  // The labels that each plan made, by name_key.
 }
 
 // How a person points at a label.
@@ -26,7 +31,7 @@ pub Reference is Shown {
 }
 
 pub fn Vocabulary.new() -> Vocabulary {
-  Vocabulary { lineage: Lineage(), entries: [], by_id: Map(), by_name: Map() }
+  Vocabulary { lineage: Lineage(), entries: [], by_id: Map(), by_name: Map(), by_plan: Map() }
 }
 
 pub fn Vocabulary.label(self, id: LabelId) -> Label {
@@ -82,8 +87,8 @@ pub fn Vocabulary.apply(edit self, stamp: Stamp, revision: Revision) {
   match revision {
     :create(name) => @create(stamp.id, name)
     :rename(id, name) => @rename(stamp, @label(id), name)
-    :combine(ids, name) => @combine(stamp.id, ids.map(id => @label(id)), name)
-    :split(id, names) => @split(stamp.id, @label(id), names)
+    :combine(ids, name) => @reorganize(stamp.id, ids.map(id => @label(id)), [name])
+    :split(id, names) => @reorganize(stamp.id, [@label(id)], names)
   }
 }
 
@@ -98,43 +103,59 @@ fn Vocabulary.rename(edit self, stamp: Stamp, label: Label, name: Str) {
   entry.renamed_at = stamp
 }
 
-fn Vocabulary.combine(edit self, change: ChangeId, labels: [Label], name: Str) {
-  // Current labels that are combined all become the same label, and nothing else.
-  claim if labels.all(label => (old @lineage).has_heir(label, label)) {
-    every label in labels {
+// Replaces the parents with a label for each name: one for a combination, and several for a split.
+fn Vocabulary.reorganize(edit self, change: ChangeId, parents: [Label], names: [Text]) {
+  // Parents that were current each become all of the new labels, and nothing else.
+  claim if parents.all(parent => (old @lineage).has_heir(parent, parent)) and names.size > 0 {
+    every parent in parents {
       every heir: Label {
-        @lineage.has_heir(label, heir) == (heir == old @lineage.count())
+        @lineage.has_heir(parent, heir) == (0 <= heir - old @lineage.count() < names.size)
       }
     }
   }
 
-  @add(LabelId { change }, labels, name)
-}
-
-fn Vocabulary.split(edit self, change: ChangeId, label: Label, names: [Text]) {
-  // A current label that's divided becomes all of its parts, and nothing else.
-  claim if (old @lineage).has_heir(label, label) and names.size > 0 {
-    every heir: Label {
-      @lineage.has_heir(label, heir) == (0 <= heir - old @lineage.count() < names.size)
-    }
+  plan = Plan {
+    parents: parents.sorted(),
+    name_keys: names.map(name => unicode.name_key(name)).sorted(),
   }
 
+  is_rival = not parents.any(parent => @lineage.is_current(parent))
   spec first = @lineage.count()
   for at, name in names {
-    invariant @lineage.count() == first + at
     invariant every id: LabelId {
       id.change == change or @by_id.get(id) == (old @by_id).get(id)
     }
 
-    invariant if (old @lineage).has_heir(label, label) {
-      every heir: Label {
-        @lineage.has_heir(label, heir)
-          == if at == 0 { heir == label } else { first <= heir < first + at }
+    invariant is_rival or @lineage.count() == first + at
+    invariant if parents.all(parent => (old @lineage).has_heir(parent, parent)) {
+      every parent in parents {
+        every heir: Label {
+          @lineage.has_heir(parent, heir)
+            == if at == 0 { heir == parent } else { first <= heir < first + at }
+        }
       }
     }
 
-    @add(LabelId { change, part: at + 1 }, [label], name)
+    id = LabelId { change, part: if names.size == 1 { 0 } else { at + 1 } }
+    key = unicode.name_key(name)
+    edit made = @by_plan.get_or_insert(plan, Map())
+    if is_rival and made.get(key) is some(label) {
+      @add_alias(id, label, name)
+    } else {
+      made[key] = @lineage.count()
+      @add(id, parents, name)
+    }
   }
+}
+
+// Every node shows a label's lowest id, and that change's spelling, whichever it heard of first.
+fn Vocabulary.add_alias(edit self, id: LabelId, label: Label, name: Str) {
+  @by_id[id] = label
+  @record_name(label, name)
+  edit entry = @entries[label]
+  if entry.id < id { return }
+  entry.id = id
+  if entry.renamed_at is none { entry.name = name }
 }
 
 fn Vocabulary.add(edit self, id: LabelId, parents: [Label], name: Str) {
