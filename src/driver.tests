@@ -124,3 +124,23 @@ test "offline nodes are alone, and partitioned ones are together" {
   text = run(parse("nodes x y z\n{event} x y\nx: create A\nsync\nnetwork"), storm, 1).text
   expect text.contains("y: up, {count}\n  z: up, 0 changes")
 }
+
+test "labels that were given one name separately stay apart, and are told apart by id" {
+  script = parse("""
+    nodes x y
+    x: create A
+    y: create A
+    sync
+    x: tag f A
+    x: tag f @y.1
+    x: untag f @x.1
+    x: untag f @y.1
+    x: search @y.1
+    """)
+  expect run(script, storm, 1).text.lines() == [
+    "line 5 refused: A could mean @x.1 or @y.1",
+    "line 7 refused: the file isn't tagged @x.1",
+    "x: search",
+    "  A (@y.1): 0 files",
+  ]
+}

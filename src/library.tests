@@ -1,0 +1,140 @@
+// Random rebrandings on a faulty network, with each node compared against the model.
+import random { Rng }
+import ./model { Model }
+import ./network { Faults, Network }
+import ./node { Node }
+import ./report
+import ./request { Request }
+import ./search { Results }
+import ./vocabulary { Reference }
+
+// There are few names, so that they often clash and are reused.
+const names: List<Text> = ["a", "b", "c", "d", "e", "f", "g", "h"]
+const files: List<Text> = ["1.jpg", "2.jpg", "3.jpg", "4.jpg"]
+
+fn pick<T: Copy>(edit rng: Rng, items: [T]) -> T { items[rng.below(items.size)] }
+
+fn random_label(edit rng: Rng, vocabulary: Vocabulary) -> Reference {
+  count = vocabulary.lineage.count()
+  if count == 0 or rng.chance(0.4) { return :name(pick(edit rng, names)) }
+  :id(vocabulary.id(pick(edit rng, vocabulary.lineage.heirs([rng.below(count)]).keys())))
+}
+
+fn random_request(edit rng: Rng, library: Library) -> Request {
+  vocabulary = library.vocabulary
+  label = random_label(edit rng, vocabulary)
+  other = random_label(edit rng, vocabulary)
+  name = pick(edit rng, names)
+  file = pick(edit rng, files)
+  match rng.below(12) {
+    0 => :create(name)
+    1 => :rename(label, name)
+    2 | 3 => :combine([label, other], name)
+    4 | 5 => :split(label, [name, pick(edit rng, names)])
+    6 | 7 => :tag(file, label)
+    8 => :untag(file, label)
+    9 => :save_search(name, [
+      Clause { labels: [label] },
+      Clause { labels: [other], is_excluded: rng.chance(0.5) },
+    ])
+    else => {
+      tag = rng.choice(library.catalog.tags_in_review(vocabulary.lineage, file))
+        else return :tag(file, label)
+      chosen = pick(edit rng, tag.options(vocabulary.lineage).keys())
+      :choose(file, :id(vocabulary.id(tag.label)), :id(vocabulary.id(chosen)))
+    }
+  }
+}
+
+fn expect_matches_model(node: Node) {
+  model = Model(node.journal.changes)
+  Library { vocabulary, catalog, searches } = node.library
+  lineage = vocabulary.lineage
+  pedigrees = List.filled_by(lineage.count(), label => model.pedigree(vocabulary.id(label)))
+  expect pedigrees.sorted() == model.names.keys().sorted()
+
+  tags = Map.of(files, file => (file, model.tags(file)))
+  for label, listed in catalog.files_by_label(lineage) {
+    expect vocabulary.name(label) == model.names[pedigrees[label]]
+    expect listed.sorted()
+      == files.filter(file => tags[file].any((_, options) => options.keys() == [pedigrees[label]]))
+  }
+
+  for file in files {
+    in_review = Map.of(
+      catalog.tags_in_review(lineage, file),
+      tag => (tag.id, Set.of(tag.options(lineage).map(label => pedigrees[label]))),
+    )
+    expect in_review == tags[file].filter((_, options) => options.size > 1)
+  }
+
+  expect searches.size == model.searches.size
+  for name, clauses in model.searches {
+    conditions = search.translate(vocabulary, searches[name].clauses)
+    expect search.run(vocabulary, catalog, conditions) == expected_results(model, clauses)
+  }
+}
+
+fn expected_results(model: Model, clauses: [Clause<LabelId>]) -> Results {
+  var results = Results {}
+  for file in files {
+    answers = clauses.map(clause => model.answers(file, clause))
+    if answers.all(possible => not possible.has(false)) {
+      results.matches.push(file)
+    } else if answers.all(possible => possible.has(true)) {
+      results.pending.push(file)
+    }
+  }
+
+  results
+}
+
+fn Library.printout(self) -> List<Text> {
+  report.vocabulary_lines(self) + report.saved_search_lines(self) + report.review_lines(self)
+}
+
+test "nodes match the model, keep every change and end up printing the same" (seed: Int) {
+  set_time_limit(120s)
+  var rng = random.stream(seed, 1), accepted = List<Change>()
+  var network =
+    Network(["x", "y", "z"], Faults { max_delay: 4, loss: 30, repeats: 30, crashes: 20 }, seed)
+  for _ in 0..200 {
+    host = rng.below(3)
+    match rng.below(16) {
+      0 => network.disconnect([host])
+      1 => network.crash(host)
+      2 | 3 | 4 => {
+        network.reconnect(host)
+        network.restart(host)
+      }
+      5 | 6 => network.wait(rng.below(12))
+      7 => expect_matches_model(network.hosts[host].node)
+      else => {
+        // Sometimes several offices act on the same memo.
+        asked = random_request(edit rng, network.hosts[host].node.library)
+        for office in 0..3 {
+          if not network.hosts[office].is_running or (office != host and rng.chance(0.7)) {
+            continue
+          }
+
+          action = asked.action(network.hosts[office].node.library) catch _ { continue }
+          network.commit(office, action)
+          accepted.extend(network.hosts[office].node.journal.changes.last_items(1))
+        }
+      }
+    }
+  }
+
+  for host in 0..3 {
+    network.reconnect(host)
+    network.restart(host)
+  }
+
+  network.sync()
+  for host in network.hosts {
+    expect host.node.journal.changes.sorted_by(change => change.stamp)
+      == accepted.sorted_by(change => change.stamp)
+    expect host.node.library.printout() == network.hosts[0].node.library.printout()
+    expect_matches_model(host.node)
+  }
+}

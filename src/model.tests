@@ -1,0 +1,91 @@
+// A slow, plain model of what a set of changes means. It has no notion of arrival order, and calls
+// none of the library's code.
+import ./change { Change, ChangeId, Clause, LabelId }
+
+// A label is known by its pedigree: a text that spells out how it came about.
+pub type Model {
+  changes: List<Change>,
+  pedigrees: Map<LabelId, Text> = Map(),
+  descents: List<(Text, Text)> = [],
+  pub readonly names: Map<Text, Text> = Map(),
+  pub readonly searches: Map<Text, List<Clause<LabelId>>> = Map(),
+}
+
+pub fn Model.new(changes: [Change]) -> Model {
+  ordered = changes.sorted_by(change => change.stamp)
+  var model = Model { changes: ordered }
+  for change in ordered {
+    id = LabelId { change: change.stamp.id }
+    match change.action {
+      :revise(:create(name)) => model.add(id, name, [], ["{id}"])
+      :revise(:rename(label, name)) => model.names[model.pedigree(label)] = name
+      :revise(:combine(labels, name)) => model.add(id, name, labels, [name])
+      :revise(:split(label, names)) => for at, name in names {
+        model.add(LabelId { ..id, part: at + 1 }, name, [label], names)
+      }
+      :save_search(name, clauses) => model.searches[name] = clauses
+      :retag(_, _) => {}
+    }
+  }
+
+  model
+}
+
+fn Model.add(edit self, id: LabelId, name: Str, parent_ids: [LabelId], siblings: [Text]) {
+  parents = parent_ids.map(parent => @pedigree(parent)).sorted()
+  pedigree = "{name} of {siblings.sorted().join(",")} from ({parents.join(",")})"
+  @pedigrees[id] = pedigree
+  if not @names.has(pedigree) { @names[pedigree] = name }
+  for parent in parents { @descents.push_unique((parent, pedigree)) }
+}
+
+pub fn Model.pedigree(self, id: LabelId) -> Text { @pedigrees[id] }
+
+fn Model.outcomes(self, label: Text) -> List<Text> {
+  children = @descents.filter(descent => descent.0 == label)
+  if children.is_empty() { [label] } else { children.flat_map(descent => @outcomes(descent.1)) }
+}
+
+// For each of the file's tags, the labels that it could mean.
+pub fn Model.tags(self, file: Str) -> Map<ChangeId, Set<Text>> {
+  var tags = Map<ChangeId, Set<Text>>()
+  for change in @changes {
+    :retag(tagged, :tag(label)) = change.action else continue
+    tag = change.stamp.id
+    is_removed = @changes.any(other => other.action is :retag(_, :untag(ids)) and ids.has(tag))
+    if tagged != file or is_removed { continue }
+    var labels = @standing_choices(tag)
+    if labels.is_empty() { labels.push(label) }
+    tags[tag] = Set.of(labels.flat_map(id => @outcomes(@pedigree(id))))
+  }
+
+  tags
+}
+
+fn Model.standing_choices(self, tag: ChangeId) -> List<LabelId> {
+  var labels = List<LabelId>()
+  for change in @changes {
+    :retag(_, :choose(tags, _, label)) = change.action else continue
+    is_replaced = @changes.any(other => {
+      other.action is :retag(_, :choose(ids, replaces, _))
+        and ids.has(tag)
+        and replaces.has(change.stamp.id)
+    })
+
+    if tags.has(tag) and not is_replaced { labels.push(label) }
+  }
+
+  labels
+}
+
+// The answers that a clause could have for a file, over every way of settling its tags.
+pub fn Model.answers(self, file: Str, clause: Clause<LabelId>) -> Set<Bool> {
+  wanted = clause.labels.flat_map(id => @outcomes(@pedigree(id)))
+  var found = Set.of([false])
+  for _, options in @tags(file) {
+    found =
+      Set.of(options.keys().flat_map(label => found.map(so_far => so_far or wanted.has(label))))
+  }
+
+  Set.of(found.map(is_found => is_found != clause.is_excluded))
+}
