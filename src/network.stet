@@ -18,7 +18,8 @@ pub data Host { node: Node, is_running: Bool = true, island: Int = mainland }
 
 const mainland = 0
 
-data Envelope { sender: Size, receiver: Size, message: Message }
+// The message is shared, since news goes to every node and may be repeated.
+data Envelope { sender: Size, receiver: Size, message: Frozen<Message> }
 
 pub type Network {
   pub readonly hosts: List<Host>,
@@ -38,7 +39,7 @@ pub fn Network.new(names: [Text], faults: Faults, seed: Int) -> Network {
 pub fn Network.commit(edit self, host: Size, action: Action) {
   require @hosts[host].is_running
 
-  news = @hosts[host].node.commit(action)
+  news = Frozen.of(@hosts[host].node.commit(action))
   for peer in 0..@hosts.size {
     if peer != host { @send(host, peer, news) }
   }
@@ -103,12 +104,12 @@ fn Network.run_round(edit self) {
     @hosts[host].node.flush()
     if @hosts.size > 1 {
       peer = (host + @rng.between(1, @hosts.size - 1)) % @hosts.size
-      @send(host, peer, @hosts[host].node.ask())
+      @send(host, peer, Frozen.of(@hosts[host].node.ask()))
     }
   }
 }
 
-fn Network.send(edit self, sender: Size, receiver: Size, message: Message) {
+fn Network.send(edit self, sender: Size, receiver: Size, message: Frozen<Message>) {
   @totals.sent += 1
   if not @hosts[sender].can_reach(@hosts[receiver]) or @happens(@faults.loss) {
     @totals.lost += 1
@@ -134,7 +135,9 @@ fn Network.deliver(edit self, envelope: Envelope) {
     return
   }
 
-  if @hosts[receiver].node.receive(message) is some(reply) { @send(receiver, sender, reply) }
+  if @hosts[receiver].node.receive(message) is some(reply) {
+    @send(receiver, sender, Frozen.of(reply))
+  }
 }
 
 fn Network.happens(edit self, chance: Chance) -> Bool { @rng.below(100) < chance }
