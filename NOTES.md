@@ -4,7 +4,7 @@
 - **What if two offices reorganize one label differently before they sync?** Say one combines A and B into X, and the other B and C into Y. Both changes stand, and B counts as divided: its files are listed for review between X and Y. Merging X and Y would be a guess.
 - **What if all the parts of a divided label are combined again?** Only one label is left to choose, so its files go there and leave the review list.
 - **What if two people choose differently for one tag?** It goes back to review, between their two choices.
-- **What does a saved search for a divided label find?** Files under any of its parts. A search for a label that was combined finds all of the combined label's files, so it gets wider.
+- **What does a saved search for a divided label find?** Files under any of its parts. A search for a label that was combined finds all of the combined label's files, so it gets wider, and `A without B` finds nothing once A and B are combined.
 
 ## Rules that always hold
 1. My tag follows its label through renames, even if the old name is reused for something else.
@@ -14,3 +14,18 @@
 5. My saved search follows its labels, and never calls a file a match, or leaves it out, if a pending choice could change that.
 6. Once my office has accepted a change, no delay, repeat or crash loses it or applies it twice.
 7. Offices that have the same changes show the same vocabulary, results and review list, in whatever order the changes came.
+
+## Other rules
+- Names of labels and searches ignore case. Names of files and nodes don't. No name is blank or holds a control character, and a label's can't begin with @.
+- A name means the current label that has it, as far as that node knows. Failing that, it means the label that once had it. If it could mean several that haven't ended up together, the command is refused and lists their ids.
+- A retired label can still be tagged or searched for, but not renamed, combined or divided.
+- A node refuses a name that another current label has. Labels that get the same name at different offices stay apart until someone combines them.
+- Offices that make exactly the same combination or split get the same labels. Splits that differ at all keep their parts apart, even parts with the same name.
+- Of rival renames, or rival searches saved under one name, the one whose node had seen more changes wins, and then the node whose name sorts last. A losing rename still counts as an old name.
+- A rename that crosses a combination or a split renames only the retired label.
+- `untag` removes the file's tags that were made with that label or are now assigned to it. It spares tags that the node hadn't seen, and beats a choice made at the same time.
+- A choice picks one label, for the tags that the node had seen. A later tag with the divided label needs its own choice, and so does a chosen label that's divided in turn.
+- A search judges its conditions one by one, so a file in review between A and B "depends on review" for `A with B`, though no single choice would make it match. Such files are never counted.
+- A node's own changes go to disk at once, and others' at each round or sync. So a crash can make it forget recent news until it asks again.
+- A round is twice `--delay`. A node that crashes at random restarts at once. One that the script crashes refuses commands until it's restarted.
+- So that a simulation ends, fault chances stop at 99%, a delay at 1,000 ticks and one `wait` at 1,000,000.
