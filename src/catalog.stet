@@ -65,9 +65,7 @@ fn assignments(lineage: Lineage, tags: [Tag]) -> Set<Label> {
   claim every label: Label { result.has(label) == is_under(lineage, tags, label) }
 
   var labels = Set<Label>()
-  for at, tag in tags {
-    invariant every label: Label { labels.has(label) == is_under(lineage, tags[..at], label) }
-
+  for tag in tags {
     if tag.assignment(lineage) is some(label) { labels.add(label) }
   }
 
@@ -88,7 +86,6 @@ pub fn Catalog.files_by_label(self, lineage: Lineage) -> List<List<Text>> {
 
   var lists = List.filled(lineage.count(), List<Text>())
   for file, tags in @files {
-    invariant lists.size == lineage.count()
     invariant every label in 0..lists.size {
       every name: Text {
         lists[label].count_of(name) == Int(

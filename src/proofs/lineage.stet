@@ -59,9 +59,6 @@ proof fn old_paths_remain(
   } by {
     old_paths_remain(before, after, parents, next, end)
   }
-
-  prove every next in before[start] { after[start].has(next) }
-  prove every next in after[start] { before[start].has(next) or next == before.size }
 }
 
 // The paths to a new label are those to its parents.
@@ -82,9 +79,4 @@ proof fn new_paths_pass_a_parent(
   } by {
     new_paths_pass_a_parent(before, after, parents, next, added)
   }
-
-  prove every next in before[start] { after[start].has(next) }
-  prove every next in after[start] { before[start].has(next) or next == added }
-  prove after[start].has(added) == parents.has(start)
-  prove has_path(after, added, added)
 }
