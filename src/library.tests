@@ -1,61 +1,26 @@
 // Random rebrandings on a faulty network, with each node compared against the model.
-import random { Rng }
+import random
+import unicode { name_key }
 import ./model { Model }
 import ./network { Faults, Network }
 import ./node { Node }
+import ./random_requests { files, random_request, reworded }
 import ./report
-import ./request { Request }
 import ./search { Results }
-import ./vocabulary { Reference }
-
-// There are few names, so that they often clash and are reused.
-const names: List<Text> = ["a", "b", "c", "d", "e", "f", "g", "h"]
-const files: List<Text> = ["1.jpg", "2.jpg", "3.jpg", "4.jpg"]
-
-fn pick<T: Copy>(edit rng: Rng, items: [T]) -> T { items[rng.below(items.size)] }
-
-fn random_label(edit rng: Rng, vocabulary: Vocabulary) -> Reference {
-  count = vocabulary.lineage.count()
-  if count == 0 or rng.chance(0.4) { return :name(pick(edit rng, names)) }
-  :id(vocabulary.id(pick(edit rng, vocabulary.lineage.heirs([rng.below(count)]).keys())))
-}
-
-fn random_request(edit rng: Rng, library: Library) -> Request {
-  vocabulary = library.vocabulary
-  label = random_label(edit rng, vocabulary)
-  other = random_label(edit rng, vocabulary)
-  name = pick(edit rng, names)
-  file = pick(edit rng, files)
-  match rng.below(12) {
-    0 => :create(name)
-    1 => :rename(label, name)
-    2 | 3 => :combine([label, other], name)
-    4 | 5 => :split(label, [name, pick(edit rng, names)])
-    6 | 7 => :tag(file, label)
-    8 => :untag(file, label)
-    9 => :save_search(name, [
-      Clause { labels: [label] },
-      Clause { labels: [other], is_excluded: rng.chance(0.5) },
-    ])
-    else => {
-      tag = rng.choice(library.catalog.tags_in_review(vocabulary.lineage, file))
-        else return :tag(file, label)
-      chosen = pick(edit rng, tag.options(vocabulary.lineage).keys())
-      :choose(file, :id(vocabulary.id(tag.label)), :id(vocabulary.id(chosen)))
-    }
-  }
-}
 
 fn expect_matches_model(node: Node) {
   model = Model(node.journal.changes)
   Library { vocabulary, catalog, searches } = node.library
   lineage = vocabulary.lineage
   pedigrees = List.filled_by(lineage.count(), label => model.pedigree(vocabulary.id(label)))
-  expect pedigrees.sorted() == model.names.keys().sorted()
+  expect pedigrees.sorted() == model.labels.keys().sorted()
 
   tags = Map.of(files, file => (file, model.tags(file)))
   for label, listed in catalog.files_by_label(lineage) {
-    expect vocabulary.name(label) == model.names[pedigrees[label]]
+    naming = model.labels[pedigrees[label]]
+    expect vocabulary.id(label) == naming.id() and vocabulary.name(label) == naming.name()
+    expect Set.of(vocabulary.former_names(label))
+      == Set.of(naming.all_names().filter(name => name_key(name) != name_key(naming.name())))
     expect listed.sorted()
       == files.filter(file => tags[file].any((_, options) => options.keys() == [pedigrees[label]]))
   }
@@ -69,8 +34,9 @@ fn expect_matches_model(node: Node) {
   }
 
   expect searches.size == model.searches.size
-  for name, clauses in model.searches {
-    conditions = search.translate(vocabulary, searches[name].clauses)
+  for key, (name, clauses) in model.searches {
+    expect searches[key].name == name
+    conditions = search.translate(vocabulary, searches[key].clauses)
     expect search.run(vocabulary, catalog, conditions) == expected_results(model, clauses)
   }
 }
@@ -111,12 +77,13 @@ test "nodes match the model, keep every change and end up printing the same" (se
       7 => expect_matches_model(network.hosts[host].node)
       else => {
         // Sometimes several offices act on the same memo.
-        asked = random_request(edit rng, network.hosts[host].node.library)
+        memo = random_request(edit rng, network.hosts[host].node.library)
         for office in 0..3 {
           if not network.hosts[office].is_running or (office != host and rng.chance(0.7)) {
             continue
           }
 
+          asked = reworded(edit rng, memo)
           action = asked.action(network.hosts[office].node.library) catch _ { continue }
           network.commit(office, action)
           accepted.extend(network.hosts[office].node.journal.changes.last_items(1))

@@ -1,5 +1,6 @@
 // A slow, plain model of what a set of changes means. It has no notion of arrival order, and calls
 // none of the library's code.
+import unicode { name_key }
 import ./change { Change, ChangeId, Clause, LabelId }
 
 // A label is known by its pedigree: a text that spells out how it came about.
@@ -7,9 +8,18 @@ pub type Model {
   changes: List<Change>,
   pedigrees: Map<LabelId, Text> = Map(),
   descents: List<(Text, Text)> = [],
-  pub readonly names: Map<Text, Text> = Map(),
-  pub readonly searches: Map<Text, List<Clause<LabelId>>> = Map(),
+  pub readonly labels: Map<Text, Naming> = Map(),
+  pub readonly searches: Map<Text, (Text, List<Clause<LabelId>>)> = Map(),  // By name_key.
 }
+
+// The id and the spelling that each office made a label with, and its renames. The last one wins.
+pub type Naming { births: List<(LabelId, Text)> = [], renames: List<Text> = [] }
+
+pub fn Naming.id(self) -> LabelId { @births.sorted()[0].0 }
+
+pub fn Naming.name(self) -> Text { @renames.last() else @births.sorted()[0].1 }
+
+pub fn Naming.all_names(self) -> List<Text> { @births.map(birth => birth.1) + @renames }
 
 pub fn Model.new(changes: [Change]) -> Model {
   ordered = changes.sorted_by(change => change.stamp)
@@ -18,12 +28,12 @@ pub fn Model.new(changes: [Change]) -> Model {
     id = LabelId { change: change.stamp.id }
     match change.action {
       :revise(:create(name)) => model.add(id, name, [], ["{id}"])
-      :revise(:rename(label, name)) => model.names[model.pedigree(label)] = name
+      :revise(:rename(label, name)) => model.labels[model.pedigree(label)].renames.push(name)
       :revise(:combine(labels, name)) => model.add(id, name, labels, [name])
       :revise(:split(label, names)) => for at, name in names {
         model.add(LabelId { ..id, part: at + 1 }, name, [label], names)
       }
-      :save_search(name, clauses) => model.searches[name] = clauses
+      :save_search(name, clauses) => model.searches[name_key(name)] = (name, clauses)
       :retag(_, _) => {}
     }
   }
@@ -33,9 +43,10 @@ pub fn Model.new(changes: [Change]) -> Model {
 
 fn Model.add(edit self, id: LabelId, name: Str, parent_ids: [LabelId], siblings: [Text]) {
   parents = parent_ids.map(parent => @pedigree(parent)).sorted()
-  pedigree = "{name} of {siblings.sorted().join(",")} from ({parents.join(",")})"
+  keys = siblings.map(sibling => name_key(sibling)).sorted()
+  pedigree = "{name_key(name)} of {keys.join(",")} from ({parents.join(",")})"
   @pedigrees[id] = pedigree
-  if not @names.has(pedigree) { @names[pedigree] = name }
+  @labels.get_or_insert(pedigree, Naming {}).births.push((id, name))
   for parent in parents { @descents.push_unique((parent, pedigree)) }
 }
 

@@ -44,6 +44,7 @@ test "a mistake is reported with its line" {
     ("a: create @A", "a label's name can't begin with @"),
     ("a: tag f @a", "a label's id looks like @paris.3 or @paris.3.1"),
     ("a: search", "a query is labels joined by or, with and without"),
+    ("a: search without A", "a query is labels joined by or, with and without"),
     ("a: search A and B", "a query is labels joined by or, with and without"),
   ] {
     expect complaint("nodes a\n{line}") == "2: {message}"

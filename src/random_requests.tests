@@ -1,0 +1,106 @@
+// Random requests, many of which a node has to refuse.
+import random { Rng }
+import unicode
+import ./change { Clause }
+import ./library { Library }
+import ./request { Request }
+import ./vocabulary { Reference, Vocabulary }
+
+// There are few names, so that they often clash and are reused.
+const names: List<Text> = ["a", "b", "c", "d", "e", "f", "g", "h", "é", "ω", "i j", "k'"]
+pub const files: List<Text> = ["A.jpg", "a.jpg", "b.jpg", "c.jpg"]
+
+fn pick<T: Copy>(edit rng: Rng, items: [T]) -> T { items[rng.below(items.size)] }
+
+// Another way to write the same name.
+fn respelled(edit rng: Rng, name: Str) -> Text {
+  plain = unicode.name_key(name)
+  pick(edit rng, [plain, unicode.upper(plain), plain.replace("é", "e\u{301}"), " {plain}"])
+}
+
+fn random_name(edit rng: Rng) -> Text {
+  name = pick(edit rng, names)
+  respelled(edit rng, name)
+}
+
+fn random_label(edit rng: Rng, vocabulary: Vocabulary) -> Reference {
+  count = vocabulary.lineage.count()
+  if count == 0 or rng.chance(0.25) { return :name(random_name(edit rng)) }
+  var label = rng.below(count)
+  if rng.chance(0.9) {
+    label = pick(edit rng, vocabulary.lineage.heirs([label]).keys())
+  }
+
+  refer_to(edit rng, vocabulary, label)
+}
+
+fn refer_to(edit rng: Rng, vocabulary: Vocabulary, label: Size) -> Reference {
+  if rng.chance(0.6) { return :id(vocabulary.id(label)) }
+  :name(respelled(edit rng, vocabulary.name(label)))
+}
+
+fn random_labels(edit rng: Rng, vocabulary: Vocabulary, count: Size) -> List<Reference> {
+  List.filled_by(count, _ => random_label(edit rng, vocabulary))
+}
+
+// As in a script, a query can't begin with "without".
+fn random_query(edit rng: Rng, vocabulary: Vocabulary) -> List<Clause<Reference>> {
+  List.filled_by(rng.between(1, 3), at => {
+    count = rng.between(1, 3)
+    is_excluded = at > 0 and rng.chance(0.5)
+    Clause { labels: random_labels(edit rng, vocabulary, count), is_excluded }
+  })
+}
+
+// Usually a fair choice for a tag that's in review.
+fn random_choice(edit rng: Rng, library: Library, file: Str) -> Request {
+  vocabulary = library.vocabulary
+  stray = random_label(edit rng, vocabulary)
+  tag = rng.choice(library.catalog.tags_in_review(vocabulary.lineage, file))
+    else return :tag(file, stray)
+  option = pick(edit rng, tag.options(vocabulary.lineage).keys())
+  tagged = refer_to(edit rng, vocabulary, tag.label)
+  chosen = refer_to(edit rng, vocabulary, option)
+  match rng.below(8) {
+    0 => :choose(file, stray, chosen)
+    1 => :choose(file, tagged, stray)
+    else => :choose(file, tagged, chosen)
+  }
+}
+
+pub fn random_request(edit rng: Rng, library: Library) -> Request {
+  vocabulary = library.vocabulary
+  label = random_label(edit rng, vocabulary)
+  name = random_name(edit rng)
+  file = pick(edit rng, files)
+  count = pick(edit rng, [0, 1, 2, 2, 2, 2, 2, 3, 3, 3, 4, 4])
+  match rng.below(14) {
+    0 => :create(name)
+    1 | 2 => :rename(label, name)
+    3 | 4 | 5 => :combine(random_labels(edit rng, vocabulary, count), name)
+    6 | 7 => :split(label, List.filled_by(count, _ => random_name(edit rng)))
+    8 | 9 => :tag(file, label)
+    10 => :untag(file, label)
+    11 => :save_search(name, random_query(edit rng, vocabulary))
+    else => random_choice(edit rng, library, file)
+  }
+}
+
+// The request as another office might type it, with other spellings and in another order.
+pub fn reworded(edit rng: Rng, request: Request) -> Request {
+  match request {
+    :create(name) => :create(respelled(edit rng, name))
+    :rename(label, name) => :rename(label, respelled(edit rng, name))
+    :combine(labels, name) => :combine(shuffled(edit rng, labels), respelled(edit rng, name))
+    :split(label, parts) =>
+      :split(label, shuffled(edit rng, parts).map(name => respelled(edit rng, name)))
+    :save_search(name, query) => :save_search(respelled(edit rng, name), query)
+    :tag(_, _) | :untag(_, _) | :choose(_, _, _) => request
+  }
+}
+
+fn shuffled<T: Copy>(edit rng: Rng, items: [T]) -> List<T> {
+  var list = copy items
+  rng.shuffle(edit list)
+  list
+}
