@@ -16,11 +16,11 @@
 7. Offices that have the same changes show the same vocabulary, results and review list, in whatever order the changes came.
 
 ## Other rules
-- Names of labels and searches ignore case. Names of files and nodes don't. No name is blank or holds a control character, and a label's can't begin with @.
-- A name means the current label that has it, as far as that node knows. Failing that, it means the label that once had it. If it could mean several that haven't ended up together, the command is refused and lists their ids.
+- Names of labels and searches ignore case, spaces at either end, and how an accent was typed. Names of files and nodes don't. No name is blank or holds a control character, and a label's can't begin with @.
+- A name means the current label that has it, as far as that node knows. Failing that, it means the label that once had it. If it could mean several that haven't ended up together, the command is refused and lists their ids. If they have, it means the current one, or else the one with the highest id, and in `untag` it means them all.
 - A retired label can still be tagged or searched for, but not renamed, combined or divided.
 - A node refuses a name that another current label has. Labels that get the same name at different offices stay apart until someone combines them.
-- Offices that make exactly the same combination or split get the same labels. Splits that differ at all keep their parts apart, even parts with the same name.
+- Offices that make exactly the same combination or split get the same labels, each shown with its lowest id and that office's spelling. Splits that differ at all keep their parts apart, even parts with the same name.
 - Of rival renames, or rival searches saved under one name, the one whose node had seen more changes wins, and then the node whose name sorts last. A losing rename still counts as an old name.
 - A rename that crosses a combination or a split renames only the retired label.
 - `untag` removes the file's tags that were made with that label or are now assigned to it. It spares tags that the node hadn't seen, and beats a choice made at the same time.

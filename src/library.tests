@@ -6,6 +6,7 @@ import ./network { Faults, Network }
 import ./node { Node }
 import ./random_requests { files, random_request, reworded }
 import ./report
+import ./request_model { expected_answer, real_answer }
 import ./search { Results }
 
 fn expect_matches_model(node: Node) {
@@ -22,7 +23,7 @@ fn expect_matches_model(node: Node) {
     expect Set.of(vocabulary.former_names(label))
       == Set.of(naming.all_names().filter(name => name_key(name) != name_key(naming.name())))
     expect listed.sorted()
-      == files.filter(file => tags[file].any((_, options) => options.keys() == [pedigrees[label]]))
+      == files.filter(file => tags[file].any(tag => tag.options.keys() == [pedigrees[label]]))
   }
 
   for file in files {
@@ -30,7 +31,8 @@ fn expect_matches_model(node: Node) {
       catalog.tags_in_review(lineage, file),
       tag => (tag.id, Set.of(tag.options(lineage).map(label => pedigrees[label]))),
     )
-    expect in_review == tags[file].filter((_, options) => options.size > 1)
+    expect in_review
+      == Map.of(tags[file].filter(tag => tag.options.size > 1), tag => (tag.id, tag.options))
   }
 
   expect searches.size == model.searches.size
@@ -84,7 +86,10 @@ test "nodes match the model, keep every change and end up printing the same" (se
           }
 
           asked = reworded(edit rng, memo)
-          action = asked.action(network.hosts[office].node.library) catch _ { continue }
+          node = network.hosts[office].node
+          expect real_answer(node.library, asked)
+            == expected_answer(Model(node.journal.changes), asked)
+          action = asked.action(node.library) catch _ { continue }
           network.commit(office, action)
           accepted.extend(network.hosts[office].node.journal.changes.last_items(1))
         }

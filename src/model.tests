@@ -6,7 +6,7 @@ import ./change { Change, ChangeId, Clause, LabelId }
 // A label is known by its pedigree: a text that spells out how it came about.
 pub type Model {
   changes: List<Change>,
-  pedigrees: Map<LabelId, Text> = Map(),
+  pub readonly pedigrees: Map<LabelId, Text> = Map(),
   descents: List<(Text, Text)> = [],
   pub readonly labels: Map<Text, Naming> = Map(),
   pub readonly searches: Map<Text, (Text, List<Clause<LabelId>>)> = Map(),  // By name_key.
@@ -52,29 +52,34 @@ fn Model.add(edit self, id: LabelId, name: Str, parent_ids: [LabelId], siblings:
 
 pub fn Model.pedigree(self, id: LabelId) -> Text { @pedigrees[id] }
 
-fn Model.outcomes(self, label: Text) -> List<Text> {
+pub fn Model.is_current(self, label: Text) -> Bool { @descents.all(descent => descent.0 != label) }
+
+pub fn Model.outcomes(self, label: Text) -> List<Text> {
   children = @descents.filter(descent => descent.0 == label)
   if children.is_empty() { [label] } else { children.flat_map(descent => @outcomes(descent.1)) }
 }
 
-// For each of the file's tags, the labels that it could mean.
-pub fn Model.tags(self, file: Str) -> Map<ChangeId, Set<Text>> {
-  var tags = Map<ChangeId, Set<Text>>()
+// A tag with the label that it was made with, the choices that stand, and what it could mean.
+pub data LiveTag { id: ChangeId, label: Text, choices: List<ChangeId>, options: Set<Text> }
+
+pub fn Model.tags(self, file: Str) -> List<LiveTag> {
+  var tags = List<LiveTag>()
   for change in @changes {
     :retag(tagged, :tag(label)) = change.action else continue
-    tag = change.stamp.id
-    is_removed = @changes.any(other => other.action is :retag(_, :untag(ids)) and ids.has(tag))
+    id = change.stamp.id
+    is_removed = @changes.any(other => other.action is :retag(_, :untag(ids)) and ids.has(id))
     if tagged != file or is_removed { continue }
-    var labels = @standing_choices(tag)
-    if labels.is_empty() { labels.push(label) }
-    tags[tag] = Set.of(labels.flat_map(id => @outcomes(@pedigree(id))))
+    choices = @standing_choices(id)
+    labels = if choices.is_empty() { [label] } else { choices.values() }
+    options = Set.of(labels.flat_map(chosen => @outcomes(@pedigree(chosen))))
+    tags.push(LiveTag { id, label: @pedigree(label), choices: choices.keys(), options })
   }
 
   tags
 }
 
-fn Model.standing_choices(self, tag: ChangeId) -> List<LabelId> {
-  var labels = List<LabelId>()
+fn Model.standing_choices(self, tag: ChangeId) -> Map<ChangeId, LabelId> {
+  var choices = Map<ChangeId, LabelId>()
   for change in @changes {
     :retag(_, :choose(tags, _, label)) = change.action else continue
     is_replaced = @changes.any(other => {
@@ -83,19 +88,19 @@ fn Model.standing_choices(self, tag: ChangeId) -> List<LabelId> {
         and replaces.has(change.stamp.id)
     })
 
-    if tags.has(tag) and not is_replaced { labels.push(label) }
+    if tags.has(tag) and not is_replaced { choices[change.stamp.id] = label }
   }
 
-  labels
+  choices
 }
 
 // The answers that a clause could have for a file, over every way of settling its tags.
 pub fn Model.answers(self, file: Str, clause: Clause<LabelId>) -> Set<Bool> {
   wanted = clause.labels.flat_map(id => @outcomes(@pedigree(id)))
   var found = Set.of([false])
-  for _, options in @tags(file) {
+  for tag in @tags(file) {
     found =
-      Set.of(options.keys().flat_map(label => found.map(so_far => so_far or wanted.has(label))))
+      Set.of(tag.options.keys().flat_map(label => found.map(so_far => so_far or wanted.has(label))))
   }
 
   Set.of(found.map(is_found => is_found != clause.is_excluded))

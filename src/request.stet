@@ -92,8 +92,11 @@ fn split(vocabulary: Vocabulary, reference: Reference, names: [Text]) -> Revisio
 fn untag(library: Library, file: Str, reference: Reference) -> Tagging {
   label = find(library.vocabulary, reference)
   lineage = library.vocabulary.lineage
-  tags =
-    library.catalog.tags(file).filter(tag => tag.label == label or tag.assignment(lineage) == label)
+
+  // A name may stand for several labels that have ended up together, and any of them will do.
+  namesakes = library.vocabulary.candidates(reference)
+  tags = library.catalog.tags(file)
+    .filter(tag => namesakes.has(tag.label) or tag.assignment(lineage) == label)
   if tags.is_empty() { fail Refusal.not_tagged(reference) }
   :untag(tags.map(tag => tag.id))
 }

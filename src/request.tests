@@ -75,6 +75,17 @@ test "removing a combined label removes every tag that leads to it" {
   expect library.labels_of("a") == ["Kitchen"]
 }
 
+test "a tag is removed by its old name, even if a later label had that name too" {
+  library = after([
+    :tag("a", sport),
+    :tag("a", kitchen),
+    :combine([sport, garden], "Sport"),
+    :split(sport, ["Golf", "Gym"]),
+    :untag("a", sport),
+  ])
+  expect library.labels_of("a") == ["Kitchen"]
+}
+
 test "saving a search again replaces it" {
   library = after([
     :save_search("mine", [Clause { labels: [home] }]),

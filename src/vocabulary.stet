@@ -62,12 +62,16 @@ pub fn Vocabulary.holders(self, name: Str) -> List<Label> {
     .filter(label => @lineage.is_current(label) and unicode.name_key(@name(label)) == key)
 }
 
+// The labels that a reference points at today. A name's holders hide those that once had it.
+pub fn Vocabulary.candidates(self, reference: Reference) -> List<Label> {
+  holders = if reference is :name(name) { @holders(name) } else { [] }
+  if holders.is_empty() { @all_meanings(reference) } else { holders }
+}
+
 // What a reference means today. It's ambiguous if this returns several labels.
 pub fn Vocabulary.meanings(self, reference: Reference) -> List<Label> {
-  labels = @all_meanings(reference)
-  :name(name) = reference else return labels
-  holders = @holders(name)
-  if not holders.is_empty() { return holders }
+  labels = @candidates(reference)
+  if labels.size == 1 { return labels }
 
   // An old name that several labels have had is still clear if they've all ended up together.
   best = labels.max_by(label => (@lineage.is_current(label), @id(label))) else return []
