@@ -6,8 +6,11 @@ import ./network { Faults, Network }
 import ./node { Node }
 import ./random_requests { files, random_request, reworded }
 import ./report
+import ./report_model
+import ./request { Refusal, Request }
 import ./request_model { expected_answer, real_answer }
-import ./search { Results }
+import ./script
+import ./search
 
 fn expect_matches_model(node: Node) {
   model = Model(node.journal.changes)
@@ -39,74 +42,129 @@ fn expect_matches_model(node: Node) {
   for key, (name, clauses) in model.searches {
     expect searches[key].name == name
     conditions = search.translate(vocabulary, searches[key].clauses)
-    expect search.run(vocabulary, catalog, conditions) == expected_results(model, clauses)
+    expect search.run(vocabulary, catalog, conditions) == report_model.results(model, clauses)
   }
+
+  expect node.library.printout() == report_model.printout(model)
+  expect_review_can_be_answered(node.library)
 }
 
-fn expected_results(model: Model, clauses: [Clause<LabelId>]) -> Results {
-  var results = Results {}
-  for file in files {
-    answers = clauses.map(clause => model.answers(file, clause))
-    if answers.all(possible => not possible.has(false)) {
-      results.matches.push(file)
-    } else if answers.all(possible => possible.has(true)) {
-      results.pending.push(file)
+// Whatever a line of the review list offers, a person can choose by typing what it says.
+fn expect_review_can_be_answered(library: Library) {
+  for line in report.review_lines(library) {
+    (file, some(rest)) = line.cut_text(", tagged ") else panic("a review line names a tag")
+    (tagged, some(options)) = rest.cut_text(": choose ") else panic("a review line has options")
+    for option in options.split_text(" or ") {
+      typed = script.parse("nodes x\nx: choose {file} {as_typed(tagged)} as {as_typed(option)}")
+      :request(_, asked) = typed.steps[0].command else panic("choose is a request")
+      expect asked.action(library) succeeds
     }
   }
-
-  results
 }
+
+fn as_typed(title: Str) -> Str { title.cut('(').1?.trim_suffix(")") else title }
 
 fn Library.printout(self) -> List<Text> {
   report.vocabulary_lines(self) + report.saved_search_lines(self) + report.review_lines(self)
 }
 
-test "nodes match the model, keep every change and end up printing the same" (seed: Int) {
-  set_time_limit(120s)
-  var rng = random.stream(seed, 1), accepted = List<Change>()
-  var network =
-    Network(["x", "y", "z"], Faults { max_delay: 4, loss: 30, repeats: 30, crashes: 20 }, seed)
-  for _ in 0..200 {
-    host = rng.below(3)
-    match rng.below(16) {
-      0 => network.disconnect([host])
-      1 => network.crash(host)
-      2 | 3 | 4 => {
-        network.reconnect(host)
-        network.restart(host)
-      }
-      5 | 6 => network.wait(rng.below(12))
-      7 => expect_matches_model(network.hosts[host].node)
-      else => {
-        // Sometimes several offices act on the same memo.
-        memo = random_request(edit rng, network.hosts[host].node.library)
-        for office in 0..3 {
-          if not network.hosts[office].is_running or (office != host and rng.chance(0.7)) {
-            continue
-          }
+// The offices make random requests while the network misbehaves.
+type Rebranding {
+  rng: random.Rng,
+  network: Network,
+  accepted: List<Change> = [],
+  refusals: List<Refusal> = [],
+}
 
-          asked = reworded(edit rng, memo)
-          node = network.hosts[office].node
-          expect real_answer(node.library, asked)
-            == expected_answer(Model(node.journal.changes), asked)
-          action = asked.action(node.library) catch _ { continue }
-          network.commit(office, action)
-          accepted.extend(network.hosts[office].node.journal.changes.last_items(1))
+fn Rebranding.run(seed: Int) -> Rebranding {
+  faults = Faults { max_delay: 4, loss: 30, repeats: 30, crashes: 20 }
+  var run = Rebranding {
+    rng: random.stream(seed, 1),
+    network: Network(["x", "y", "z"], faults, seed),
+  }
+
+  for _ in 0..300 { run.step() }
+  for host in 0..3 { run.repair(host) }
+  run.network.sync()
+  run
+}
+
+fn Rebranding.step(edit self) {
+  host = @rng.below(3)
+  match @rng.below(16) {
+    0 => @network.disconnect([host])
+    1 => @network.crash(host)
+    2 | 3 | 4 => @repair(host)
+    5 | 6 => @network.wait(@rng.below(12))
+    7 => expect_matches_model(@network.hosts[host].node)
+    else => {
+      // Sometimes several offices act on the same memo.
+      memo = random_request(edit @rng, @network.hosts[host].node.library)
+      for office in 0..3 {
+        if @network.hosts[office].is_running and (office == host or @rng.chance(0.3)) {
+          asked = reworded(edit @rng, memo)
+          @ask(office, asked)
         }
       }
     }
   }
+}
 
-  for host in 0..3 {
-    network.reconnect(host)
-    network.restart(host)
+fn Rebranding.repair(edit self, host: Size) {
+  @network.reconnect(host)
+  @network.restart(host)
+}
+
+fn Rebranding.ask(edit self, office: Size, asked: Request) {
+  node = @network.hosts[office].node
+  expect real_answer(node.library, asked) == expected_answer(Model(node.journal.changes), asked)
+  action = asked.action(node.library) catch refusal {
+    @refusals.push(refusal)
+    return
   }
 
-  network.sync()
+  @network.commit(office, action)
+  @accepted.extend(@network.hosts[office].node.journal.changes.last_items(1))
+}
+
+test "nodes match the model, keep every change and end up printing the same" (seed: Int) {
+  set_time_limit(120s)
+  Rebranding { network, accepted, .. } = Rebranding.run(seed)
   for host in network.hosts {
     expect host.node.journal.changes.sorted_by(change => change.stamp)
       == accepted.sorted_by(change => change.stamp)
     expect host.node.library.printout() == network.hosts[0].node.library.printout()
     expect_matches_model(host.node)
   }
+}
+
+// Otherwise the test above could pass by never drawing the hard cases.
+test "random rebrandings reach every refusal, and wide, repeated and rival changes" {
+  set_time_limit(120s)
+  runs = List.filled_by(20, seed => Rebranding.run(seed))
+  refusals = runs.flat_map(run => run.refusals.map(refusal => "{refusal}"))
+  for words in [
+    "no label is known as",
+    "could mean",
+    "has been combined or divided",
+    "is already called",
+    "two or more labels",
+    "isn't tagged",
+    "to review",
+    "isn't one of that tag's options",
+  ] {
+    expect refusals.any(refusal => refusal.contains(words))
+  }
+
+  actions = runs.flat_map(run => run.accepted.map(change => change.action))
+  expect actions.any(action => action is :revise(:combine(labels, _)) and labels.size == 4)
+  expect actions.any(action => action is :revise(:split(_, names)) and names.size == 4)
+  expect actions.any(action => action is :retag(_, :choose(_, replaces, _)) and replaces.size > 0)
+
+  models = runs.map(run => Model(run.accepted))
+  namings = models.flat_map(model => model.labels.values())
+  expect namings.any(naming => naming.births.any(birth => birth.1 != naming.births[0].1))
+  expect models.any(model => model.has_rival_plans())
+  tags = models.flat_map(model => files.flat_map(file => model.tags(file)))
+  expect tags.any(tag => tag.choices.size > 1)
 }

@@ -2,18 +2,19 @@
 // none of the library's code.
 import unicode { name_key }
 import ./change { Change, ChangeId, Clause, LabelId }
+import ./vocabulary { Reference }
 
 // A label is known by its pedigree: a text that spells out how it came about.
 pub type Model {
   changes: List<Change>,
-  pub readonly pedigrees: Map<LabelId, Text> = Map(),
+  pedigrees: Map<LabelId, Text> = Map(),
   descents: List<(Text, Text)> = [],
   pub readonly labels: Map<Text, Naming> = Map(),
   pub readonly searches: Map<Text, (Text, List<Clause<LabelId>>)> = Map(),  // By name_key.
 }
 
 // The id and the spelling that each office made a label with, and its renames. The last one wins.
-pub type Naming { births: List<(LabelId, Text)> = [], renames: List<Text> = [] }
+pub data Naming { births: List<(LabelId, Text)> = [], renames: List<Text> = [] }
 
 pub fn Naming.id(self) -> LabelId { @births.sorted()[0].0 }
 
@@ -53,6 +54,32 @@ fn Model.add(edit self, id: LabelId, name: Str, parent_ids: [LabelId], siblings:
 pub fn Model.pedigree(self, id: LabelId) -> Text { @pedigrees[id] }
 
 pub fn Model.is_current(self, label: Text) -> Bool { @descents.all(descent => descent.0 != label) }
+
+pub fn Model.ever_called(self, reference: Reference) -> List<Text> {
+  @labels.keys().filter(label => match reference {
+    :name(name) => @labels[label].all_names().any(had => name_key(had) == name_key(name))
+    :id(id) => @pedigrees.get(id) == label
+  })
+}
+
+pub fn Model.now_called(self, name: Str) -> List<Text> {
+  @labels.keys()
+    .filter(label => @is_current(label) and name_key(@labels[label].name()) == name_key(name))
+}
+
+// Whether one label has been both combined and divided, by offices that were out of touch.
+pub fn Model.has_rival_plans(self) -> Bool {
+  divided = @changes.filter_map(change => if change.action is :revise(:split(id, _)) {
+    @pedigree(id)
+  } else {
+    none
+  })
+
+  @changes.any(
+    change => change.action is :revise(:combine(ids, _))
+      and ids.any(id => divided.has(@pedigree(id)))
+  )
+}
 
 pub fn Model.outcomes(self, label: Text) -> List<Text> {
   children = @descents.filter(descent => descent.0 == label)

@@ -87,18 +87,6 @@ fn Model.choose(self, file: Str, tagged: Reference, chosen: Reference) -> Action
 
 fn Model.id(self, label: Text) -> LabelId { @labels[label].id() }
 
-fn Model.ever_called(self, reference: Reference) -> List<Text> {
-  @labels.keys().filter(label => match reference {
-    :name(name) => @labels[label].all_names().any(had => name_key(had) == name_key(name))
-    :id(id) => @pedigrees.get(id) == label
-  })
-}
-
-fn Model.now_called(self, name: Str) -> List<Text> {
-  @labels.keys()
-    .filter(label => @is_current(label) and name_key(@labels[label].name()) == name_key(name))
-}
-
 // The one label that a reference means, or the several with an old name that ended up together.
 fn Model.clear_meanings(self, reference: Reference) -> List<Text> {
   holders = if reference is :name(name) { @now_called(name) } else { [] }

@@ -1,0 +1,85 @@
+// What a node should find and print, going by the model alone.
+import shlex { quote }
+import unicode { name_key }
+import ./change { Clause, LabelId }
+import ./model { Model }
+import ./random_requests { files }
+import ./search { Results }
+
+pub fn results(model: Model, clauses: [Clause<LabelId>]) -> Results {
+  var found = Results {}
+  for file in files {
+    answers = clauses.map(clause => model.answers(file, clause))
+    if answers.all(possible => not possible.has(false)) {
+      found.matches.push(file)
+    } else if answers.all(possible => possible.has(true)) {
+      found.pending.push(file)
+    }
+  }
+
+  found
+}
+
+pub fn printout(model: Model) -> List<Text> {
+  labels = model.in_order(model.labels.keys()).sorted_by(label => not model.is_current(label))
+  labels.flat_map(label => model.label_lines(label))
+    + model.searches.keys().sorted().flat_map(key => model.search_lines(key))
+    + Set.of(files.flat_map(file => model.review_lines(file))).keys().sorted()
+}
+
+fn Model.label_lines(self, label: Text) -> List<Text> {
+  naming = @labels[label]
+  former = Set.of(naming.all_names())
+    .keys()
+    .sorted()
+    .filter(name => name_key(name) != name_key(naming.name()))
+    .map(name => quote(name))
+  history = if former.is_empty() { "" } else { ", formerly {former.join(", ")}" }
+  heading = "{quote(naming.name())} ({naming.id()}{history})"
+  if not @is_current(label) {
+    return ["{heading}: retired, now {@titles(@outcomes(label))}"]
+  }
+
+  listed = files.filter(file => @tags(file).any(tag => tag.options == Set.of([label])))
+  ["{heading}: {listed.size.with_noun("file", "files")}"] + listed.map(file => "  {file}")
+}
+
+fn Model.search_lines(self, key: Text) -> List<Text> {
+  (name, clauses) = @searches[key]
+  var heading = quote(name)
+  for at, clause in clauses {
+    word = if at == 0 { "=" } else if clause.is_excluded { "without" } else { "with" }
+    heading += " {word} {@titles(clause.labels.flat_map(id => @outcomes(@pedigree(id))))}"
+  }
+
+  Results { matches, pending } = results(self, clauses)
+  ["{heading}: {matches.size.with_noun("file", "files")}"]
+    + matches.map(file => "  {file}")
+    + pending.map(file => "  {file} (depends on review)")
+}
+
+fn Model.review_lines(self, file: Text) -> List<Text> {
+  @tags(file)
+    .filter(tag => tag.options.size > 1)
+    .map(tag => "{file}, tagged {@title(tag.label)}: choose {@titles(tag.options.keys())}")
+}
+
+fn Model.titles(self, labels: [Text]) -> Text {
+  @in_order(labels).map(label => @title(label)).join(" or ")
+}
+
+// A current label can be confused with another current one, and a retired label with any other.
+fn Model.title(self, label: Text) -> Text {
+  naming = @labels[label]
+  namesakes = if @is_current(label) {
+    @now_called(naming.name())
+  } else {
+    @ever_called(:name(naming.name()))
+  }
+
+  if namesakes == [label] { quote(naming.name()) } else { "{quote(naming.name())} ({naming.id()})" }
+}
+
+fn Model.in_order(self, labels: [Text]) -> List<Text> {
+  Set.of(labels).keys().sorted_by(label => (name_key(@labels[label].name()), @labels[label].id()))
+}
