@@ -44,12 +44,56 @@ pub fn Catalog.new() -> Catalog { Catalog { files: Map() } }
 
 pub fn Catalog.tags(self, file: Str) -> List<Tag> { @files.get(file) else [] }
 
+// All that the change with this id does to its file's tags.
+pub spec fn is_retagged(
+  before: [Tag],
+  after: [Tag],
+  vocabulary: Vocabulary,
+  id: ChangeId,
+  tagging: Tagging,
+) -> Bool {
+  match tagging {
+    :tag(label) => after.last() is some(added)
+      and after == before + [added]
+      and added.id == id
+      and vocabulary.label_of(label) == added.label
+      and added.choices.size == 0
+    :untag(removed) => after == before.filter(tag => not removed.has(tag.id))
+    :choose(settled, replaces, label) => after.size == before.size and every at, tag in before {
+      if settled.has(tag.id) {
+        vocabulary.label_of(label) is some(chosen)
+          and tag.gains(Choice { id, label: chosen }, replaces, after[at])
+      } else {
+        after[at] == tag
+      }
+    }
+  }
+}
+
+spec fn Tag.gains(self, made: Choice, replaces: [ChangeId], after: Tag) -> Bool {
+  after.id == @id
+    and after.label == @label
+    and after.choices == @choices.filter(choice => not replaces.has(choice.id)) + [made]
+}
+
 pub fn Catalog.apply(edit self, vocabulary: Vocabulary, id: ChangeId, file: Str, tagging: Tagging) {
+  claim is_retagged((old self).tags(file), @tags(file), vocabulary, id, tagging)
+  claim every other: Text { other == file or @tags(other) == (old self).tags(other) }
+
   edit tags = @files.get_or_insert(file, [])
   match tagging {
     :tag(label) => tags.push(Tag { id, label: vocabulary.label(label) })
     :untag(removed) => tags.retain(tag => not removed.has(tag.id))
-    :choose(settled, replaces, label) => for edit tag in tags {
+    :choose(settled, replaces, label) => for at, edit tag in tags {
+      invariant every other, had in (old self).tags(file) {
+        if other < at and settled.has(had.id) {
+          vocabulary.label_of(label) is some(chosen)
+            and had.gains(Choice { id, label: chosen }, replaces, tags[other])
+        } else {
+          tags[other] == had
+        }
+      }
+
       if not settled.has(tag.id) { continue }
       tag.choices.retain(choice => not replaces.has(choice.id))
       tag.choices.push(Choice { id, label: vocabulary.label(label) })

@@ -34,6 +34,8 @@ pub fn Vocabulary.new() -> Vocabulary {
   Vocabulary { lineage: Lineage(), entries: [], by_id: Map(), by_name: Map(), by_plan: Map() }
 }
 
+pub spec fn Vocabulary.label_of(self, id: LabelId) -> Label? { @by_id.get(id) }
+
 pub fn Vocabulary.label(self, id: LabelId) -> Label {
   @by_id.get(id) else panic("a change is only applied after those that made its labels")
 }
