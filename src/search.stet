@@ -1,7 +1,7 @@
 // Searches, translated through the lineage in the same way as tags.
-import ./catalog { Catalog }
+import ./catalog { Catalog, Tag }
 import ./change { Clause, LabelId }
-import ./lineage { Label }
+import ./lineage { Label, Lineage }
 import ./vocabulary { Vocabulary }
 
 // A clause in today's labels.
@@ -12,18 +12,95 @@ pub data Results { matches: List<Text> = [], pending: List<Text> = [] }
 
 pub type Verdict = yes | no | maybe
 
+// Whether one of the clause's labels has become this current one.
+spec fn is_sought(vocabulary: Vocabulary, clause: Clause<LabelId>, heir: Label) -> Bool {
+  any id in clause.labels {
+    vocabulary.label_of(id) is some(label) and vocabulary.lineage.has_heir(label, heir)
+  }
+}
+
+spec fn is_translation(
+  vocabulary: Vocabulary,
+  clauses: [Clause<LabelId>],
+  conditions: [Condition],
+) -> Bool {
+  conditions.size == clauses.size and every at, clause in clauses {
+    conditions[at].is_excluded == clause.is_excluded and every heir: Label {
+      conditions[at].labels.has(heir) == is_sought(vocabulary, clause, heir)
+    }
+  }
+}
+
 // Replaces each label with its heirs, so a search for a divided label covers all of its parts.
 pub fn translate(vocabulary: Vocabulary, clauses: [Clause<LabelId>]) -> List<Condition> {
+  claim is_translation(vocabulary, clauses, result)
+
   clauses.map(clause => Condition {
     labels: vocabulary.lineage.heirs(clause.labels.map(id => vocabulary.label(id))),
     is_excluded: clause.is_excluded,
   })
 }
 
+// Whether the file has one of the condition's labels however its tags are settled.
+spec fn Condition.is_surely_found(self, lineage: Lineage, tags: [Tag]) -> Bool {
+  any tag in tags {
+    every heir: Label {
+      if tag.could_mean(lineage, heir) { @labels.has(heir) }
+    }
+  }
+}
+
+spec fn Condition.is_surely_absent(self, lineage: Lineage, tags: [Tag]) -> Bool {
+  every tag in tags {
+    every heir: Label {
+      if tag.could_mean(lineage, heir) { not @labels.has(heir) }
+    }
+  }
+}
+
+spec fn must_match(conditions: [Condition], lineage: Lineage, tags: [Tag]) -> Bool {
+  every condition in conditions {
+    if condition.is_excluded {
+      condition.is_surely_absent(lineage, tags)
+    } else {
+      condition.is_surely_found(lineage, tags)
+    }
+  }
+}
+
+spec fn cannot_match(conditions: [Condition], lineage: Lineage, tags: [Tag]) -> Bool {
+  any condition in conditions {
+    if condition.is_excluded {
+      condition.is_surely_found(lineage, tags)
+    } else {
+      condition.is_surely_absent(lineage, tags)
+    }
+  }
+}
+
+spec fn due_verdict(conditions: [Condition], lineage: Lineage, tags: [Tag]) -> Verdict {
+  if cannot_match(conditions, lineage, tags) { return :no }
+  if must_match(conditions, lineage, tags) { :yes } else { :maybe }
+}
+
 pub fn run(vocabulary: Vocabulary, catalog: Catalog, conditions: [Condition]) -> Results {
+  // Every file is judged, and is listed once or not at all.
+  claim every file: Text {
+    due = due_verdict(conditions, vocabulary.lineage, catalog.tags(file))
+    result.matches.count_of(file) == Int(catalog.files.has(file) and due == :yes)
+      and result.pending.count_of(file) == Int(catalog.files.has(file) and due == :maybe)
+  }
+
   var results = Results {}
   for file, tags in catalog.files {
-    match verdict(conditions, tags.map(tag => tag.options(vocabulary.lineage))) {
+    invariant every name: Text {
+      is_done = catalog.files.has(name) and not _rest.has(name)
+      due = due_verdict(conditions, vocabulary.lineage, catalog.tags(name))
+      results.matches.count_of(name) == Int(is_done and due == :yes)
+        and results.pending.count_of(name) == Int(is_done and due == :maybe)
+    }
+
+    match judge_file(conditions, vocabulary.lineage, tags) {
       :yes => results.matches.push(file)
       :maybe => results.pending.push(file)
       :no => {}
@@ -33,6 +110,25 @@ pub fn run(vocabulary: Vocabulary, catalog: Catalog, conditions: [Condition]) ->
   results.matches.sort()
   results.pending.sort()
   results
+}
+
+fn judge_file(conditions: [Condition], lineage: Lineage, tags: [Tag]) -> Verdict {
+  claim result == due_verdict(conditions, lineage, tags)
+
+  options = tags.map(tag => tag.options(lineage))
+  prove every at, tag in tags {
+    every heir: Label { options[at].has(heir) == tag.could_mean(lineage, heir) }
+  }
+
+  prove every condition in conditions {
+    condition.is_surely_found(lineage, tags) == options.any(each => condition.labels.has_all(each))
+  }
+
+  prove every condition in conditions {
+    condition.is_surely_absent(lineage, tags) != options.any(each => condition.labels.has_any(each))
+  }
+
+  verdict(conditions, options)
 }
 
 // Judges one file, given the labels that each of its tags could mean.
@@ -65,4 +161,51 @@ pub proof fn verdicts_never_guess(conditions: [Condition], tags: [Set<Label>], c
   require chosen.size == tags.size, every at in 0..tags.size { tags[at].has(chosen[at]) }
   claim if verdict(conditions, tags) == :yes { is_match(conditions, chosen) }
   claim if verdict(conditions, tags) == :no { not is_match(conditions, chosen) }
+}
+
+// Whether these are choices that people could make, one for each tag.
+spec fn can_settle(lineage: Lineage, tags: [Tag], chosen: [Label]) -> Bool {
+  chosen.size == tags.size and every at, tag in tags { tag.could_mean(lineage, chosen[at]) }
+}
+
+// The same, from a search as it was saved to the lists of files that it finds.
+pub proof fn searches_never_guess(
+  vocabulary: Vocabulary,
+  catalog: Catalog,
+  clauses: [Clause<LabelId>],
+  file: Text,
+  chosen: [Label],
+) {
+  require catalog.files.has(file), can_settle(vocabulary.lineage, catalog.tags(file), chosen)
+
+  claim if translate(vocabulary, clauses) returns conditions
+      and run(vocabulary, catalog, conditions) returns found
+      and not found.pending.has(file) {
+    found.matches.has(file) == every clause in clauses {
+      clause.is_excluded != any label in chosen { is_sought(vocabulary, clause, label) }
+    }
+  }
+}
+
+// A file only depends on review if it has a tag whose options fall on both sides of a clause.
+pub proof fn only_relevant_reviews_count(
+  vocabulary: Vocabulary,
+  catalog: Catalog,
+  clauses: [Clause<LabelId>],
+  file: Text,
+) {
+  claim if translate(vocabulary, clauses) returns conditions
+      and run(vocabulary, catalog, conditions) returns found
+      and found.pending.has(file) {
+    any clause in clauses {
+      any tag in catalog.tags(file) {
+        any inside: Label, outside: Label {
+          tag.could_mean(vocabulary.lineage, inside)
+            and is_sought(vocabulary, clause, inside)
+            and tag.could_mean(vocabulary.lineage, outside)
+            and not is_sought(vocabulary, clause, outside)
+        }
+      }
+    }
+  }
 }
