@@ -17,6 +17,10 @@ pub spec fn Tag.could_mean(self, lineage: Lineage, heir: Label) -> Bool {
   any choice in @choices { lineage.has_heir(choice.label, heir) }
 }
 
+pub spec fn Tag.is_within(self, lineage: Lineage) -> Bool {
+  @label < lineage.count() and every choice in @choices { choice.label < lineage.count() }
+}
+
 pub spec fn Tag.can_only_mean(self, lineage: Lineage, label: Label) -> Bool {
   @could_mean(lineage, label)
     and every other: Label { other == label or not @could_mean(lineage, other) }

@@ -1,8 +1,9 @@
 // One node's copy of the asset library. It's built from changes alone, so a replay restores it.
 import unicode
-import ./catalog { Catalog, is_retagged }
-import ./change { Change, Clause, LabelId, Stamp }
-import ./vocabulary { Vocabulary }
+import ./catalog { Catalog, Tag, is_retagged }
+import ./change { Change, Clause, LabelId, Revision, Stamp }
+import ./lineage { Label }
+import ./vocabulary { Vocabulary, split_replaces_current }
 
 pub data SavedSearch { name: Text, clauses: List<Clause<LabelId>>, stamp: Stamp }
 
@@ -28,6 +29,12 @@ pub fn Library.apply(edit self, change: Change) {
   claim if change.action is :revise(:rename(_, _) | :create(_)) {
     @vocabulary.lineage.keeps_heirs_of(old @vocabulary.lineage)
   }
+
+  claim if change.action is :revise(revision) {
+    @vocabulary.is_revised(old @vocabulary, change.stamp, revision)
+  }
+
+  claim @vocabulary.keeps_ids_of(old @vocabulary, change.stamp.id)
 
   // Tags and searches leave the vocabulary alone.
   claim change.action is :revise(_) or identical(@vocabulary, old @vocabulary)
@@ -84,4 +91,71 @@ pub fn Library.apply(edit self, change: Change) {
       @searches[key] = SavedSearch { name, clauses, stamp }
     }
   }
+}
+
+// A split assigns no tag that could have meant the divided label, whatever else it could mean.
+pub proof fn splits_never_guess(
+  before: Vocabulary,
+  after: Vocabulary,
+  stamp: Stamp,
+  id: LabelId,
+  names: List<Text>,
+  tag: Tag,
+) {
+  require after.is_revised(before, stamp, :split(id, names)), names.size >= 2
+  require before.label_of(id) is some(divided) and tag.could_mean(before.lineage, divided)
+  claim every label: Label { not tag.can_only_mean(after.lineage, label) }
+
+  if before.label_of(id) is some(divided) {
+    split_replaces_current(before, after, stamp, id, names, divided)
+  }
+
+  prove tag.could_mean(after.lineage, before.lineage.count())
+  prove tag.could_mean(after.lineage, before.lineage.count() + 1)
+}
+
+// A rival plan takes no tag away from the plan that came first. The tag goes to review.
+pub proof fn rivals_never_guess(
+  before: Vocabulary,
+  after: Vocabulary,
+  stamp: Stamp,
+  revision: Revision,
+  parents: [Label],
+  names: [Text],
+  tag: Tag,
+) {
+  require after.is_revised(before, stamp, revision), names.size > 0
+  require match revision {
+    :combine(ids, name) => parents == before.labels_of(ids) and names == [name]
+    :split(id, parts) => parents == before.labels_of([id]) and names == parts
+    else => false
+  }
+
+  require not before.has_carried_out(parents, names)
+  require parents.has(tag.label),
+    tag.choices.size == 0,
+    not before.lineage.has_heir(tag.label, tag.label)
+  claim every option: Label {
+    if tag.could_mean(before.lineage, option) and not parents.has(option) {
+      tag.could_mean(after.lineage, option) and not tag.can_only_mean(after.lineage, option)
+    }
+  }
+
+  prove after.lineage.has_replaced(parents, before.lineage)
+  prove tag.could_mean(after.lineage, before.lineage.count())
+}
+
+// A combination takes over every tag that was assigned to one of its labels.
+pub proof fn combinations_keep_files(
+  before: Vocabulary,
+  after: Vocabulary,
+  stamp: Stamp,
+  ids: List<LabelId>,
+  name: Text,
+  tag: Tag,
+) {
+  require after.is_revised(before, stamp, :combine(ids, name)), tag.is_within(before.lineage)
+  require any label in before.labels_of(ids) { tag.can_only_mean(before.lineage, label) }
+  claim after.label_of(LabelId { change: stamp.id }) is some(combined)
+    and tag.can_only_mean(after.lineage, combined)
 }

@@ -39,6 +39,26 @@ pub spec fn Lineage.keeps_heirs_of(self, earlier: Lineage) -> Bool {
   }
 }
 
+// Whether the labels that were added since have taken the parents' place: whatever led to a parent
+// now leads to all of them, and keeps its other heirs. Nothing else has changed.
+pub spec fn Lineage.has_replaced(self, parents: [Label], earlier: Lineage) -> Bool {
+  first = earlier.successors.size
+  every label: Label, heir: Label {
+    @has_heir(label, heir)
+      == if label >= first {
+        heir == label and label < @successors.size
+      } else if heir >= first {
+        heir < @successors.size and any parent in parents { earlier.leads_to(label, parent) }
+      } else {
+        earlier.has_heir(label, heir) and not parents.has(heir)
+      }
+  }
+}
+
+pub spec fn Lineage.is_parent(self, parent: Label, child: Label) -> Bool {
+  parent < @successors.size and @successors[parent].has(child)
+}
+
 pub fn Lineage.new() -> Lineage { Lineage { successors: [] } }
 
 pub fn Lineage.count(self) -> Size { @successors.size }
@@ -62,6 +82,17 @@ pub fn Lineage.add(edit self, parents: [Label]) -> Label {
     if label < result {
       @has_heir(label, result) == any parent in parents { (old self).leads_to(label, parent) }
     }
+  }
+
+  claim every label: Label, later: Label {
+    if label < result and later < result {
+      @leads_to(label, later) == (old self).leads_to(label, later)
+    }
+  }
+
+  claim every parent: Label, child: Label {
+    @is_parent(parent, child)
+      == if child == result { parents.has(parent) } else { (old self).is_parent(parent, child) }
   }
 
   spec before = @successors
@@ -92,6 +123,46 @@ pub fn Lineage.add(edit self, parents: [Label]) -> Label {
   }
 
   added
+}
+
+// Adds several labels that each succeed all of the parents.
+pub fn Lineage.add_several(edit self, parents: [Label], count: Size) {
+  require count > 0
+  claim @count() == old @count() + count and @has_replaced(parents, old self)
+  claim every parent: Label, child: Label {
+    @is_parent(parent, child)
+      == if old @count() <= child < @count() {
+        parents.has(parent)
+      } else {
+        (old self).is_parent(parent, child)
+      }
+  }
+
+  spec first = @count()
+  for added in 0..count {
+    invariant @count() == first + added
+    invariant if added == 0 { identical(self, old self) } else { @has_replaced(parents, old self) }
+    invariant if added > 0 {
+      every parent in parents { parent < first }
+    }
+
+    invariant every label: Label, later: Label {
+      if label < first and later < first {
+        @leads_to(label, later) == (old self).leads_to(label, later)
+      }
+    }
+
+    invariant every parent: Label, child: Label {
+      @is_parent(parent, child)
+        == if first <= child < @count() {
+          parents.has(parent)
+        } else {
+          (old self).is_parent(parent, child)
+        }
+    }
+
+    _ = @add(parents)
+  }
 }
 
 // Translates labels through the history, to every current label that one of them has become.
@@ -142,4 +213,22 @@ pub fn Lineage.heirs(self, labels: [Label]) -> Set<Label> {
   heirs = reached.filter(label => @is_current(label))
   prove if labels.size > 0 { heirs.has(first_heir(@successors, labels[0])) }
   heirs
+}
+
+// Whether all of the labels have become just what the other one has.
+pub fn Lineage.ended_up_with(self, labels: [Label], other: Label) -> Bool {
+  claim result == every label in labels {
+    every heir: Label { @has_heir(label, heir) == @has_heir(other, heir) }
+  }
+
+  heirs = @heirs([other])
+  for at, label in labels {
+    invariant every done in labels[..at] {
+      every heir: Label { @has_heir(done, heir) == @has_heir(other, heir) }
+    }
+
+    if @heirs([label]) != heirs { return false }
+  }
+
+  true
 }

@@ -1,10 +1,11 @@
 // One node's labels: their ids, the names that they've had, and their lineage.
+part revisions, proofs/vocabulary
+
 import shlex
 import unicode
 import ./change { ChangeId, LabelId, Revision, Stamp }
+import ./directory { Directory }
 import ./lineage { Label, Lineage }
-
-type Entry { id: LabelId, name: Text, renamed_at: Stamp? = none, all_names: Set<Text> = Set() }
 
 // A combination or a split, whoever made it. Offices that carry out the same plan while they're out
 // of touch get the same labels, and not rival copies that would send every file to review.
@@ -12,11 +13,18 @@ data Plan { parents: List<Label>, name_keys: List<Text> }
 
 pub type Vocabulary {
   pub readonly lineage: Lineage,
-  entries: List<Entry>,
-  by_id: Map<LabelId, Label>,
-  by_name: Map<Text, List<Label>>,  // Every label that has ever had a name, under its name_key.
+  directory: Directory,
   by_plan: Map<Plan, Map<Text, Label>>,  // The labels that each plan made, by name_key.
 }
+  claim @directory.entries.size == @lineage.count()
+  // A plan leads only to labels that were made from just its parents, under those names.
+  claim every plan, made in @by_plan {
+    every key, label in made {
+      @directory.answers_to(label, key) and every parent: Label {
+        @lineage.is_parent(parent, label) == plan.parents.has(parent)
+      }
+    }
+  }
 
 // How a person points at a label.
 pub type Reference = name(Text) | id(LabelId)
@@ -31,34 +39,77 @@ pub Reference is Shown {
 }
 
 pub fn Vocabulary.new() -> Vocabulary {
-  Vocabulary { lineage: Lineage(), entries: [], by_id: Map(), by_name: Map(), by_plan: Map() }
+  Vocabulary { lineage: Lineage(), directory: Directory(), by_plan: Map() }
 }
 
-pub spec fn Vocabulary.label_of(self, id: LabelId) -> Label? { @by_id.get(id) }
+pub spec fn Vocabulary.label_of(self, id: LabelId) -> Label? { @directory.by_id.get(id) }
 
 pub fn Vocabulary.label(self, id: LabelId) -> Label {
-  @by_id.get(id) else panic("a change is only applied after those that made its labels")
+  @directory.by_id.get(id) else panic("a change is only applied after those that made its labels")
 }
 
-pub fn Vocabulary.id(self, label: Label) -> LabelId { @entries[label].id }
+pub spec fn Vocabulary.labels_of(self, ids: [LabelId]) -> [Label] {
+  ids.filter_map(id => @label_of(id))
+}
 
-pub fn Vocabulary.name(self, label: Label) -> Str { @entries[label].name }
+fn Vocabulary.labels(self, ids: [LabelId]) -> List<Label> {
+  claim result == @labels_of(ids) and result.size == ids.size
 
-pub fn Vocabulary.former_names(self, label: Label) -> List<Text> {
-  current = unicode.name_key(@name(label))
-  @entries[label].all_names.keys().filter(name => unicode.name_key(name) != current).sorted()
+  ids.map(id => @label(id))
+}
+
+pub fn Vocabulary.id(self, label: Label) -> LabelId { @directory.entries[label].id }
+
+pub fn Vocabulary.name(self, label: Label) -> Str { @directory.entries[label].name }
+
+pub fn Vocabulary.former_names(self, label: Label) -> List<Text> { @directory.former_names(label) }
+
+// Whether the label has this id, or has ever had this name.
+pub spec fn Vocabulary.answers_to(self, label: Label, reference: Reference) -> Bool {
+  match reference {
+    :name(name) => @directory.answers_to(label, unicode.name_key(name))
+    :id(id) => @label_of(id) == label
+  }
+}
+
+// Whether the label is current, and has this name today.
+pub spec fn Vocabulary.holds(self, label: Label, name: Str) -> Bool {
+  @lineage.has_heir(label, label)
+    and unicode.name_key(@directory.entries[label].name) == unicode.name_key(name)
+}
+
+pub spec fn Vocabulary.is_candidate(self, label: Label, reference: Reference) -> Bool {
+  if reference is :name(name) and any holder: Label { @holds(holder, name) } {
+    @holds(label, name)
+  } else {
+    @answers_to(label, reference)
+  }
+}
+
+// Whether the reference points at this label, and at none that has ended up anywhere else.
+pub spec fn Vocabulary.clearly_means(self, reference: Reference, label: Label) -> Bool {
+  @is_candidate(label, reference) and every other: Label, heir: Label {
+    if @is_candidate(other, reference) {
+      @lineage.has_heir(other, heir) == @lineage.has_heir(label, heir)
+    }
+  }
 }
 
 // Every label that a reference could mean, including retired ones and those that once had the name.
 pub fn Vocabulary.all_meanings(self, reference: Reference) -> List<Label> {
+  claim every label: Label { result.has(label) == @answers_to(label, reference) }
+  claim every label: Label { result.count_of(label) <= 1 }
+
   match reference {
-    :name(name) => @by_name.get(unicode.name_key(name)) else []
-    :id(id) => if @by_id.get(id) is some(label) { [label] } else { [] }
+    :name(name) => @directory.ever_called(name)
+    :id(id) => if @directory.by_id.get(id) is some(label) { [label] } else { [] }
   }
 }
 
 // The current labels that have this name. Offices that were out of touch may have made several.
 pub fn Vocabulary.holders(self, name: Str) -> List<Label> {
+  claim every label: Label { result.has(label) == @holds(label, name) }
+
   key = unicode.name_key(name)
   @all_meanings(:name(name))
     .filter(label => @lineage.is_current(label) and unicode.name_key(@name(label)) == key)
@@ -66,112 +117,41 @@ pub fn Vocabulary.holders(self, name: Str) -> List<Label> {
 
 // The labels that a reference points at today. A name's holders hide those that once had it.
 pub fn Vocabulary.candidates(self, reference: Reference) -> List<Label> {
+  claim every label: Label { result.has(label) == @is_candidate(label, reference) }
+
   holders = if reference is :name(name) { @holders(name) } else { [] }
   if holders.is_empty() { @all_meanings(reference) } else { holders }
 }
 
 // What a reference means today. It's ambiguous if this returns several labels.
 pub fn Vocabulary.meanings(self, reference: Reference) -> List<Label> {
+  claim (result.size == 1) == any label: Label { @clearly_means(reference, label) }
+  claim if result is [label] { @clearly_means(reference, label) }
+  claim if result.size != 1 {
+    every label: Label { result.has(label) == @is_candidate(label, reference) }
+  }
+
+  // Of labels that have ended up together, it's the current one, if there is one.
+  claim every label: Label {
+    if @clearly_means(reference, label) and @lineage.has_heir(label, label) { result == [label] }
+  }
+
   labels = @candidates(reference)
+  prove if labels is [only] { @clearly_means(reference, only) }
   if labels.size == 1 { return labels }
 
   // An old name that several labels have had is still clear if they've all ended up together.
   best = labels.max_by(label => (@lineage.is_current(label), @id(label))) else return []
-  heirs = @lineage.heirs([best])
-  if labels.all(label => @lineage.heirs([label]) == heirs) { [best] } else { labels }
-}
-
-pub fn Vocabulary.apply(edit self, stamp: Stamp, revision: Revision) {
-  // An id goes on meaning the same label, whatever happens to its name.
-  claim every id: LabelId {
-    id.change == stamp.id or @by_id.get(id) == (old @by_id).get(id)
+  is_clear = @lineage.ended_up_with(labels, best)
+  prove @is_candidate(best, reference)
+  prove is_clear == @clearly_means(reference, best)
+  prove every label: Label {
+    if @clearly_means(reference, label) { is_clear }
   }
 
-  // Neither a rename nor a new label, even with a reused name, changes what a label has become.
-  claim if revision is :rename(_, _) | :create(_) { @lineage.keeps_heirs_of(old @lineage) }
-
-  match revision {
-    :create(name) => @create(stamp.id, name)
-    :rename(id, name) => @rename(stamp, @label(id), name)
-    :combine(ids, name) => @reorganize(stamp.id, ids.map(id => @label(id)), [name])
-    :split(id, names) => @reorganize(stamp.id, [@label(id)], names)
-  }
-}
-
-fn Vocabulary.create(edit self, change: ChangeId, name: Str) { @add(LabelId { change }, [], name) }
-
-fn Vocabulary.rename(edit self, stamp: Stamp, label: Label, name: Str) {
-  // A name that loses is recorded too, since an office has been using it.
-  @record_name(label, name)
-  edit entry = @entries[label]
-  if entry.renamed_at is some(latest) and latest > stamp { return }
-  entry.name = name
-  entry.renamed_at = stamp
-}
-
-// Replaces the parents with a label for each name: one for a combination, and several for a split.
-fn Vocabulary.reorganize(edit self, change: ChangeId, parents: [Label], names: [Text]) {
-  // Parents that were current each become all of the new labels, and nothing else.
-  claim if parents.all(parent => (old @lineage).has_heir(parent, parent)) and names.size > 0 {
-    every parent in parents {
-      every heir: Label {
-        @lineage.has_heir(parent, heir) == (0 <= heir - old @lineage.count() < names.size)
-      }
-    }
+  prove every label in labels {
+    if @lineage.has_heir(label, label) { @lineage.has_heir(best, best) }
   }
 
-  plan = Plan {
-    parents: parents.sorted(),
-    name_keys: names.map(name => unicode.name_key(name)).sorted(),
-  }
-
-  is_rival = not parents.any(parent => @lineage.is_current(parent))
-  spec first = @lineage.count()
-  for at, name in names {
-    invariant every id: LabelId {
-      id.change == change or @by_id.get(id) == (old @by_id).get(id)
-    }
-
-    invariant is_rival or @lineage.count() == first + at
-    invariant if parents.all(parent => (old @lineage).has_heir(parent, parent)) {
-      every parent in parents {
-        every heir: Label {
-          @lineage.has_heir(parent, heir)
-            == if at == 0 { heir == parent } else { first <= heir < first + at }
-        }
-      }
-    }
-
-    id = LabelId { change, part: if names.size == 1 { 0 } else { at + 1 } }
-    key = unicode.name_key(name)
-    edit made = @by_plan.get_or_insert(plan, Map())
-    if is_rival and made.get(key) is some(label) {
-      @add_alias(id, label, name)
-    } else {
-      made[key] = @lineage.count()
-      @add(id, parents, name)
-    }
-  }
-}
-
-// Every node shows a label's lowest id, and that change's spelling, whichever it heard of first.
-fn Vocabulary.add_alias(edit self, id: LabelId, label: Label, name: Str) {
-  @by_id[id] = label
-  @record_name(label, name)
-  edit entry = @entries[label]
-  if entry.id < id { return }
-  entry.id = id
-  if entry.renamed_at is none { entry.name = name }
-}
-
-fn Vocabulary.add(edit self, id: LabelId, parents: [Label], name: Str) {
-  label = @lineage.add(parents)
-  @entries.push(Entry { id, name })
-  @by_id[id] = label
-  @record_name(label, name)
-}
-
-fn Vocabulary.record_name(edit self, label: Label, name: Str) {
-  @entries[label].all_names.add(name)
-  @by_name.get_or_insert(unicode.name_key(name), []).push_unique(label)
+  if is_clear { [best] } else { labels }
 }
