@@ -26,6 +26,10 @@ pub spec fn Tag.can_only_mean(self, lineage: Lineage, label: Label) -> Bool {
     and every other: Label { other == label or not @could_mean(lineage, other) }
 }
 
+pub spec fn Tag.is_in_review(self, lineage: Lineage) -> Bool {
+  not any label: Label { @can_only_mean(lineage, label) }
+}
+
 pub fn Tag.options(self, lineage: Lineage) -> Set<Label> {
   claim every heir: Label { result.has(heir) == @could_mean(lineage, heir) }
 
@@ -172,9 +176,8 @@ fn add_file(edit lists: [List<Text>], labels: Set<Label>, file: Text) {
 
 // The file's tags that need a person's choice.
 pub fn Catalog.tags_in_review(self, lineage: Lineage, file: Str) -> List<Tag> {
-  claim every tag in @tags(file) {
-    result.has(tag) == not any label: Label { tag.can_only_mean(lineage, label) }
-  }
+  claim every tag in @tags(file) { result.has(tag) == tag.is_in_review(lineage) }
+  claim every tag in result { @tags(file).has(tag) }
 
   @tags(file).filter(tag => tag.assignment(lineage) is none)
 }

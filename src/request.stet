@@ -1,7 +1,10 @@
 // What a person asks of their node. Names become ids here, by what that node knows at the time.
+part request_rules
+
 import shlex
 import unicode
-import ./change { Action, Clause, LabelId, Revision, Tagging }
+import ./catalog { Tag }
+import ./change { Action, ChangeId, Clause, LabelId, Revision, Tagging }
 import ./library { Library }
 import ./lineage { Label }
 import ./vocabulary { Reference, Vocabulary }
@@ -43,6 +46,19 @@ pub Refusal is Shown {
 
 // Works out the change that carries out a request, or fails with a Refusal.
 pub fn Request.action(self, library: Library) -> Action {
+  claim succeeds == @is_valid(library)
+  claim if succeeds { @is_carried_out_by(result, library) }
+
+  // A choice never moves a tag that's settled, or gives a tag a label that it couldn't mean.
+  claim if succeeds and result is :retag(file, :choose(settled, _, label)) {
+    lineage = library.vocabulary.lineage
+    library.vocabulary.label_of(label) is some(chosen) and every id in settled {
+      any tag in library.catalog.tags(file) {
+        tag.id == id and tag.is_in_review(lineage) and tag.could_mean(lineage, chosen)
+      }
+    }
+  }
+
   vocabulary = library.vocabulary
   match self {
     :create(name) => {
@@ -63,26 +79,62 @@ pub fn resolve_clauses(
   vocabulary: Vocabulary,
   clauses: [Clause<Reference>],
 ) -> List<Clause<LabelId>> {
+  claim succeeds == every clause in clauses { are_clear(vocabulary, clause.labels) }
+  claim if succeeds { is_resolved(vocabulary, clauses, result) }
+
   clauses.map(clause => Clause {
-    labels: clause.labels.map(label => vocabulary.id(find(vocabulary, label))),
+    labels: find_ids(vocabulary, clause.labels),
     is_excluded: clause.is_excluded,
   })
 }
 
+fn find_ids(vocabulary: Vocabulary, references: [Reference]) -> List<LabelId> {
+  claim succeeds == are_clear(vocabulary, references)
+  claim if succeeds { each_means(vocabulary, references, result) }
+
+  references.map(reference => vocabulary.id(find(vocabulary, reference)))
+}
+
 fn rename(vocabulary: Vocabulary, reference: Reference, name: Str) -> Revision {
+  claim succeeds == can_rename(vocabulary, reference, name)
+  claim if succeeds {
+    result is :rename(id, given) and given == name and means(vocabulary, reference, id)
+  }
+
   label = find_current(vocabulary, reference)
   check_name(vocabulary, name, [label])
   :rename(vocabulary.id(label), name)
 }
 
 fn combine(vocabulary: Vocabulary, references: [Reference], name: Str) -> Revision {
-  labels = references.map(reference => find_current(vocabulary, reference))
+  claim succeeds == can_combine(vocabulary, references, name)
+  claim if succeeds {
+    result is :combine(ids, given) and given == name and each_means(vocabulary, references, ids)
+  }
+
+  labels = find_all_current(vocabulary, references)
+  prove every holder: Label {
+    labels.has(holder)
+      == any reference in references { means_current(vocabulary, reference, holder) }
+  }
+
+  prove every j in 0..labels.size {
+    every i in 0..j {
+      (labels[i] == labels[j]) == mean_the_same(vocabulary, references[i], references[j])
+    }
+  }
+
   check_several(labels)
   check_name(vocabulary, name, labels)
   :combine(labels.map(label => vocabulary.id(label)), name)
 }
 
 fn split(vocabulary: Vocabulary, reference: Reference, names: [Text]) -> Revision {
+  claim succeeds == can_split(vocabulary, reference, names)
+  claim if succeeds {
+    result is :split(id, given) and given == names and means(vocabulary, reference, id)
+  }
+
   label = find_current(vocabulary, reference)
   check_several(names.map(name => unicode.name_key(name)))
   for name in names { check_name(vocabulary, name, [label]) }
@@ -90,59 +142,169 @@ fn split(vocabulary: Vocabulary, reference: Reference, names: [Text]) -> Revisio
 }
 
 fn untag(library: Library, file: Str, reference: Reference) -> Tagging {
-  label = find(library.vocabulary, reference)
-  lineage = library.vocabulary.lineage
+  claim succeeds == can_untag(library, file, reference)
+  claim if succeeds { is_removal(library, file, reference, result) }
+
+  vocabulary = library.vocabulary
+  label = find(vocabulary, reference)
 
   // A name may stand for several labels that have ended up together, and any of them will do.
-  namesakes = library.vocabulary.candidates(reference)
+  namesakes = vocabulary.candidates(reference)
   tags = library.catalog.tags(file)
-    .filter(tag => namesakes.has(tag.label) or tag.assignment(lineage) == label)
-  if tags.is_empty() { fail Refusal.not_tagged(reference) }
-  :untag(tags.map(tag => tag.id))
+  var removed = List<ChangeId>()
+  for at, tag in tags {
+    invariant every id: ChangeId {
+      removed.has(id)
+        == any done in tags[..at] { done.id == id and is_tag_for(vocabulary, done, reference) }
+    }
+
+    is_removed = namesakes.has(tag.label) or tag.assignment(vocabulary.lineage) == label
+    prove if tag.can_only_mean(vocabulary.lineage, label) {
+      vocabulary.lineage.has_heir(label, label)
+    }
+
+    prove is_removed == is_tag_for(vocabulary, tag, reference)
+    if is_removed { removed.push(tag.id) }
+  }
+
+  prove every tag in tags {
+    if is_tag_for(vocabulary, tag, reference) { removed.has(tag.id) }
+  }
+
+  if removed.is_empty() { fail Refusal.not_tagged(reference) }
+  prove removed.has(removed[0])
+  :untag(removed)
 }
 
 fn choose(library: Library, file: Str, tagged: Reference, chosen: Reference) -> Tagging {
-  vocabulary = library.vocabulary
+  claim succeeds == can_choose(library, file, tagged, chosen)
+  claim if succeeds { is_choice(library, file, tagged, chosen, result) }
 
-  // The name is looked up among the tags in review, since a current label may have taken it over.
+  vocabulary = library.vocabulary
+  open = find_open_tags(library, file, tagged)
+  label = find_current(vocabulary, chosen)
+  prove every tag: Tag {
+    has_option(vocabulary, tag, chosen) == tag.could_mean(vocabulary.lineage, label)
+  }
+
+  settled = with_option(vocabulary, open, label)
+  prove every tag: Tag {
+    settled.has(tag)
+      == (library.catalog.tags(file).has(tag) and is_settled(vocabulary, tag, tagged, chosen))
+  }
+
+  if settled.is_empty() { fail Refusal.not_an_option(chosen) }
+  prove settled.has(settled[0]) and open.has(settled[0])
+  choice = settle(settled, vocabulary.id(label))
+  prove settles(choice, settled, vocabulary.id(label))
+    and are_settled(library, file, tagged, chosen, settled)
+  choice
+}
+
+// The name is looked up among the tags in review, since a current label may have taken it over.
+fn find_open_tags(library: Library, file: Str, tagged: Reference) -> List<Tag> {
+  spec tags = library.catalog.tags(file)
+  claim succeeds == any tag in tags { is_only_open_label(library.vocabulary, tags, tag, tagged) }
+  claim if succeeds {
+    every tag: Tag {
+      result.has(tag) == (tags.has(tag) and is_open(library.vocabulary, tag, tagged))
+    }
+  }
+
+  vocabulary = library.vocabulary
   meanings = vocabulary.all_meanings(tagged)
   open =
     library.catalog.tags_in_review(vocabulary.lineage, file).filter(tag => meanings.has(tag.label))
-  if open.is_empty() { fail Refusal.not_in_review(tagged) }
-  check_unambiguous(vocabulary, tagged, Set.of(open.map(tag => tag.label)).keys())
+  prove every tag: Tag {
+    open.has(tag) == (tags.has(tag) and is_open(vocabulary, tag, tagged))
+  }
 
-  label = find_current(vocabulary, chosen)
-  settled = open.filter(tag => tag.options(vocabulary.lineage).has(label))
-  if settled.is_empty() { fail Refusal.not_an_option(chosen) }
-  replaces = settled.flat_map(tag => tag.choices.map(choice => choice.id))
-  :choose(settled.map(tag => tag.id), replaces, vocabulary.id(label))
+  if open.is_empty() { fail Refusal.not_in_review(tagged) }
+  prove open.has(open[0])
+  prove every tag in tags {
+    if is_only_open_label(vocabulary, tags, tag, tagged) {
+      every other in open { other.label == tag.label }
+    }
+  }
+
+  if open.any(tag => tag.label != open[0].label) {
+    fail ambiguity(vocabulary, tagged, Set.of(open.map(tag => tag.label)).keys())
+  }
+
+  prove is_only_open_label(vocabulary, tags, open[0], tagged)
+  open
+}
+
+fn with_option(vocabulary: Vocabulary, tags: [Tag], label: Label) -> List<Tag> {
+  claim every tag: Tag {
+    result.has(tag) == (tags.has(tag) and tag.could_mean(vocabulary.lineage, label))
+  }
+
+  tags.filter(tag => tag.options(vocabulary.lineage).has(label))
+}
+
+fn settle(tags: [Tag], label: LabelId) -> Tagging {
+  claim settles(result, tags, label)
+
+  :choose(
+    tags.map(tag => tag.id),
+    tags.flat_map(tag => tag.choices.map(choice => choice.id)),
+    label,
+  )
 }
 
 fn find(vocabulary: Vocabulary, reference: Reference) -> Label {
+  claim succeeds == is_clear(vocabulary, reference)
+  claim if succeeds { is_meaning(vocabulary, reference, result) }
+
   labels = vocabulary.meanings(reference)
-  check_unambiguous(vocabulary, reference, labels)
+  if labels.size > 1 { fail ambiguity(vocabulary, reference, labels) }
   labels.first() else fail Refusal.unknown(reference)
 }
 
 fn find_current(vocabulary: Vocabulary, reference: Reference) -> Label {
+  claim succeeds == is_current(vocabulary, reference)
+  claim if succeeds {
+    is_meaning(vocabulary, reference, result) and means_current(vocabulary, reference, result)
+  }
+
   label = find(vocabulary, reference)
   if not vocabulary.lineage.is_current(label) { fail Refusal.retired(reference) }
   label
 }
 
-fn check_unambiguous(vocabulary: Vocabulary, reference: Reference, labels: [Label]) {
-  if labels.size > 1 {
-    fail Refusal.ambiguous(reference, labels.map(label => vocabulary.id(label)).sorted())
+fn find_all_current(vocabulary: Vocabulary, references: [Reference]) -> List<Label> {
+  claim succeeds == every reference in references { is_current(vocabulary, reference) }
+  claim if succeeds {
+    result.size == references.size and every at, reference in references {
+      is_meaning(vocabulary, reference, result[at])
+        and means_current(vocabulary, reference, result[at])
+    }
   }
+
+  references.map(reference => find_current(vocabulary, reference))
+}
+
+fn ambiguity(vocabulary: Vocabulary, reference: Reference, labels: [Label]) -> Refusal {
+  :ambiguous(reference, labels.map(label => vocabulary.id(label)).sorted())
 }
 
 // A name is free unless a current label has it, other than one that this change is replacing.
 fn check_name(vocabulary: Vocabulary, name: Str, replaced: [Label]) {
+  claim succeeds == every holder: Label {
+    if vocabulary.holds(holder, name) { replaced.has(holder) }
+  }
+
   if vocabulary.holders(name).any(label => not replaced.has(label)) {
     fail Refusal.name_taken(name)
   }
 }
 
 fn check_several<T: Key + Copy>(items: [T]) {
+  claim succeeds
+    == (items.size >= 2 and every j in 0..items.size {
+      every i in 0..j { items[i] != items[j] }
+    })
+
   if items.size < 2 or Set.of(items).size < items.size { fail Refusal.too_few_or_repeated }
 }

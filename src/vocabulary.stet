@@ -58,7 +58,11 @@ fn Vocabulary.labels(self, ids: [LabelId]) -> List<Label> {
   ids.map(id => @label(id))
 }
 
-pub fn Vocabulary.id(self, label: Label) -> LabelId { @directory.entries[label].id }
+pub fn Vocabulary.id(self, label: Label) -> LabelId {
+  claim @label_of(result) == label
+
+  @directory.entries[label].id
+}
 
 pub fn Vocabulary.name(self, label: Label) -> Str { @directory.entries[label].name }
 
