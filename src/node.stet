@@ -18,6 +18,19 @@ pub type Node {
 }
   claim @flushed <= @journal.changes.size
   claim every at in @flushed..@journal.changes.size { @journal.changes[at].stamp.id.node != @name }
+  // The library is what comes of applying each change in the journal once, in order.
+  claim replayed(@journal.changes) is some(due) and identical(@library, due)
+
+spec fn replayed(changes: [Change]) -> Library? {
+  last = changes.last() else return Library()
+  applied(try replayed(changes[..changes.size - 1]), last)
+}
+
+// Only claims call this. To them, it's none if the change can't be applied.
+fn applied(take library: Library, change: Change) -> Library? {
+  library.apply(change)
+  library
+}
 
 pub fn Node.new(name: Str) -> Node {
   Node { name, journal: Journal(), library: Library(), flushed: 0 }
@@ -29,6 +42,11 @@ pub fn Node.commit(edit self, take action: Action) -> Message {
   claim @journal.changes.last() is some(last)
     and last.action == action
     and last.stamp.id.node == @name
+    and @journal.changes == old @journal.changes + [last]
+    and last.stamp.seen == old @journal.changes.size
+    and result is :news(base, [sent])
+    and sent == last
+    and identical(base, old @journal.version)
 
   base = @journal.version
   id = ChangeId { node: @name, number: base.count(@name) + 1 }
@@ -40,9 +58,30 @@ pub fn Node.commit(edit self, take action: Action) -> Message {
 // Asks a peer for whatever this node lacks. Asking again and again makes up for any lost message.
 pub fn Node.ask(self) -> Message { :ask(@journal.version) }
 
+// News is taken in full if the node has all that it builds on. Nothing else changes the journal.
+spec fn Node.has_heard(self, message: Message, earlier: Node) -> Bool {
+  if message is :news(base, changes) and earlier.journal.version.includes(base) {
+    changes.all(change => @journal.version.has(change.stamp.id))
+      and every change in @journal.changes {
+        earlier.journal.changes.has(change) or changes.has(change)
+      }
+  } else {
+    @journal.changes == earlier.journal.changes
+  }
+}
+
+// An answer has every change that the asker lacks, in this node's order.
+spec fn Node.is_answer(self, have: Version, reply: Message?) -> Bool {
+  missing = @journal.changes.filter(change => not have.has(change.stamp.id))
+  if missing.size == 0 { return reply is none }
+  reply is some(:news(base, changes)) and identical(base, have) and changes == missing
+}
+
 // Returns the reply, if there is one.
 pub fn Node.receive(edit self, message: Message) -> Message? {
   claim (old @journal.changes).is_prefix_of(@journal.changes)
+  claim @has_heard(message, old self)
+  claim if message is :ask(have) { @is_answer(have, result) } else { result is none }
 
   match message {
     :ask(have) => {
@@ -60,6 +99,14 @@ pub fn Node.receive(edit self, message: Message) -> Message? {
   none
 }
 
+// One question and its answer are enough for a node to get every change that a peer has.
+pub proof fn one_answer_is_enough(asker: Node, peer: Node, reply: Message?, after: Node) {
+  require asker.ask() is :ask(have) and peer.is_answer(have, reply)
+  require asker.journal.changes.is_prefix_of(after.journal.changes)
+  require if reply is some(news) { after.has_heard(news, asker) }
+  claim every change in peer.journal.changes { after.journal.has(change.stamp.id) }
+}
+
 pub fn Node.flush(edit self) { @flushed = @journal.changes.size }
 
 // The node as it comes back from a crash, with only what was on its disk.
@@ -68,6 +115,9 @@ pub fn Node.recovered(self) -> Node {
   claim every change in @journal.changes {
     if change.stamp.id.node == @name { result.journal.changes.has(change) }
   }
+
+  // Nor is anything else that was flushed, such as the changes that those build on.
+  claim result.journal.changes == @journal.changes[..@flushed] and result.name == @name
 
   var node = Node(@name)
   for at, change in @journal.changes[..@flushed] {
