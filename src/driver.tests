@@ -125,6 +125,11 @@ test "offline nodes are alone, and partitioned ones are together" {
   expect text.contains("y: up, {count}\n  z: up, 0 changes")
 }
 
+test "news arrives during a wait, and not before" {
+  script = parse("nodes x y\nx: create A\ny: tag f A\nwait 1\ny: tag f A")
+  expect run(script, Faults {}, 1).text == "line 3 refused: no label is known as A\n"
+}
+
 test "labels that were given one name separately stay apart, and are told apart by id" {
   script = parse("""
     nodes x y

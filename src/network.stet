@@ -30,6 +30,13 @@ pub type Network {
   arrivals: Map<Int, List<Envelope>> = Map(),  // By tick.
   last_island: Int = mainland,
 }
+  // No delay, repeat or crash takes from a node a change that it has accepted.
+  claim every method { keeps_own_changes(old @hosts, @hosts) }
+
+spec fn keeps_own_changes(before: [Host], after: [Host]) -> Bool {
+  after.size == before.size
+    and every at, host in before { after[at].node.keeps_own_changes_of(host.node) }
+}
 
 pub fn Network.new(names: [Text], faults: Faults, seed: Int) -> Network {
   Network { hosts: names.map(name => Host { node: Node(name) }), faults, rng: random.new(seed) }
@@ -38,6 +45,9 @@ pub fn Network.new(names: [Text], faults: Faults, seed: Int) -> Network {
 // Has a node make a change, and send the news to all the others.
 pub fn Network.commit(edit self, host: Size, action: Action) {
   require @hosts[host].is_running
+  claim @hosts[host].node.journal.changes.last() is some(last)
+    and last.action == action
+    and last.stamp.id.node == @hosts[host].node.name
 
   news = Frozen.of(@hosts[host].node.commit(action))
   for peer in 0..@hosts.size {

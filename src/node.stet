@@ -109,15 +109,19 @@ pub proof fn one_answer_is_enough(asker: Node, peer: Node, reply: Message?, afte
 
 pub fn Node.flush(edit self) { @flushed = @journal.changes.size }
 
+pub spec fn Node.keeps_own_changes_of(self, earlier: Node) -> Bool {
+  @name == earlier.name and every change in earlier.journal.changes {
+    if change.stamp.id.node == @name { @journal.changes.has(change) }
+  }
+}
+
 // The node as it comes back from a crash, with only what was on its disk.
 pub fn Node.recovered(self) -> Node {
   // No change that was made here is lost.
-  claim every change in @journal.changes {
-    if change.stamp.id.node == @name { result.journal.changes.has(change) }
-  }
+  claim result.keeps_own_changes_of(self)
 
   // Nor is anything else that was flushed, such as the changes that those build on.
-  claim result.journal.changes == @journal.changes[..@flushed] and result.name == @name
+  claim result.journal.changes == @journal.changes[..@flushed]
 
   var node = Node(@name)
   for at, change in @journal.changes[..@flushed] {
