@@ -1,5 +1,6 @@
 // The rules that each node follows. A node knows nothing of the network: it's handed messages, and
 // returns the ones to send.
+import ./catalog { Tag }
 import ./change { Action, Change, ChangeId, Stamp }
 import ./journal { Journal, Version }
 import ./library { Library }
@@ -20,6 +21,12 @@ pub type Node {
   claim every at in @flushed..@journal.changes.size { @journal.changes[at].stamp.id.node != @name }
   // The library is what comes of applying each change in the journal once, in order.
   claim replayed(@journal.changes) is some(due) and identical(@library, due)
+  // Each of a file's tags has its own id, so a removal or a choice can't hit another by mistake.
+  claim every file: Text { has_own_ids(@library.catalog.tags(file), @journal.version) }
+
+spec fn has_own_ids(tags: [Tag], version: Version) -> Bool {
+  tags.all_distinct(tag => tag.id) and every tag in tags { version.has(tag.id) }
+}
 
 spec fn replayed(changes: [Change]) -> Library? {
   last = changes.last() else return Library()
