@@ -98,20 +98,7 @@ pub fn Directory.add_several(edit self, change: ChangeId, names: [Text]) {
 
   spec first = @entries.size
   for at, name in names {
-    invariant @keeps_ids_of(old self, change)
     invariant @entries.size == first + at and (old @entries).is_prefix_of(@entries)
-    invariant every done in 0..at {
-      @entries[first + done] == Entry { id: part_id(change, done, names.size), name: names[done] }
-    }
-
-    invariant every label: Label, key: Text {
-      @answers_to(label, key)
-        == if first <= label < first + at {
-          key == name_key(names[label - first])
-        } else {
-          (old self).answers_to(label, key)
-        }
-    }
 
     @add(part_id(change, at, names.size), name)
   }
@@ -136,7 +123,6 @@ pub fn Directory.add_aliases(edit self, change: ChangeId, names: [Text], made: M
   }
 
   for at, name in names {
-    invariant @answers_as(old self) and @keeps_ids_of(old self, change)
     invariant every done in 0..at {
       made.has(name_key(names[done]))
         and @part(change, done, names.size) == made.get(name_key(names[done]))

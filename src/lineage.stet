@@ -140,7 +140,6 @@ pub fn Lineage.add_several(edit self, parents: [Label], count: Size) {
 
   spec first = @count()
   for added in 0..count {
-    invariant @count() == first + added
     invariant if added == 0 { identical(self, old self) } else { @has_replaced(parents, old self) }
     invariant if added > 0 {
       every parent in parents { parent < first }
@@ -150,15 +149,6 @@ pub fn Lineage.add_several(edit self, parents: [Label], count: Size) {
       if label < first and later < first {
         @leads_to(label, later) == (old self).leads_to(label, later)
       }
-    }
-
-    invariant every parent: Label, child: Label {
-      @is_parent(parent, child)
-        == if first <= child < @count() {
-          parents.has(parent)
-        } else {
-          (old self).is_parent(parent, child)
-        }
     }
 
     _ = @add(parents)

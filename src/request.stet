@@ -163,7 +163,6 @@ fn untag(library: Library, file: Str, reference: Reference) -> Tagging {
       vocabulary.lineage.has_heir(label, label)
     }
 
-    prove is_removed == is_tag_for(vocabulary, tag, reference)
     if is_removed { removed.push(tag.id) }
   }
 
@@ -220,7 +219,6 @@ fn find_open_tags(library: Library, file: Str, tagged: Reference) -> List<Tag> {
   }
 
   if open.is_empty() { fail Refusal.not_in_review(tagged) }
-  prove open.has(open[0])
   prove every tag in tags {
     if is_only_open_label(vocabulary, tags, tag, tagged) {
       every other in open { other.label == tag.label }

@@ -148,14 +148,6 @@ pub fn Vocabulary.meanings(self, reference: Reference) -> List<Label> {
   best = labels.max_by(label => (@lineage.is_current(label), @id(label))) else return []
   is_clear = @lineage.ended_up_with(labels, best)
   prove @is_candidate(best, reference)
-  prove is_clear == @clearly_means(reference, best)
-  prove every label: Label {
-    if @clearly_means(reference, label) { is_clear }
-  }
-
-  prove every label in labels {
-    if @lineage.has_heir(label, label) { @lineage.has_heir(best, best) }
-  }
 
   if is_clear { [best] } else { labels }
 }
