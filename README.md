@@ -46,19 +46,31 @@ A LABEL is a current name, an old name, or an id from the vocabulary, such as `@
 
 ## How it works
 
-A node turns names into permanent ids when it accepts a request (`request`, `vocabulary`). Tags and searches keep those ids (`catalog`, `search`), and are translated when they're read (`lineage`). Each node journals its changes, sends them to the others, and keeps asking peers for what it lacks (`journal`, `node`). The simulation is in `network`, and the command in `script`, `driver` and `report`. All are in src/.
+A node turns names into permanent ids when it accepts a request (`request`, `vocabulary`, `directory`). Renames, combinations and splits change only the vocabulary (`revisions`). Tags and searches keep those ids (`catalog`, `search`), and are translated when they're read (`lineage`). Each node journals its changes, sends them to the others, and keeps asking peers for what it lacks (`journal`, `node`). The simulation is in `network`, and the command in `script`, `driver` and `report`. All are in src/.
 
 ## What's proved, and what's tested
 
-These are proved, for calls that return:
+These are proved, for calls that return. The numbers are those of the rules in NOTES.md.
 
-- Renaming a label, or creating one with any name, rewrites no tag or saved search, and doesn't change which current labels an existing label leads to.
-- When current labels are combined or divided, each then leads to all of the new labels and to nothing else.
-- Translating a tag finds exactly the current labels that it could mean, and there's always at least one. The file is assigned if there's just one, and otherwise the tag is in review.
-- A label's list has each of its files exactly once, and no other file.
-- Given a translated search and the options for a file's tags, a yes or a no stays right whichever options are chosen, and a file with nothing to choose always gets one or the other.
-- A journal never holds a change twice, no message removes one, and a node's own changes are still in its journal after a crash.
+- **Names (1).** A name becomes the id of the current label that has it, or else of a label that once had it. It's refused if it could mean labels that haven't ended up together. An id never comes to mean another label.
+- **Requests (1, 2).** A request is accepted exactly when it's valid, as src/request_rules.stet spells out, and becomes the change that was asked for. A choice settles only tags that are in review, with one of their options.
+- **Renames (1).** Renaming a label, or creating one with any name, rewrites no tag or saved search, and doesn't change which current labels an existing label leads to.
+- **Combinations and splits (2, 3, 4).** Whatever led to one of the old labels then leads to all of the new ones, and nothing else moves. That holds even if a rival change has already retired the old labels. Repeating a combination or a split moves nothing. A split leaves in review every tag that could have meant the divided label, and a combination takes over every tag that was assigned to one of its labels.
+- **Tags (2, 4).** A new tag has no choice. A removal or a choice touches only the tags that it lists, and no other change removes a tag or chooses for one.
+- **Translation (2, 4).** Translating a tag finds exactly the current labels that it could mean, and there's always at least one. The file is assigned if there's just one, and otherwise the tag is in review.
+- **Counting (3).** A label's list has each of its files exactly once, and no other file.
+- **Searches (5).** A saved search is replaced only by one with its name that wins over it. It looks for just what its labels have become, and lists no file twice. A file that's called a match, or left out, stays so whichever options are chosen. A file depends on review only if one of its tags has options both inside and outside one of the search's conditions.
+- **Nodes (6).** A node's library is always what comes of applying each change in its journal once, and a journal never holds a change twice. No message removes a change, and nothing that the network does, even a crash, takes away a node's own. News is taken in full once the node has what it builds on, and one answer that arrives before the asker crashes brings it every change that the peer had.
 
-The rest is only tested: that nodes converge and print the same, what rival changes add up to, looking up names, applying tags and choices, translating and running a whole search, parsing and printing. The main test compares random rebrandings on a faulty network with a plain model that ignores arrival order. That changes are applied without gaps, and after the labels that they name, is checked at run time.
+The proofs stop at these, which are only tested:
 
-The largest test has 21 nodes, 2,000 labels and 100,000 tags. It takes about 5 seconds and 900 MB.
+- Rule 7, that nodes with the same changes show the same in whatever order those came. The proofs say what each change does, and not that two orders agree.
+- That `sync` ends, so that every change does reach every node, and that nothing panics.
+- Which reason a refusal gives, which id and spelling a label shows if several offices made it, and which label an old name picks among retired ones that ended up together.
+- Parsing a script, handing each command to its node, and printing the reports.
+
+The claims take Unicode's rules for matching names from the same library as the code. That changes are applied without gaps and after the labels that they name, and that no label's id is given out twice, is checked at run time.
+
+The main test runs random rebrandings on a faulty network, with names in several spellings, and combinations and splits of up to four labels. It compares the answer to every request, and the nodes' reports, with a plain model that ignores arrival order and looks up names for itself. Another test checks that those runs reach every refusal, and rival and repeated changes.
+
+The largest test has 21 nodes, 2,000 labels and 100,000 tags. It takes about 6 seconds and 900 MB.
