@@ -52,7 +52,7 @@ A node turns names into permanent ids when it accepts a request (`request`, `voc
 
 These are proved, for calls that return. The numbers are those of the rules in NOTES.md.
 
-- **Names (1).** A name becomes the id of the current label that has it, or else of a label that once had it. It's refused if it could mean labels that haven't ended up together. An id never comes to mean another label.
+- **Names (1).** A name becomes the id of the current label that has it, or else of a label that once had it. It's refused if it could mean labels that haven't ended up together. (`choose` looks up its first name among the file's tags in review.) An id never comes to mean another label.
 - **Requests (1, 2).** A request is accepted exactly when it's valid, as src/request_rules.stet spells out, and becomes the change that was asked for. A choice settles only tags that are in review, with one of their options.
 - **Renames (1).** Renaming a label, or creating one with any name, rewrites no tag or saved search, and doesn't change which current labels an existing label leads to.
 - **Combinations and splits (2, 3, 4).** Whatever led to one of the old labels then leads to all of the new ones, and nothing else moves. That holds even if a rival change has already retired the old labels. Repeating a combination or a split moves nothing. A split leaves in review every tag that could have meant the divided label, and a combination takes over every tag that was assigned to one of its labels.

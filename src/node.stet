@@ -106,9 +106,17 @@ pub fn Node.receive(edit self, message: Message) -> Message? {
   none
 }
 
-// One question and its answer are enough for a node to get every change that a peer has.
-pub proof fn one_answer_is_enough(asker: Node, peer: Node, reply: Message?, after: Node) {
-  require asker.ask() is :ask(have) and peer.is_answer(have, reply)
+// One question and its answer are enough for a node to get every change that a peer has, as long as
+// it still has all that it did when it asked.
+pub proof fn one_answer_is_enough(
+  at_first: Node,
+  asker: Node,
+  peer: Node,
+  reply: Message?,
+  after: Node,
+) {
+  require at_first.ask() is :ask(have) and peer.is_answer(have, reply)
+  require asker.journal.version.includes(at_first.journal.version)
   require asker.journal.changes.is_prefix_of(after.journal.changes)
   require if reply is some(news) { after.has_heard(news, asker) }
   claim every change in peer.journal.changes { after.journal.has(change.stamp.id) }
