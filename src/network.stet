@@ -66,7 +66,7 @@ pub fn Network.reconnect(edit self, host: Size) { @hosts[host].island = mainland
 pub fn Network.crash(edit self, host: Size) {
   edit crashed = @hosts[host]
   if not crashed.is_running { return }
-  crashed.node = crashed.node.recovered()
+  crashed.node.crash()
   crashed.is_running = false
   @totals.crashes += 1
 }
@@ -74,8 +74,12 @@ pub fn Network.crash(edit self, host: Size) {
 pub fn Network.restart(edit self, host: Size) { @hosts[host].is_running = true }
 
 pub fn Network.wait(edit self, ticks: Int) {
-  for _ in 0..ticks {
+  end = @now + ticks
+  while @now < end {
     @now += 1
+
+    // With no message in flight, nothing can happen before the next round.
+    if @arrivals.is_empty() { @now = min(@now.round_up(@round_ticks()), end) }
     due = @arrivals.swap_remove(@now) else []
     for envelope in due { @deliver(envelope) }
     if @now % @round_ticks() == 0 { @run_round() }

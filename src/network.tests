@@ -60,3 +60,17 @@ test "a lone node has nobody to ask" {
   network.wait(10)
   expect network.totals.sent == 0
 }
+
+test "a long wait does just what its ticks do one at a time" (
+  faults: Faults,
+  seed: Int,
+  ticks: u16,
+) {
+  var at_once = three_nodes(faults, seed)
+  at_once.create(0)
+  var stepped = copy at_once
+  at_once.wait(ticks)
+  for _ in 0..ticks { stepped.wait(1) }
+  expect at_once.now == ticks and at_once.totals == stepped.totals
+  expect at_once.hosts == stepped.hosts
+}

@@ -130,8 +130,16 @@ pub spec fn Node.keeps_own_changes_of(self, earlier: Node) -> Bool {
   }
 }
 
+// Loses whatever isn't on disk. If that's nothing, a replay would only rebuild the same library.
+pub fn Node.crash(edit self) {
+  claim @keeps_own_changes_of(old self)
+  claim @journal.changes == (old @journal.changes)[..old @flushed]
+
+  if @flushed < @journal.changes.size { self = @recovered() }
+}
+
 // The node as it comes back from a crash, with only what was on its disk.
-pub fn Node.recovered(self) -> Node {
+fn Node.recovered(self) -> Node {
   // No change that was made here is lost.
   claim result.keeps_own_changes_of(self)
 

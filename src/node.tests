@@ -45,7 +45,7 @@ test "an answer to a question from before a crash leaves no gap" {
   tokyo.hear(paris.create("Home"))
   _ = paris.create("Sport")
   stale = paris.answer(tokyo)
-  tokyo = tokyo.recovered()
+  tokyo.crash()
   tokyo.hear(stale)
   expect tokyo.ids() == []
   tokyo.hear(paris.answer(tokyo))
