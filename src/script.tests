@@ -42,6 +42,7 @@ test "a mistake is reported with its line" {
     ("a: create ' '", "a name can't be blank or hold a control character"),
     (`a: create $'A\nB'`, "a name can't be blank or hold a control character"),
     ("a: create @A", "a label's name can't begin with @"),
+    ("a: create ' @a.1'", "a label's name can't begin with @"),
     ("a: tag f @a", "a label's id looks like @paris.3 or @paris.3.1"),
     ("a: search", "a query is labels joined by or, with and without"),
     ("a: search without A", "a query is labels joined by or, with and without"),
