@@ -1,3 +1,5 @@
+import unicode
+
 fn command(line: Str) -> Command { parse("nodes paris tokyo\n{line}").steps[0].command }
 
 fn complaint(text: Str) -> Text {
@@ -24,6 +26,16 @@ test "or joins labels more tightly than with and without" {
 test "an id reads back as it's printed" (number: u32, part: u8) {
   id = LabelId { change: ChangeId { node: "new-york", number }, part }
   expect parse_label("{id}") == :id(id)
+}
+
+test "a label can be given a name only if its plainest spelling reads as a name" (ending: Text) {
+  name = each("", " ", "\u{a0}", "\u{3000} ") + each("A", "@", "@paris.1", "A@") + ending
+  form = each("create", "rename A to", "combine A B into", "split A into B")
+  is_accepted = complaint("nodes paris\nparis: {form} {shlex.quote(name)}") == "none"
+
+  plainest = unicode.name_key(name)
+  reads_as_name = (parse_label(plainest) == :name(plainest)) catch _ { false }
+  expect is_accepted == (reads_as_name and not name.chars.any(c => c.is_unsafe_to_print()))
 }
 
 test "a mistake is reported with its line" {
