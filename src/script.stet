@@ -1,5 +1,6 @@
 // Parses the scripts that drive a simulation. README.md lists the commands.
 import shlex
+import unicode
 import ./change { ChangeId, Clause, LabelId }
 import ./request { Request }
 import ./vocabulary { Reference }
@@ -135,7 +136,7 @@ fn parse_query(words: [Text]) -> List<Clause<Reference>> {
 }
 
 fn parse_name(word: Str) -> Text {
-  if word.starts_with("@") {
+  if unicode.name_key(word).starts_with("@") {
     fail Mistake { message: "a label's name can't begin with @" }
   }
 
