@@ -73,6 +73,28 @@ test "the same split, made twice, makes one set of parts and doesn't undo a part
   )
 }
 
+test "a repeated split's tags follow its parts, even if those have swapped names" {
+  expect_outcome(
+    [
+      "x: split A into P Q",
+      "x: rename P to T",
+      "x: rename Q to P",
+      "x: rename T to Q",
+      "y: split A into P Q",
+      "y: tag a P",
+    ],
+    "vocabulary",
+    [
+      "B (@x.2): 0 files",
+      "C (@x.3): 0 files",
+      "P (@x.4.2, formerly Q): 0 files",
+      "Q (@x.4.1, formerly P, T): 1 file",
+      "  a",
+      "A (@x.1): retired, now P or Q",
+    ],
+  )
+}
+
 test "a rename doesn't undo a split" {
   expect_outcome(["x: split A into P Q", "y: rename A to New", "y: tag a New"], "review", [
     "a, tagged New: choose P or Q",

@@ -71,6 +71,12 @@ fn labels_by_key(names: [Text], first: Label) -> Map<Text, Label> {
     first <= label < first + names.size and key == unicode.name_key(names[label - first])
   }
 
+  claim every at, name in names {
+    if is_only_use(names, at) {
+      result.get(unicode.name_key(name)) is some(label) and label == first + at
+    }
+  }
+
   var labels = Map<Text, Label>()
   for at, name in names { labels[unicode.name_key(name)] = first + at }
   labels
@@ -127,6 +133,7 @@ spec fn Vocabulary.has_reorganized(
   names: [Text],
 ) -> Bool {
   @has_carried_out(parents, names)
+    and @has_parts_of_plan(change, parents, names)
     and if earlier.has_carried_out(parents, names) {
       @has_repeated(earlier, change, parents, names)
     } else {
@@ -136,6 +143,32 @@ spec fn Vocabulary.has_reorganized(
 
 pub spec fn Vocabulary.has_carried_out(self, parents: [Label], names: [Text]) -> Bool {
   any plan, _ in @by_plan { plan.is_for(parents, names) }
+}
+
+// The change's labels are those that its plan has under the same names. As no plan is forgotten,
+// every office that carries one out gets the same labels, however those have been renamed since.
+spec fn Vocabulary.has_parts_of_plan(
+  self,
+  change: ChangeId,
+  parents: [Label],
+  names: [Text],
+) -> Bool {
+  every plan, made in @by_plan {
+    if plan.is_for(parents, names) {
+      every at, name in names {
+        if is_only_use(names, at) {
+          @directory.part(change, at, names.size) == made.get(unicode.name_key(name))
+        }
+      }
+    }
+  }
+}
+
+// True of every name in a split that a node has accepted.
+spec fn is_only_use(names: [Text], at: Int) -> Bool {
+  0 <= at < names.size and every other, name in names {
+    other == at or unicode.name_key(name) != unicode.name_key(names[at])
+  }
 }
 
 spec fn Plan.is_for(self, parents: [Label], names: [Text]) -> Bool {
