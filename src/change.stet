@@ -15,6 +15,11 @@ pub ChangeId is Ordered
 pub LabelId is Ordered
 pub Stamp is Ordered
 
+// That order comes from the order of the fields, so this says what it has to be.
+claim every a: Stamp, b: Stamp {
+  if a.seen > b.seen or (a.seen == b.seen and a.id.node > b.id.node) { a > b }
+}
+
 pub LabelId is Shown {
   fn text(self) -> Text {
     suffix = if @part == 0 { "" } else { ".{@part}" }

@@ -38,6 +38,15 @@ spec fn keeps_own_changes(before: [Host], after: [Host]) -> Bool {
     and every at, host in before { after[at].node.keeps_own_changes_of(host.node) }
 }
 
+// Whether the same hosts are down or cut off, and those that are down have heard nothing.
+spec fn keeps_outages(before: [Host], after: [Host]) -> Bool {
+  after.size == before.size and every at, host in before {
+    after[at].is_running == host.is_running
+      and after[at].island == host.island
+      and (host.is_running or after[at].node.journal.changes == host.node.journal.changes)
+  }
+}
+
 pub fn Network.new(names: [Text], faults: Faults, seed: Int) -> Network {
   Network { hosts: names.map(name => Host { node: Node(name) }), faults, rng: random.new(seed) }
 }
@@ -48,6 +57,8 @@ pub fn Network.commit(edit self, host: Size, action: Action) {
   claim @hosts[host].node.journal.changes.last() is some(last)
     and last.action == action
     and last.stamp.id.node == @hosts[host].node.name
+    and @hosts[host].node.journal.changes == (old @hosts)[host].node.journal.changes + [last]
+  claim every at, other in old @hosts { at == host or identical(@hosts[at], other) }
 
   news = Frozen.of(@hosts[host].node.commit(action))
   for peer in 0..@hosts.size {
@@ -74,8 +85,12 @@ pub fn Network.crash(edit self, host: Size) {
 pub fn Network.restart(edit self, host: Size) { @hosts[host].is_running = true }
 
 pub fn Network.wait(edit self, ticks: Int) {
+  claim keeps_outages(old @hosts, @hosts)
+
   end = @now + ticks
   while @now < end {
+    invariant keeps_outages(old @hosts, @hosts)
+
     @now += 1
 
     // With no message in flight, nothing can happen before the next round.
@@ -88,7 +103,25 @@ pub fn Network.wait(edit self, ticks: Int) {
 
 // Runs until the nodes that can reach each other have the same changes, and have them on disk.
 pub fn Network.sync(edit self) {
-  while not @is_in_sync() { @wait(@round_ticks()) }
+  claim every a in @hosts {
+    every b in @hosts {
+      if a.is_running and b.is_running and a.island == b.island {
+        every change in a.node.journal.changes { b.node.journal.has(change.stamp.id) }
+      }
+    }
+  }
+
+  claim every host in @hosts { host.node.is_flushed() }
+
+  // It doesn't get there by stopping a node, or cutting one off.
+  claim keeps_outages(old @hosts, @hosts)
+
+  while not @is_in_sync() {
+    invariant keeps_outages(old @hosts, @hosts)
+
+    @wait(@round_ticks())
+  }
+
   for edit host in @hosts { host.node.flush() }
 }
 
@@ -108,7 +141,11 @@ fn Network.round_ticks(self) -> Int { 2 * @faults.max_delay }
 // Each node flushes its journal and asks a random peer for news. A random crash comes just before
 // the flush, where it loses the most, and the node restarts at once.
 fn Network.run_round(edit self) {
+  claim keeps_outages(old @hosts, @hosts)
+
   for host in 0..@hosts.size {
+    invariant keeps_outages(old @hosts, @hosts)
+
     if not @hosts[host].is_running { continue }
     if @happens(@faults.crashes) {
       @crash(host)
@@ -143,6 +180,8 @@ fn Network.schedule(edit self, take envelope: Envelope) {
 }
 
 fn Network.deliver(edit self, envelope: Envelope) {
+  claim keeps_outages(old @hosts, @hosts)
+
   Envelope { sender, receiver, message } = envelope
   if not @hosts[receiver].is_running or @hosts[receiver].island != @hosts[sender].island {
     @totals.lost += 1

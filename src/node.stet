@@ -122,6 +122,8 @@ pub proof fn one_answer_is_enough(
   claim every change in peer.journal.changes { after.journal.has(change.stamp.id) }
 }
 
+pub spec fn Node.is_flushed(self) -> Bool { @flushed == @journal.changes.size }
+
 pub fn Node.flush(edit self) { @flushed = @journal.changes.size }
 
 pub spec fn Node.keeps_own_changes_of(self, earlier: Node) -> Bool {
