@@ -19,6 +19,16 @@ test "the example has the same outcome on a good network and a bad one" with sce
   })
 }
 
+test "each option reaches the simulation" with scenarios {
+  input = "nodes a b c\nwait 10000\nnetwork"
+  faults = Faults { max_delay: 7, loss: 20, repeats: 40, crashes: 60 }
+  stdout = driver.run(script.parse(input), faults, 9).text
+  with_tool(() => {
+    expect run_command("--seed 9 --delay 7 --loss 20 --repeats 40 --crashes 60", input: input)
+      == CommandResult { stdout }
+  })
+}
+
 test "a refused command is noted, and the script goes on" with scenarios {
   input = """
     nodes a b

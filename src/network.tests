@@ -74,3 +74,22 @@ test "a long wait does just what its ticks do one at a time" (
   expect at_once.now == ticks and at_once.totals == stepped.totals
   expect at_once.hosts == stepped.hosts
 }
+
+test "news is safe from a crash after a round or a sync" {
+  var network = three_nodes()
+  network.create(0)
+  network.wait(1)
+  if each(false, true) { network.sync() } else { network.wait(1) }
+  network.crash(1)
+  expect network.label_counts() == [1, 1, 1]
+}
+
+// Otherwise the tests of faults could pass on a network that only counted them.
+test "messages are really lost, repeated and delayed, by every time up to the limit" (seed: Int) {
+  var network = three_nodes(Faults { max_delay: 4, loss: 30, repeats: 30 }, seed)
+  for _ in 0..200 { network.create(0) }
+  Totals { sent, lost, repeated, .. } = network.totals
+  expect sent == 400 and lost > 0 and repeated > 0
+  expect network.arrivals.values().sum(due => due.size) == sent - lost + repeated
+  expect network.arrivals.keys().sorted() == [1, 2, 3, 4]
+}
