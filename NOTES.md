@@ -24,7 +24,7 @@
 - Of rival renames, or rival searches saved under one name, the one whose node had seen more changes wins, and then the node whose name sorts last. A losing rename still counts as an old name.
 - A rename that crosses a combination or a split renames only the retired label.
 - `untag` removes the file's tags that were made with that label or are now assigned to it. It spares tags that the node hadn't seen, and beats a choice made at the same time.
-- `choose` looks up its first name among the labels that the file's tags in review were made with, even if a current label has taken that name.
+- `choose` looks up its first name among the labels that the file's tags in review were made with, even if a current label has taken that name. If several of those have had the name, it's refused and lists their ids, even if they've ended up together.
 - A choice picks one label, for the tags that the node had seen. A later tag with the divided label needs its own choice, and so does a chosen label that's divided in turn.
 - A search judges its conditions one by one, so a file in review between A and B "depends on review" for `A with B`, though no single choice would make it match. Such files are never counted.
 - A node's own changes go to disk at once, and others' at each round or sync. So a crash can make it forget recent news until it asks again.

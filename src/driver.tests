@@ -171,3 +171,42 @@ test "labels that were given one name separately stay apart, and are told apart 
     "  A (@y.1): 0 files",
   ]
 }
+
+test "a file's name is printed as it has to be typed" {
+  script = parse("""
+    nodes x
+    x: create A
+    x: split A into P Q
+    x: tag 'a b' A
+    x: tag 'a b' P
+    x: save p as P
+    x: save q as Q
+    x: show
+    """)
+  expect run(script, storm, 1).text.lines().filter(line => line.contains("a b")) == [
+    "    'a b'",
+    "    'a b'",
+    "    'a b' (depends on review)",
+    "  'a b', tagged A: choose P or Q",
+  ]
+}
+
+test "tags in review whose labels share a name are chosen by id, even if those ended up together" {
+  script = parse("""
+    nodes x
+    x: create A
+    x: create B
+    x: tag f A
+    x: combine A B into A
+    x: tag f A
+    x: split A into P Q
+    x: choose f A as P
+    x: choose f @x.1 as P
+    x: review
+    """)
+  expect run(script, storm, 1).text.lines() == [
+    "line 8 refused: A could mean @x.1 or @x.4",
+    "x: review",
+    "  f, tagged A (@x.4): choose P or Q",
+  ]
+}
