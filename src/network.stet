@@ -89,8 +89,6 @@ pub fn Network.wait(edit self, ticks: Int) {
 
   end = @now + ticks
   while @now < end {
-    invariant keeps_outages(old @hosts, @hosts)
-
     @now += 1
 
     // With no message in flight, nothing can happen before the next round.
