@@ -125,6 +125,10 @@ fn Rebranding.ask(edit self, office: Size, asked: Request) {
 
   @network.commit(office, action)
   @accepted.extend(@network.hosts[office].node.journal.changes.last_items(1))
+
+  // An edit beats all that its author has seen.
+  journal = @network.hosts[office].node.journal.changes
+  expect journal.max_by(change => change.stamp) == journal.last()
 }
 
 test "nodes match the model, keep every change and end up printing the same" (seed: Int) {
