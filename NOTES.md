@@ -5,6 +5,10 @@
 - **What if all the parts of a divided label are combined again?** Only one label is left to choose, so its files go there and leave the review list.
 - **What if two people choose differently for one tag?** It goes back to review, between their two choices.
 - **What does a saved search for a divided label find?** Files under any of its parts. A search for a label that was combined finds all of the combined label's files, so it gets wider, and `A without B` finds nothing once A and B are combined.
+- **Does a choice stand when a rival plan brings more options?** It does. If one office splits A into P and Q and chooses P for a file, while another splits A into R and S, the file stays under P. It could go back to review instead.
+- **Should `untag` follow a retired label to what it became?** It doesn't. Once A has been combined into X, and X into Y, `untag f X` leaves a tag that was made with A, though `search X` finds the file. `untag f Y` removes it. Following X to Y would also remove tags that were never under X.
+- **Should a search leave out a file that no choice could make match?** It judges its conditions one by one, so a file in review between A and B "depends on review" for `A with B`. Such files are never counted. Leaving them out would mean trying combinations of choices, which can take exponential time.
+- **How large does a simulation have to be?** The spec gives no sizes. Every node keeps every change in memory, a crash that loses news replays the node's whole journal, and each search visits every file. So 20,000 tags with a `sync` after each take 3 seconds, and 2,000 saved searches over 100,000 files take 11. Snapshots and an index would be faster, but are more state to keep right.
 
 ## Rules that always hold
 1. My tag follows its label through renames, even if the old name is reused for something else.
@@ -26,7 +30,6 @@
 - `untag` removes the file's tags that were made with that label or are now assigned to it. It spares tags that the node hadn't seen, and beats a choice made at the same time.
 - `choose` looks up its first name among the labels that the file's tags in review were made with, even if a current label has taken that name. If several of those have had the name, it's refused and lists their ids, even if they've ended up together.
 - A choice picks one label, for the tags that the node had seen. A later tag with the divided label needs its own choice, and so does a chosen label that's divided in turn.
-- A search judges its conditions one by one, so a file in review between A and B "depends on review" for `A with B`, though no single choice would make it match. Such files are never counted.
 - A node's own changes go to disk at once, and others' at each round or sync. So a crash can make it forget recent news until it asks again.
 - A round is twice `--delay`. A node that crashes at random restarts at once. One that the script crashes refuses commands until it's restarted.
 - So that a simulation ends, fault chances stop at 99%, a delay at 1,000 ticks and one `wait` at 1,000,000.

@@ -19,7 +19,7 @@ Both runs of [the example](examples/rebrand.txt) print [the same report](example
     tokyo: review
       grill.jpg, tagged Home: choose Garden or Kitchen
 
-With no file, the script is read from standard input. `--help` explains the options. The exit code is 1 if a node refused a command, and 2 if the script or an option is wrong, in which case nothing runs.
+With no file, the script is read from standard input. `--help` explains the options. The exit code is 1 if a node refused a command, 2 if the script or an option is wrong, in which case nothing runs, and 3 if the output couldn't be written.
 
 ## Scripts
 
@@ -55,22 +55,24 @@ These are proved, for calls that return. The numbers are those of the rules in N
 - **Names (1).** A name becomes the id of the current label that has it, or else of a label that once had it. It's refused if it could mean labels that haven't ended up together. (`choose` looks up its first name among the file's tags in review.) An id never comes to mean another label.
 - **Requests (1, 2).** A request is accepted exactly when it's valid, as src/request_rules.stet spells out, and becomes the change that was asked for. A choice settles only tags that are in review, with one of their options.
 - **Renames (1).** Renaming a label, or creating one with any name, rewrites no tag or saved search, and doesn't change which current labels an existing label leads to.
-- **Combinations and splits (2, 3, 4).** Whatever led to one of the old labels then leads to all of the new ones, and nothing else moves. That holds even if a rival change has already retired the old labels. Repeating a combination or a split moves nothing. A split leaves in review every tag that could have meant the divided label, and a combination takes over every tag that was assigned to one of its labels.
+- **Combinations and splits (2, 3, 4).** Whatever led to one of the old labels then leads to all of the new ones, and nothing else moves. That holds even if a rival change has already retired the old labels. Repeating a combination or a split moves nothing, and gets the labels that the first one made, however they've been renamed. A split leaves in review every tag that could have meant the divided label, and a combination takes over every tag that was assigned to one of its labels.
 - **Tags (2, 4).** A new tag has no choice. A removal or a choice touches only the tags that it lists, and no other change removes a tag or chooses for one.
 - **Translation (2, 4).** Translating a tag finds exactly the current labels that it could mean, and there's always at least one. The file is assigned if there's just one, and otherwise the tag is in review.
 - **Counting (3).** A label's list has each of its files exactly once, and no other file.
-- **Searches (5).** A saved search is replaced only by one with its name that wins over it. It looks for just what its labels have become, and lists no file twice. A file that's called a match, or left out, stays so whichever options are chosen. A file depends on review only if one of its tags has options both inside and outside one of the search's conditions.
-- **Nodes (6).** A node's library is always what comes of applying each change in its journal once, and a journal never holds a change twice. No message removes a change, and nothing that the network does, even a crash, takes away a node's own. News is taken in full once the node has what it builds on, and one answer that arrives before the asker crashes brings it every change that the peer had.
+- **Searches (5).** A saved search is replaced only by one with its name that wins over it, by the rule in NOTES.md. It looks for just what its labels have become, and lists no file twice. A file that's called a match, or left out, stays so whichever options are chosen. A file depends on review only if one of its tags has options both inside and outside one of the search's conditions.
+- **Nodes (6).** A node's library is always what comes of applying each change in its journal once, an accepted request is recorded once, and a journal never holds a change twice. No message removes a change, and nothing that the network does, even a crash, takes away a node's own. News is taken in full once the node has what it builds on, and one answer that arrives before the asker crashes brings it every change that the peer had. When `sync` ends, the running nodes that can reach each other have the same changes, on disk. A node that's down hears nothing while time passes.
 
 The proofs stop at these, which are only tested:
 
 - Rule 7, that nodes with the same changes show the same in whatever order those came. The proofs say what each change does, and not that two orders agree.
-- That `sync` ends, so that every change does reach every node, and that nothing panics.
+- That `sync` ends, and that nothing panics.
+- That a removal or a choice reaches each node after the tags that it lists, and that an edit beats all those that its author had seen.
+- That the network really has the faults that were asked for.
 - Which reason a refusal gives, which id and spelling a label shows if several offices made it, and which label an old name picks among retired ones that ended up together.
-- Parsing a script, handing each command to its node, and printing the reports.
+- Parsing a script, which is where blank and other unusable names are refused, handing each command to its node, and printing the reports.
 
 The claims take Unicode's rules for matching names from the same library as the code. That changes are applied without gaps and after the labels that they name, and that no label's id is given out twice, is checked at run time.
 
 The main test runs random rebrandings on a faulty network, with names in several spellings, and combinations and splits of up to four labels. It compares the answer to every request, and the nodes' reports, with a plain model that ignores arrival order and looks up names for itself. Another test checks that those runs reach every refusal, and rival and repeated changes.
 
-The largest test has 21 nodes, 2,000 labels and 100,000 tags. It takes about 6 seconds and 900 MB.
+The largest test has 21 nodes, 2,000 labels and 100,000 tags. It takes about 6 seconds and 900 MB. Another test runs the options at all of their limits, where a sync of three nodes takes a second or two.
