@@ -30,6 +30,12 @@ pub spec fn Tag.is_in_review(self, lineage: Lineage) -> Bool {
   not any label: Label { @can_only_mean(lineage, label) }
 }
 
+// If choices stand for the tag, only the routes through a chosen label count.
+pub spec fn Tag.has_route(self, lineage: Lineage, route: [Label]) -> Bool {
+  lineage.is_route(@label, route)
+    and (@choices.size == 0 or any choice in @choices { route.has(choice.label) })
+}
+
 pub fn Tag.options(self, lineage: Lineage) -> Set<Label> {
   claim every heir: Label { result.has(heir) == @could_mean(lineage, heir) }
 

@@ -59,6 +59,19 @@ pub spec fn Lineage.is_parent(self, parent: Label, child: Label) -> Bool {
   parent < @successors.size and @successors[parent].has(child)
 }
 
+// Whether each of these labels was combined or divided into the next.
+pub spec fn Lineage.is_chain(self, labels: [Label]) -> Bool {
+  every at in 1..labels.size { @is_parent(labels[at - 1], labels[at]) }
+}
+
+// Whether this chain goes from the label to a current one, both ends included.
+pub spec fn Lineage.is_route(self, start: Label, route: [Label]) -> Bool {
+  route.size > 0
+    and route[0] == start
+    and @is_chain(route)
+    and @has_heir(route[route.size - 1], route[route.size - 1])
+}
+
 pub fn Lineage.new() -> Lineage { Lineage { successors: [] } }
 
 pub fn Lineage.count(self) -> Size { @successors.size }

@@ -86,8 +86,23 @@ pub fn Model.outcomes(self, label: Text) -> List<Text> {
   if children.is_empty() { [label] } else { children.flat_map(descent => @outcomes(descent.1)) }
 }
 
-// A tag with the label that it was made with, the choices that stand, and what it could mean.
-pub data LiveTag { id: ChangeId, label: Text, choices: List<ChangeId>, options: Set<Text> }
+// Every chain of combinations and splits from the label to a current one, both ends included.
+pub fn Model.routes(self, label: Text) -> List<List<Text>> {
+  start: List<Text> = [label]
+  children = @descents.filter(descent => descent.0 == label)
+  if children.is_empty() { return [start] }
+  children.flat_map(descent => @routes(descent.1)).map(rest => start + rest)
+}
+
+// A tag with the label that it was made with, the choices that stand, what it could mean, and how
+// it could have got there.
+pub data LiveTag {
+  id: ChangeId,
+  label: Text,
+  choices: List<ChangeId>,
+  options: Set<Text>,
+  routes: List<List<Text>>,
+}
 
 pub fn Model.tags(self, file: Str) -> List<LiveTag> {
   var tags = List<LiveTag>()
@@ -99,7 +114,9 @@ pub fn Model.tags(self, file: Str) -> List<LiveTag> {
     choices = @standing_choices(id)
     labels = if choices.is_empty() { [label] } else { choices.values() }
     options = Set.of(labels.flat_map(chosen => @outcomes(@pedigree(chosen))))
-    tags.push(LiveTag { id, label: @pedigree(label), choices: choices.keys(), options })
+    routes =
+      @routes(@pedigree(label)).filter(route => labels.any(chosen => route.has(@pedigree(chosen))))
+    tags.push(LiveTag { id, label: @pedigree(label), choices: choices.keys(), options, routes })
   }
 
   tags

@@ -68,6 +68,21 @@ fn random_choice(edit rng: Rng, library: Library, file: Str) -> Request {
   }
 }
 
+// Often by a label, current or retired, that has ended up where one of the file's tags may have.
+fn random_removal(edit rng: Rng, library: Library, file: Str) -> Request {
+  vocabulary = library.vocabulary
+  lineage = vocabulary.lineage
+  if rng.chance(0.5) and rng.choice(library.catalog.tags(file)) is some(tag) {
+    related = List
+      .filled_by(lineage.count(), label => Size(label))
+      .filter(label => lineage.heirs([label]).has_any(tag.options(lineage)))
+    label = pick(edit rng, related)
+    return :untag(file, refer_to(edit rng, vocabulary, label))
+  }
+
+  :untag(file, random_label(edit rng, vocabulary))
+}
+
 pub fn random_request(edit rng: Rng, library: Library) -> Request {
   vocabulary = library.vocabulary
   label = random_label(edit rng, vocabulary)
@@ -80,7 +95,7 @@ pub fn random_request(edit rng: Rng, library: Library) -> Request {
     3 | 4 | 5 => :combine(random_labels(edit rng, vocabulary, count), name)
     6 | 7 => :split(label, List.filled_by(count, _ => random_name(edit rng)))
     8 | 9 => :tag(file, label)
-    10 => :untag(file, label)
+    10 => random_removal(edit rng, library, file)
     11 => :save_search(name, random_query(edit rng, vocabulary))
     else => random_choice(edit rng, library, file)
   }

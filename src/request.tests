@@ -1,4 +1,11 @@
+import random
 import ./change { Change, ChangeId, Stamp }
+import ./random_requests { files, random_request }
+
+fn Library.carry_out(edit self, seen: Size, request: Request) {
+  stamp = Stamp { seen, id: ChangeId { node: "paris", number: seen + 1 } }
+  @apply(Change { stamp, action: request.action(self) })
+}
 
 // The library after paris has divided Home and made Sport, and then made these requests.
 fn after(requests: [Request]) -> Library {
@@ -8,11 +15,7 @@ fn after(requests: [Request]) -> Library {
     :create("Sport"),
   ]
   var library = Library()
-  for seen, request in setup + requests {
-    stamp = Stamp { seen, id: ChangeId { node: "paris", number: seen + 1 } }
-    library.apply(Change { stamp, action: request.action(library) })
-  }
-
+  for seen, request in setup + requests { library.carry_out(seen, request) }
   library
 }
 
@@ -84,6 +87,34 @@ test "a tag is removed by its old name, even if a later label had that name too"
     :untag("a", sport),
   ])
   expect library.labels_of("a") == ["Kitchen"]
+}
+
+// This knows nothing of routes, so it doesn't share a mistake in that rule.
+test "untagging takes off just the tags that were under a label, whatever it becomes" (seed: Int) {
+  var rng = random.new(seed), library = Library()
+  for seen in 0..100 {
+    library.carry_out(seen, random_request(edit rng, library)) catch _ {}
+  }
+
+  earlier = library.vocabulary
+  for seen in 100..160 {
+    request = random_request(edit rng, library)
+    if request is :tag(_, _) | :untag(_, _) | :choose(_, _, _) { continue }
+    library.carry_out(seen, request) catch _ {}
+  }
+
+  for label in 0..earlier.lineage.count() {
+    if not earlier.lineage.is_current(label) { continue }
+    for file in files {
+      under = library.catalog.tags(file).filter(tag => tag.assignment(earlier.lineage) == label)
+      removal = Request.untag(file, :id(earlier.id(label)))
+      if under.is_empty() {
+        expect removal.action(library) fails :not_tagged(_)
+      } else {
+        expect removal.action(library) == :retag(file, :untag(under.map(tag => tag.id)))
+      }
+    }
+  }
 }
 
 test "saving a search again replaces it" {

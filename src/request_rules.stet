@@ -117,10 +117,12 @@ spec fn can_split(vocabulary: Vocabulary, reference: Reference, names: [Text]) -
   }
 }
 
-// Whether the tag was made with the label, or is now assigned to it.
+// Whether each of the tag's routes passes through a label that the reference means.
 spec fn is_tag_for(vocabulary: Vocabulary, tag: Tag, reference: Reference) -> Bool {
-  vocabulary.is_candidate(tag.label, reference) or any label: Label {
-    means_current(vocabulary, reference, label) and tag.can_only_mean(vocabulary.lineage, label)
+  every route: [Label] {
+    if tag.has_route(vocabulary.lineage, route) {
+      any label in route { vocabulary.is_candidate(label, reference) }
+    }
   }
 }
 
