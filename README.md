@@ -44,6 +44,8 @@ A script begins with `nodes NAME...`, and has one command on each line. Quotes a
 
 A LABEL is a current name, an old name, or an id from the vocabulary, such as `@paris.4`. Where a report prints an id beside a name, use it to pick that label out from others of the same name. The QUERY `A or B with C without D or E` finds files that are under A or B, and under C, and under neither D nor E.
 
+`untag` takes off each of the file's tags that was surely under the label, whatever that has since become. Say Cups was combined into Drinkware, and Drinkware and Plates into Table. Then `untag FILE Drinkware` removes a tag that was made with Cups, and leaves one that was made with Plates.
+
 ## How it works
 
 A node turns names into permanent ids when it accepts a request (`request`, `vocabulary`, `directory`). Renames, combinations and splits change only the vocabulary (`revisions`). Tags and searches keep those ids (`catalog`, `search`), and are translated when they're read (`lineage`). Each node journals its changes, sends them to the others, and keeps asking peers for what it lacks (`journal`, `node`). The simulation is in `network`, and the command in `script`, `driver` and `report`. All are in src/.
@@ -57,6 +59,7 @@ These are proved, for calls that return. The numbers are those of the rules in N
 - **Renames (1).** Renaming a label, or creating one with any name, rewrites no tag or saved search, and doesn't change which current labels an existing label leads to.
 - **Combinations and splits (2, 3, 4).** Whatever led to one of the old labels then leads to all of the new ones, and nothing else moves. That holds even if a rival change has already retired the old labels. Repeating a combination or a split moves nothing, and gets the labels that the first one made, however they've been renamed. A split leaves in review every tag that could have meant the divided label, and a combination takes over every tag that was assigned to one of its labels.
 - **Tags (2, 4).** A new tag has no choice. A removal or a choice touches only the tags that it lists, and no other change removes a tag or chooses for one.
+- **Untagging (8).** A removal lists exactly the file's tags whose every route, as NOTES.md defines it, passes through a label that the name means. If the name is clear, it's refused only when there are none.
 - **Translation (2, 4).** Translating a tag finds exactly the current labels that it could mean, and there's always at least one. The file is assigned if there's just one, and otherwise the tag is in review.
 - **Counting (3).** A label's list has each of its files exactly once, and no other file.
 - **Searches (5).** A saved search is replaced only by one with its name that wins over it, by the rule in NOTES.md. It looks for just what its labels have become, and lists no file twice. A file that's called a match, or left out, stays so whichever options are chosen. A file depends on review only if one of its tags has options both inside and outside one of the search's conditions.
@@ -67,6 +70,7 @@ The proofs stop at these, which are only tested:
 - Rule 7, that nodes with the same changes show the same in whatever order those came. The proofs say what each change does, and not that two orders agree.
 - That `sync` ends, and that nothing panics.
 - That a removal or a choice reaches each node after the tags that it lists, and that an edit beats all those that its author had seen.
+- That every tag has a route, since a chosen label descends from the tag's own on every node.
 - That the network really has the faults that were asked for.
 - Which reason a refusal gives, which id and spelling a label shows if several offices made it, and which label an old name picks among retired ones that ended up together.
 - Parsing a script, which is where blank and other unusable names are refused, handing each command to its node, and printing the reports.

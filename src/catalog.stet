@@ -54,6 +54,18 @@ pub fn Tag.assignment(self, lineage: Lineage) -> Label? {
   if options.size == 1 { options.key_at(0) } else { none }
 }
 
+// Whether the tag is or once was under one of these labels, whichever route it took.
+pub fn Tag.was_surely_under(self, lineage: Lineage, labels: Set<Label>) -> Bool {
+  claim result == every route: [Label] {
+    if @has_route(lineage, route) {
+      any label in route { labels.has(label) }
+    }
+  }
+
+  if @choices.is_empty() { return lineage.must_pass(@label, @label, labels) }
+  @choices.all(choice => lineage.must_pass(@label, choice.label, labels))
+}
+
 pub fn Catalog.new() -> Catalog { Catalog { files: Map() } }
 
 pub fn Catalog.tags(self, file: Str) -> List<Tag> { @files.get(file) else [] }

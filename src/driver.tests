@@ -210,3 +210,41 @@ test "tags in review whose labels share a name are chosen by id, even if those e
     "  f, tagged A (@x.4): choose P or Q",
   ]
 }
+
+test "untagging spares a tag that a rival plan or a rival choice may have taken another way" {
+  script = parse("""
+    nodes x y
+    x: create A
+    x: create B
+    x: create C
+    x: tag plans A
+    x: tag choices C
+    x: split C into P Q
+    sync
+    x: combine A B into X
+    y: split A into R S
+    x: choose choices C as P
+    y: choose choices C as Q
+    sync
+    x: untag plans X
+    x: untag choices P
+    """)
+  expect run(script, storm, 1).text.lines()
+    == ["line 14 refused: the file isn't tagged X", "line 15 refused: the file isn't tagged P"]
+}
+
+test "a name that means several labels takes off a tag whose routes each pass one of them" {
+  expect_outcome(
+    [
+      "x: tag f A",
+      "x: split A into P Q",
+      "x: rename P to R",
+      "x: rename Q to P",
+      "x: combine P R into X",
+      "x: untag f P",
+      "x: save s as X",
+    ],
+    "searches",
+    ["s = X: 0 files"],
+  )
+}

@@ -30,6 +30,9 @@ fn expect_matches_model(node: Node) {
   }
 
   for file in files {
+    // A tag with no routes could be taken off by any label at all.
+    expect tags[file].all(tag => not tag.routes.is_empty())
+
     in_review = Map.of(
       catalog.tags_in_review(lineage, file),
       tag => (tag.id, Set.of(tag.options(lineage).map(label => pedigrees[label]))),

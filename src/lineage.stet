@@ -177,45 +177,42 @@ pub fn Lineage.heirs(self, labels: [Label]) -> Set<Label> {
 
   claim if labels.size > 0 { result.size > 0 }
 
-  var reached = Set.of(labels), visited = 0
-  while visited < reached.size {
-    invariant 0 <= visited <= reached.size
-    invariant every start in labels { reached.has(start) }
-    invariant every found in reached { found < @successors.size }
-    invariant every found in reached {
-      every end: Label {
-        if @leads_to(found, end) {
-          any start in labels { @leads_to(start, end) }
-        }
-      }
-    }
-
-    invariant every at in 0..visited {
-      every next in @successors[reached.key_at(at)] { reached.has(next) }
-    }
-
-    label = reached.key_at(visited)
-    prove every next in @successors[label] {
-      every end: Label {
-        if @leads_to(next, end) { @leads_to(label, end) }
-      }
-    }
-
-    reached.extend(@successors[label])
-    visited += 1
-  }
-
-  prove every start in labels {
-    every end: Label {
-      if @leads_to(start, end) { reached.has(end) }
-    }
+  reached = reach(@successors, labels, Set())
+  prove every end: Label {
+    reached.has(end) == any start in labels { @leads_to(start, end) }
   } by {
-    paths_stay_inside(@successors, reached, start, end)
+    reach_finds_descendants(self, labels, reached, end)
   }
 
   heirs = reached.filter(label => @is_current(label))
   prove if labels.size > 0 { heirs.has(first_heir(@successors, labels[0])) }
   heirs
+}
+
+// Whether every route that goes from `start` by way of `via` passes through one of the labels.
+// There can be exponentially many, so this looks for a way around the labels instead.
+pub fn Lineage.must_pass(self, start: Label, via: Label, labels: Set<Label>) -> Bool {
+  claim result == every route: [Label] {
+    if @is_route(start, route) and route.has(via) {
+      any label in route { labels.has(label) }
+    }
+  }
+
+  onward = reach(@successors, [via], labels)
+  proof routes_are_reached(self, labels, onward, via)
+  if not onward.any(label => @is_current(label)) { return true }
+  if via == start {
+    proof start_is_reached(self, labels, onward, via)
+    proof ways_around_join(self, labels, start, via, [start], onward)
+    return false
+  }
+
+  reached = reach(@successors, [start], labels)
+  proof routes_are_reached(self, labels, reached, start)
+  if not reached.has(via) { return true }
+  spec before = way_around(self, labels, reached, start, via)
+  proof ways_around_join(self, labels, start, via, before, onward)
+  false
 }
 
 // Whether all of the labels have become just what the other one has.
@@ -234,4 +231,52 @@ pub fn Lineage.ended_up_with(self, labels: [Label], other: Label) -> Bool {
   }
 
   true
+}
+
+// Whether the set has just the starts and what its own members link to, less the avoided labels.
+spec fn is_reach(
+  links: [List<Label>],
+  starts: [Label],
+  avoided: Set<Label>,
+  reached: Set<Label>,
+) -> Bool {
+  every label in reached { label < links.size } and every label: Label {
+    reached.has(label)
+      == (not avoided.has(label)
+        and (starts.has(label) or any other in reached { links[other].has(label) }))
+  }
+}
+
+// Follows the links from the starts as far as they go, without entering an avoided label.
+fn reach(links: [List<Label>], starts: [Label], avoided: Set<Label>) -> Set<Label> {
+  claim is_reach(links, starts, avoided, result)
+
+  var reached = Set<Label>(), visited = 0
+  add_except(edit reached, starts, avoided)
+  while visited < reached.size {
+    invariant 0 <= visited <= reached.size
+    invariant every at in 0..visited { reached.key_at(at) < links.size }
+    invariant every label: Label {
+      reached.has(label)
+        == (not avoided.has(label)
+          and (starts.has(label) or any at in 0..visited { links[reached.key_at(at)].has(label) }))
+    }
+
+    label = reached.key_at(visited)
+    add_except(edit reached, links[label], avoided)
+    visited += 1
+  }
+
+  reached
+}
+
+fn add_except(edit set: Set<Label>, labels: [Label], avoided: Set<Label>) {
+  claim (old set).keys().is_prefix_of(set.keys())
+  claim every label: Label {
+    set.has(label) == ((old set).has(label) or (labels.has(label) and not avoided.has(label)))
+  }
+
+  for label in labels {
+    if not avoided.has(label) { set.add(label) }
+  }
 }

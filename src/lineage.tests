@@ -28,4 +28,8 @@ test "a label that's split and rejoined many times has one heir, which is found 
   }
 
   expect lineage.heirs([first]) == Set.of([latest])
+
+  // It has 2^200 routes. Each passes one of the last two parts, and neither part is on them all.
+  expect lineage.must_pass(first, first, Set.of([latest - 2, latest - 1]))
+  expect not lineage.must_pass(first, first, Set.of([latest - 1]))
 }

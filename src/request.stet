@@ -146,10 +146,10 @@ fn untag(library: Library, file: Str, reference: Reference) -> Tagging {
   claim if succeeds { is_removal(library, file, reference, result) }
 
   vocabulary = library.vocabulary
-  label = find(vocabulary, reference)
+  _ = find(vocabulary, reference)  // This refuses a name that's unknown or ambiguous.
 
   // A name may stand for several labels that have ended up together, and any of them will do.
-  namesakes = vocabulary.candidates(reference)
+  namesakes = Set.of(vocabulary.candidates(reference))
   tags = library.catalog.tags(file)
   var removed = List<ChangeId>()
   for at, tag in tags {
@@ -158,12 +158,7 @@ fn untag(library: Library, file: Str, reference: Reference) -> Tagging {
         == any done in tags[..at] { done.id == id and is_tag_for(vocabulary, done, reference) }
     }
 
-    is_removed = namesakes.has(tag.label) or tag.assignment(vocabulary.lineage) == label
-    prove if tag.can_only_mean(vocabulary.lineage, label) {
-      vocabulary.lineage.has_heir(label, label)
-    }
-
-    if is_removed { removed.push(tag.id) }
+    if tag.was_surely_under(vocabulary.lineage, namesakes) { removed.push(tag.id) }
   }
 
   prove every tag in tags {

@@ -21,6 +21,147 @@ proof fn paths_stay_inside(
   }
 }
 
+// A path can be extended by one more combination or split.
+proof fn path_extends(successors: [List<Label>], start: Label, parent: Label, child: Label) {
+  require points_forward(successors), parent < successors.size
+  require has_path(successors, start, parent), successors[parent].has(child)
+  decreases successors.size - start
+  claim has_path(successors, start, child)
+
+  if successors[start].first_where(next => next > start and has_path(successors, next, parent))
+      is some(next) {
+    path_extends(successors, next, parent, child)
+  }
+}
+
+proof fn reach_finds_descendants(
+  lineage: Lineage,
+  starts: [Label],
+  reached: Set<Label>,
+  end: Label,
+) {
+  require is_reach(lineage.successors, starts, Set(), reached)
+  decreases end
+  claim reached.has(end) == any start in starts { lineage.leads_to(start, end) }
+
+  if starts.first_where(start => lineage.leads_to(start, end)) is some(start) {
+    paths_stay_inside(lineage.successors, reached, start, end)
+  } else if reached.keys().first_where(label => lineage.is_parent(label, end)) is some(parent) {
+    reach_finds_descendants(lineage, starts, reached, parent)
+    if starts.first_where(start => lineage.leads_to(start, parent)) is some(start) {
+      path_extends(lineage.successors, start, parent, end)
+    }
+  }
+}
+
+// Whether the chain goes from one label to the other, and passes none of the avoided ones.
+spec fn is_way_around(
+  lineage: Lineage,
+  avoided: Set<Label>,
+  start: Label,
+  end: Label,
+  chain: [Label],
+) -> Bool {
+  0 < chain.size <= end - start + 1
+    and chain[0] == start
+    and chain[chain.size - 1] == end
+    and lineage.is_chain(chain)
+    and every label in chain { not avoided.has(label) }
+}
+
+// There's a way around to each label that was reached.
+spec fn way_around(
+  lineage: Lineage,
+  avoided: Set<Label>,
+  reached: Set<Label>,
+  start: Label,
+  end: Label,
+) -> [Label] {
+  require is_reach(lineage.successors, [start], avoided, reached), reached.has(end)
+  decreases end
+  claim is_way_around(lineage, avoided, start, end, result)
+
+  parent = reached.keys().first_where(label => lineage.is_parent(label, end)) else return [end]
+  way_around(lineage, avoided, reached, start, parent) + [end]
+}
+
+proof fn start_is_reached(
+  lineage: Lineage,
+  avoided: Set<Label>,
+  reached: Set<Label>,
+  start: Label,
+) {
+  require is_reach(lineage.successors, [start], avoided, reached), reached.size > 0
+  claim not avoided.has(start)
+
+  prove way_around(lineage, avoided, reached, start, reached.key_at(0))[0] == start
+}
+
+// A way around to `via`, and another from there to a current label, make a route.
+proof fn ways_around_join(
+  lineage: Lineage,
+  avoided: Set<Label>,
+  start: Label,
+  via: Label,
+  before: [Label],
+  onward: Set<Label>,
+) {
+  require is_way_around(lineage, avoided, start, via, before)
+  require is_reach(lineage.successors, [via], avoided, onward)
+  require any end in onward { lineage.has_heir(end, end) }
+  claim any route: [Label] {
+    lineage.is_route(start, route)
+      and route.has(via)
+      and every label in route { not avoided.has(label) }
+  }
+
+  if onward.keys().first_where(label => lineage.has_heir(label, label)) is some(end) {
+    route = before + way_around(lineage, avoided, onward, via, end)[1..]
+    prove is_way_around(lineage, avoided, start, end, route)
+    prove route[before.size - 1] == via
+    prove lineage.is_route(start, route)
+  }
+}
+
+// A chain that passes no avoided label is followed from wherever it's joined.
+proof fn chains_are_reached(
+  lineage: Lineage,
+  avoided: Set<Label>,
+  reached: Set<Label>,
+  chain: [Label],
+  from: Int,
+  to: Int,
+) {
+  require 0 <= from <= to < chain.size, lineage.is_chain(chain)
+  require every label in chain { not avoided.has(label) }
+  require is_reach(lineage.successors, [chain[from]], avoided, reached)
+  decreases to
+  claim reached.has(chain[to])
+
+  if from < to {
+    chains_are_reached(lineage, avoided, reached, chain, from, to - 1)
+  }
+}
+
+proof fn routes_are_reached(
+  lineage: Lineage,
+  avoided: Set<Label>,
+  reached: Set<Label>,
+  joined: Label,
+) {
+  require is_reach(lineage.successors, [joined], avoided, reached)
+  claim every route: [Label], from: Int, to: Int {
+    if lineage.is_chain(route)
+        and 0 <= from <= to < route.size
+        and route[from] == joined
+        and every label in route { not avoided.has(label) } {
+      reached.has(route[to])
+    }
+  } by {
+    chains_are_reached(lineage, avoided, reached, route, from, to)
+  }
+}
+
 // Every label has an heir, since successors point forward and the list ends.
 spec fn first_heir(successors: [List<Label>], start: Label) -> Label {
   require points_forward(successors), start < successors.size
