@@ -44,6 +44,8 @@ A script begins with `nodes NAME...`, and has one command on each line. Quotes a
 
 A LABEL is a current name, an old name, or an id from the vocabulary, such as `@paris.4`. Where a report prints an id beside a name, use it to pick that label out from others of the same name. The QUERY `A or B with C without D or E` finds files that are under A or B, and under C, and under neither D nor E.
 
+A search judges its conditions one by one, so a file may depend on review though no choice would make it match. A file that's in review between A and B is listed that way for `A with B`. Such files are never counted.
+
 `untag` takes off each of the file's tags that was surely under the label, whatever that has since become. Say Cups was combined into Drinkware, and Drinkware and Plates into Table. Then `untag FILE Drinkware` removes a tag that was made with Cups, and leaves one that was made with Plates.
 
 ## How it works
@@ -80,3 +82,12 @@ The claims take Unicode's rules for matching names from the same library as the 
 The main test runs random rebrandings on a faulty network, with names in several spellings, and combinations and splits of up to four labels. It compares the answer to every request, and the nodes' reports, with a plain model that ignores arrival order and looks up names for itself. Another test checks that those runs reach every refusal, and rival and repeated changes.
 
 The largest test has 21 nodes, 2,000 labels and 100,000 tags. It takes about 6 seconds and 900 MB. Another test runs the options at all of their limits, where a sync of three nodes takes a second or two.
+
+## Which runs grow slow
+
+Every node keeps every change in memory, and there are no snapshots and no index of files. So these take time in proportion to the product of two sizes:
+
+- Many crashes in a long history, since a crash that loses news replays the node's whole journal. 20,000 tags with a `sync` after each take 3 seconds.
+- Many searches over many files, since each search visits every file. 2,000 saved searches over 100,000 files take about 10 seconds.
+- Many `untag` or `choose` commands for a file with many tags, since each looks at them all. Removing 8,000 tags from one file, one at a time, takes 2 seconds.
+- Many tags on labels with long histories, since a tag is translated each time it's read. The largest test is such a run.
