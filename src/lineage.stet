@@ -6,9 +6,15 @@ pub type Label = Size
 
 // A label is current until it has a successor. A combination gives several labels the same
 // successor, and a split gives one label several.
-pub type Lineage { successors: List<List<Label>> }
+pub type Lineage { successors: List<List<Label>>, parents: List<List<Label>> }
   // No label descends from itself.
   claim points_forward(@successors)
+  // The two lists have the same links, in opposite directions.
+  claim @parents.size == @successors.size
+  claim every parent: Label, child: Label {
+    (child < @parents.size and @parents[child].has(parent))
+      == (parent < @successors.size and @successors[parent].has(child))
+  }
 
 spec fn points_forward(successors: [List<Label>]) -> Bool {
   every label in 0..successors.size {
@@ -72,7 +78,7 @@ pub spec fn Lineage.is_route(self, start: Label, route: [Label]) -> Bool {
     and @has_heir(route[route.size - 1], route[route.size - 1])
 }
 
-pub fn Lineage.new() -> Lineage { Lineage { successors: [] } }
+pub fn Lineage.new() -> Lineage { Lineage { successors: [], parents: [] } }
 
 pub fn Lineage.count(self) -> Size { @successors.size }
 
@@ -111,6 +117,7 @@ pub fn Lineage.add(edit self, parents: [Label]) -> Label {
   spec before = @successors
   added = @successors.size
   @successors.push([])
+  @parents.push(parents)
   for at, parent in parents {
     invariant is_extension(before, @successors, parents[..at])
     invariant points_forward(@successors)
@@ -168,6 +175,36 @@ pub fn Lineage.add_several(edit self, parents: [Label], count: Size) {
   }
 }
 
+// The labels, and all that descend from them.
+fn Lineage.descendants(self, labels: [Label]) -> Set<Label> {
+  claim every later: Label {
+    result.has(later) == any label in labels { @leads_to(label, later) }
+  } by {
+    reach_finds_descendants(self, labels, result, later)
+  }
+
+  reach(@successors, labels, Set())
+}
+
+// Those of the labels that lead to none of the ends.
+fn Lineage.without_ancestors(self, labels: Set<Label>, ends: [Label]) -> Set<Label> {
+  claim every label: Label {
+    result.has(label) == (labels.has(label) and not any end in ends { @leads_to(label, end) })
+  }
+
+  // The walk back stays among the labels' descendants, since the rest of the history may be long.
+  inside = @descendants(labels.keys())
+  border = neighbors(@parents, inside).union(Set.of(ends)).difference(inside)
+  ancestors = reach(@parents, ends, border)
+  prove every label in labels {
+    ancestors.has(label) == any end in ends { @leads_to(label, end) }
+  } by {
+    reach_finds_ancestors(self, ends, border, ancestors, label)
+  }
+
+  labels.difference(ancestors)
+}
+
 // Translates labels through the history, to every current label that one of them has become.
 pub fn Lineage.heirs(self, labels: [Label]) -> Set<Label> {
   require labels.all(label => label < @count())
@@ -177,14 +214,7 @@ pub fn Lineage.heirs(self, labels: [Label]) -> Set<Label> {
 
   claim if labels.size > 0 { result.size > 0 }
 
-  reached = reach(@successors, labels, Set())
-  prove every end: Label {
-    reached.has(end) == any start in labels { @leads_to(start, end) }
-  } by {
-    reach_finds_descendants(self, labels, reached, end)
-  }
-
-  heirs = reached.filter(label => @is_current(label))
+  heirs = @descendants(labels).filter(label => @is_current(label))
   prove if labels.size > 0 { heirs.has(first_heir(@successors, labels[0])) }
   heirs
 }
@@ -215,6 +245,66 @@ pub fn Lineage.must_pass(self, start: Label, via: Label, labels: Set<Label>) -> 
   false
 }
 
+// A search's condition covers the labels that it names, and all that descend from them.
+pub spec fn Lineage.covers(self, named: [Label], label: Label) -> Bool {
+  any start in named { @leads_to(start, label) }
+}
+
+// Only a combination gives a label more than one parent.
+pub spec fn Lineage.were_combined(self, one: Label, other: Label) -> Bool {
+  any child: Label { @is_parent(one, child) and @is_parent(other, child) }
+}
+
+pub spec fn Lineage.has_brought_in(self, named: [Label], label: Label) -> Bool {
+  (any partner: Label { @covers(named, partner) and @were_combined(partner, label) })
+    and not @covers(named, label)
+    and not any later in named { @leads_to(label, later) }
+}
+
+// The other labels that combinations have brought into a condition that names these.
+pub fn Lineage.brought_in(self, named: [Label]) -> Set<Label> {
+  claim every label: Label { result.has(label) == @has_brought_in(named, label) }
+
+  covered = @descendants(named)
+  outsiders = neighbors(@parents, neighbors(@successors, covered)).difference(covered)
+  @without_ancestors(outsiders, named)
+}
+
+// A search that's saved again with current labels has nothing to report.
+pub proof fn current_labels_bring_nothing_in(lineage: Lineage, named: [Label], other: Label) {
+  require every label in named { lineage.has_heir(label, label) }
+  claim not lineage.has_brought_in(named, other)
+}
+
+// No search widens in silence. A stranger is neither an ancestor nor a descendant of a named label.
+// If a condition can find its files, then it has been brought in, or something that it became has.
+pub proof fn widening_is_never_silent(
+  lineage: Lineage,
+  named: [Label],
+  stranger: Label,
+  end: Label,
+) {
+  require lineage.leads_to(stranger, end), lineage.covers(named, end)
+  require every label in named {
+    not lineage.leads_to(label, stranger) and not lineage.leads_to(stranger, label)
+  }
+
+  decreases lineage.count() - stranger
+  claim any label: Label {
+    lineage.leads_to(stranger, label) and lineage.has_brought_in(named, label)
+  }
+
+  successors = lineage.successors
+  if successors[stranger].first_where(next => lineage.leads_to(next, end)) is some(next) {
+    if named.first_where(label => lineage.leads_to(label, next)) is some(start) {
+      prove lineage.were_combined(last_parent(successors, start, next), stranger)
+      prove lineage.has_brought_in(named, stranger)
+    } else {
+      widening_is_never_silent(lineage, named, next, end)
+    }
+  }
+}
+
 // Whether all of the labels have become just what the other one has.
 pub fn Lineage.ended_up_with(self, labels: [Label], other: Label) -> Bool {
   claim result == every label in labels {
@@ -231,6 +321,18 @@ pub fn Lineage.ended_up_with(self, labels: [Label], other: Label) -> Bool {
   }
 
   true
+}
+
+// The labels that are one link away from any of these.
+fn neighbors(links: [List<Label>], labels: Set<Label>) -> Set<Label> {
+  claim every label in labels { label < links.size }
+  claim every next: Label {
+    result.has(next) == any label in labels { links[label].has(next) }
+  }
+
+  var found = Set<Label>()
+  for label in labels { found.extend(links[label]) }
+  found
 }
 
 // Whether the set has just the starts and what its own members link to, less the avoided labels.

@@ -33,3 +33,21 @@ test "a label that's split and rejoined many times has one heir, which is found 
   expect lineage.must_pass(first, first, Set.of([latest - 2, latest - 1]))
   expect not lineage.must_pass(first, first, Set.of([latest - 1]))
 }
+
+test "a combination brings in the labels that a condition neither covers nor descends from" {
+  var lineage = Lineage()
+  home = lineage.add([])
+  golf = lineage.add([])
+  gym = lineage.add([])
+  kitchen = lineage.add([home])
+  garden = lineage.add([home])
+  sport = lineage.add([golf, gym])
+  expect lineage.brought_in([each(home, garden)]).is_empty()
+
+  outdoors = lineage.add([garden, sport])
+  expect lineage.brought_in([home]) == Set.of([sport])
+  expect lineage.brought_in([golf]) == Set.of([gym, garden])
+  expect lineage.brought_in([home, golf]) == Set.of([gym])
+  expect lineage.brought_in([golf, outdoors]).is_empty()
+  expect lineage.brought_in([kitchen, outdoors]).is_empty()
+}

@@ -54,6 +54,38 @@ proof fn reach_finds_descendants(
   }
 }
 
+proof fn reach_finds_ancestors(
+  lineage: Lineage,
+  ends: [Label],
+  avoided: Set<Label>,
+  reached: Set<Label>,
+  start: Label,
+) {
+  require is_reach(lineage.parents, ends, avoided, reached)
+  require every label in avoided { not lineage.leads_to(start, label) }
+  decreases lineage.successors.size - start
+  claim reached.has(start) == any end in ends { lineage.leads_to(start, end) }
+
+  if start < lineage.successors.size {
+    prove every next in lineage.successors[start] {
+      reached.has(next) == any end in ends { lineage.leads_to(next, end) }
+    } by {
+      reach_finds_ancestors(lineage, ends, avoided, reached, next)
+    }
+  }
+}
+
+// The label that a path passes just before its end.
+spec fn last_parent(successors: [List<Label>], start: Label, end: Label) -> Label {
+  require has_path(successors, start, end), start != end
+  decreases successors.size - start
+  claim result < successors.size and successors[result].has(end)
+  claim has_path(successors, start, result)
+
+  step = successors[start].first_where(next => next > start and has_path(successors, next, end))
+  if step is some(next) and next != end { last_parent(successors, next, end) } else { start }
+}
+
 // Whether the chain goes from one label to the other, and passes none of the avoided ones.
 spec fn is_way_around(
   lineage: Lineage,
