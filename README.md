@@ -44,6 +44,15 @@ A script begins with `nodes NAME...`, and has one command on each line. Quotes a
 
 A LABEL is a current name, an old name, or an id from the vocabulary, such as `@paris.4`. Where a report prints an id beside a name, use it to pick that label out from others of the same name. The QUERY `A or B with C without D or E` finds files that are under A or B, and under C, and under neither D nor E.
 
+When a combination has brought other labels into a search, `search`, `searches` and `show` say so. Here `press` was saved as `Cleared`, which was then combined with Draft:
+
+    press = Campaign: 2 files
+      (now also takes in Draft)
+      a.jpg
+      b.jpg
+
+Labels that were brought into a `without` are listed as `(now also leaves out …)`. Saving the search again with current labels clears these lines.
+
 A search judges its conditions one by one, so a file may depend on review though no choice would make it match. A file that's in review between A and B is listed that way for `A with B`. Such files are never counted.
 
 `untag` takes off each of the file's tags that was surely under the label, whatever that has since become. Say Cups was combined into Drinkware, and Drinkware and Plates into Table. Then `untag FILE Drinkware` removes a tag that was made with Cups, and leaves one that was made with Plates.
@@ -65,6 +74,7 @@ These are proved, for calls that return. The numbers are those of the rules in N
 - **Translation (2, 4).** Translating a tag finds exactly the current labels that it could mean, and there's always at least one. The file is assigned if there's just one, and otherwise the tag is in review.
 - **Counting (3).** A label's list has each of its files exactly once, and no other file.
 - **Searches (5).** A saved search is replaced only by one with its name that wins over it, by the rule in NOTES.md. It looks for just what its labels have become, and lists no file twice. A file that's called a match, or left out, stays so whichever options are chosen. A file depends on review only if one of its tags has options both inside and outside one of the search's conditions.
+- **Widened searches (9).** The labels that are worked out for the two `now also` lines are exactly those that the search's conditions have brought in, by the rule in NOTES.md. A condition that names only current labels has none. One that can find the files of a label that's neither an ancestor nor a descendant of those that it names always has some. Printing the lines is only tested.
 - **Nodes (6).** A node's library is always what comes of applying each change in its journal once, an accepted request is recorded once, and a journal never holds a change twice. No message removes a change, and nothing that the network does, even a crash, takes away a node's own. News is taken in full once the node has what it builds on, and one answer that arrives before the asker crashes brings it every change that the peer had. When `sync` ends, the running nodes that can reach each other have the same changes, on disk. A node that's down hears nothing while time passes.
 
 The proofs stop at these, which are only tested:

@@ -141,6 +141,23 @@ test "a search that's saved under old names is translated" {
   )
 }
 
+test "a search says what rival combinations brought in, by a name that crossed one of them" {
+  expect_outcome(
+    [
+      "x: combine A B into X",
+      "y: combine A C into Y",
+      "z: rename B to 'New B'",
+      "z: save s as A with A without C",
+    ],
+    "searches",
+    [
+      "s = X or Y with X or Y without Y: 0 files",
+      "  (now also takes in C or 'New B')",
+      "  (now also leaves out A)",
+    ],
+  )
+}
+
 test "offline nodes are alone, and partitioned ones are together" {
   (event, count) = each(("offline", "0 changes"), ("partition", "1 change"))
   text = run(parse("nodes x y z\n{event} x y\nx: create A\nsync\nnetwork"), storm, 1).text

@@ -174,4 +174,10 @@ test "random rebrandings reach every refusal, and wide, repeated and rival chang
   expect models.any(model => model.has_rival_plans())
   tags = models.flat_map(model => files.flat_map(file => model.tags(file)))
   expect tags.any(tag => tag.choices.size > 1)
+  expect tags.any(tag => tag.choices.size > 0 and tag.routes.size > tag.options.size)
+
+  lines = models.flat_map(model => report_model.printout(model))
+  for words in ["now also takes in", "now also leaves out"] {
+    expect lines.any(line => line.contains(words) and line.contains(" or ") and line.contains("(@"))
+  }
 }

@@ -138,6 +138,27 @@ fn Model.standing_choices(self, tag: ChangeId) -> Map<ChangeId, LabelId> {
   choices
 }
 
+// The labels that were combined with one that the clause covers, unless it covers them too, or
+// names one of their descendants.
+pub fn Model.brought_in(self, clause: Clause<LabelId>) -> List<Text> {
+  named = clause.labels.map(id => @pedigree(id))
+  covered = named.flat_map(label => @with_descendants(label))
+  var combined = List<Text>()
+  for change in @changes {
+    :revise(:combine(ids, _)) = change.action else continue
+    labels = ids.map(id => @pedigree(id))
+    if labels.any(label => covered.has(label)) { combined += labels }
+  }
+
+  combined
+    .filter(label => not covered.has(label))
+    .filter(label => not @with_descendants(label).any(later => named.has(later)))
+}
+
+fn Model.with_descendants(self, label: Text) -> List<Text> {
+  @routes(label).flat_map(route => route)
+}
+
 // The answers that a clause could have for a file, over every way of settling its tags.
 pub fn Model.answers(self, file: Str, clause: Clause<LabelId>) -> Set<Bool> {
   wanted = clause.labels.flat_map(id => @outcomes(@pedigree(id)))

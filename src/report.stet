@@ -35,7 +35,7 @@ pub fn saved_search_lines(library: Library) -> List<Text> {
   lines
 }
 
-// The search in today's labels, and what it finds.
+// The search in today's labels, what combinations have brought into it, and what it finds.
 pub fn search_lines(library: Library, clauses: [Clause<LabelId>], prefix: Str = "") -> List<Text> {
   conditions = search.translate(library.vocabulary, clauses)
   results = search.run(library.vocabulary, library.catalog, conditions)
@@ -48,6 +48,12 @@ pub fn search_lines(library: Library, clauses: [Clause<LabelId>], prefix: Str = 
   var lines: List<Text> = [
     "{prefix}{query.trim_prefix("with ")}: {results.matches.size.with_noun("file", "files")}",
   ]
+  for (is_excluded, verb) in [(false, "takes in"), (true, "leaves out")] {
+    labels = search.brought_in(library.vocabulary, clauses, is_excluded)
+    if labels.is_empty() { continue }
+    lines.push("  (now also {verb} {alternatives(library.vocabulary, labels)})")
+  }
+
   for file in results.matches { lines.push("  {shlex.quote(file)}") }
   for file in results.pending { lines.push("  {shlex.quote(file)} (depends on review)") }
   lines

@@ -54,8 +54,15 @@ fn Model.search_lines(self, key: Text) -> List<Text> {
 
   Results { matches, pending } = results(self, clauses)
   ["{heading}: {matches.size.with_noun("file", "files")}"]
+    + @widening_line("takes in", clauses.filter(clause => not clause.is_excluded))
+    + @widening_line("leaves out", clauses.filter(clause => clause.is_excluded))
     + matches.map(file => "  {file}")
     + pending.map(file => "  {file} (depends on review)")
+}
+
+fn Model.widening_line(self, verb: Str, clauses: [Clause<LabelId>]) -> List<Text> {
+  labels = clauses.flat_map(clause => @brought_in(clause))
+  if labels.is_empty() { [] } else { ["  (now also {verb} {@titles(labels)})"] }
 }
 
 fn Model.review_lines(self, file: Text) -> List<Text> {

@@ -41,6 +41,28 @@ pub fn translate(vocabulary: Vocabulary, clauses: [Clause<LabelId>]) -> List<Con
   })
 }
 
+// What combinations have brought into the clauses that exclude files, or else into the others.
+pub fn brought_in(
+  vocabulary: Vocabulary,
+  clauses: [Clause<LabelId>],
+  is_excluded: Bool,
+) -> Set<Label> {
+  claim every label: Label {
+    result.has(label) == any clause in clauses {
+      clause.is_excluded == is_excluded
+        and vocabulary.lineage.has_brought_in(vocabulary.labels_of(clause.labels), label)
+    }
+  }
+
+  var labels = Set<Label>()
+  for clause in clauses {
+    if clause.is_excluded != is_excluded { continue }
+    labels.add_all(vocabulary.lineage.brought_in(vocabulary.labels(clause.labels)))
+  }
+
+  labels
+}
+
 // Whether the file has one of the condition's labels however its tags are settled.
 spec fn Condition.is_surely_found(self, lineage: Lineage, tags: [Tag]) -> Bool {
   any tag in tags {

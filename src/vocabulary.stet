@@ -52,7 +52,7 @@ pub spec fn Vocabulary.labels_of(self, ids: [LabelId]) -> [Label] {
   ids.filter_map(id => @label_of(id))
 }
 
-fn Vocabulary.labels(self, ids: [LabelId]) -> List<Label> {
+pub fn Vocabulary.labels(self, ids: [LabelId]) -> List<Label> {
   claim result == @labels_of(ids) and result.size == ids.size
 
   ids.map(id => @label(id))
