@@ -89,7 +89,7 @@ The proofs stop at these, which are only tested:
 
 The claims take Unicode's rules for matching names from the same library as the code. That changes are applied without gaps and after the labels that they name, and that no label's id is given out twice, is checked at run time.
 
-The main test runs random rebrandings on a faulty network, with names in several spellings, and combinations and splits of up to four labels. It compares the answer to every request, and the nodes' reports, with a plain model that ignores arrival order and looks up names for itself. Another test checks that those runs reach every refusal, and rival and repeated changes.
+The main test runs random rebrandings on a faulty network, with names in several spellings, and combinations and splits of up to four labels. It compares the answer to every request, and the nodes' reports, with a plain model that ignores arrival order and looks up names for itself. Another test checks that those runs reach every refusal, rival and repeated changes, and widened searches. A third goes on reorganizing a random library, and expects `untag` to take off just the tags that were under a label before.
 
 The largest test has 21 nodes, 2,000 labels and 100,000 tags. It takes about 6 seconds and 900 MB. Another test runs the options at all of their limits, where a sync of three nodes takes a second or two.
 
@@ -97,7 +97,8 @@ The largest test has 21 nodes, 2,000 labels and 100,000 tags. It takes about 6 s
 
 Every node keeps every change in memory, and there are no snapshots and no index of files. So these take time in proportion to the product of two sizes:
 
-- Many crashes in a long history, since a crash that loses news replays the node's whole journal. 20,000 tags with a `sync` after each take 3 seconds.
+- Many crashes in a long history, since a crash that loses news replays the node's whole journal. 20,000 tags with a `sync` after each take about 4 seconds.
 - Many searches over many files, since each search visits every file. 2,000 saved searches over 100,000 files take about 10 seconds.
 - Many `untag` or `choose` commands for a file with many tags, since each looks at them all. Removing 8,000 tags from one file, one at a time, takes 2 seconds.
-- Many tags on labels with long histories, since a tag is translated each time it's read. The largest test is such a run.
+- Many tags on labels with long histories, since a tag is translated each time it's read. The largest test is such a run. `untag` goes through a tag's whole history even if a choice has settled it.
+- Many commands that use an old name that many labels have had, since each of those labels is translated. 1,000 tags by a name that 1,000 retired labels have had take about 7 seconds.
