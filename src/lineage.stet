@@ -298,7 +298,6 @@ pub proof fn widening_is_never_silent(
   if successors[stranger].first_where(next => lineage.leads_to(next, end)) is some(next) {
     if named.first_where(label => lineage.leads_to(label, next)) is some(start) {
       prove lineage.were_combined(last_parent(successors, start, next), stranger)
-      prove lineage.has_brought_in(named, stranger)
     } else {
       widening_is_never_silent(lineage, named, next, end)
     }

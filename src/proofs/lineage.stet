@@ -117,6 +117,7 @@ spec fn way_around(
   way_around(lineage, avoided, reached, start, parent) + [end]
 }
 
+// Nothing is reached from a start that's itself avoided.
 proof fn start_is_reached(
   lineage: Lineage,
   avoided: Set<Label>,
@@ -150,31 +151,10 @@ proof fn ways_around_join(
   if onward.keys().first_where(label => lineage.has_heir(label, label)) is some(end) {
     route = before + way_around(lineage, avoided, onward, via, end)[1..]
     prove is_way_around(lineage, avoided, start, end, route)
-    prove route[before.size - 1] == via
-    prove lineage.is_route(start, route)
   }
 }
 
 // A chain that passes no avoided label is followed from wherever it's joined.
-proof fn chains_are_reached(
-  lineage: Lineage,
-  avoided: Set<Label>,
-  reached: Set<Label>,
-  chain: [Label],
-  from: Int,
-  to: Int,
-) {
-  require 0 <= from <= to < chain.size, lineage.is_chain(chain)
-  require every label in chain { not avoided.has(label) }
-  require is_reach(lineage.successors, [chain[from]], avoided, reached)
-  decreases to
-  claim reached.has(chain[to])
-
-  if from < to {
-    chains_are_reached(lineage, avoided, reached, chain, from, to - 1)
-  }
-}
-
 proof fn routes_are_reached(
   lineage: Lineage,
   avoided: Set<Label>,
@@ -189,8 +169,6 @@ proof fn routes_are_reached(
         and every label in route { not avoided.has(label) } {
       reached.has(route[to])
     }
-  } by {
-    chains_are_reached(lineage, avoided, reached, route, from, to)
   }
 }
 
