@@ -1,18 +1,20 @@
 # Notes
 
 ## Open questions
-- **Should `untag` remember a choice that a later one replaced?** It doesn't, since only the choices that stand narrow a tag's routes. Say a file tagged Home is chosen as Kitchen, Kitchen and Garden are combined again, that label is divided, and a part is chosen. `untag FILE Kitchen` works until the second choice, and is then refused, as the tag might have come by way of Garden.
+- **Should `untag` also take off a tag that a decision reaches only because of that untag?** It doesn't, since by rule 8 that tag wasn't surely under the label. Say a folder is decided as Garden, and one of its files has a Home tag chosen as Garden, and a late Home tag that the choice keeps in review. `untag FILE Garden` removes the first. The decision then reaches the second, so the file is under Garden until it's untagged again.
 
 ## Rules that always hold
 1. My tag follows its label through renames, even if the old name is reused for something else.
-2. A file tagged with a divided label is listed for review until a person chooses. It's never assigned by guesswork.
+2. A file tagged with a divided label is listed for review until a person chooses for it, or decides for its folder. It's never assigned by guesswork.
 3. Combining labels counts each file exactly once.
 4. No reorganization loses my tag: it's always under a current label or listed for review.
 5. My saved search follows its labels, and never calls a file a match, or leaves it out, if a pending choice could change that.
 6. Once my office has accepted a change, no delay, repeat or crash loses it or applies it twice.
-7. Offices that have the same changes show the same vocabulary, results and review list, in whatever order the changes came.
+7. Offices that have the same changes show the same vocabulary, results, review list, backlog and decisions, in whatever order the changes came.
 8. Untagging takes off every tag that my office knows was surely under that label, whatever the label has since become, and no other tag.
 9. A search says so whenever a combination has brought another label into it, and only then.
+10. A decision settles only tags made with its label in its folder, however late they arrive, and never overrides a person's choice for a file.
+11. Withdrawing a decision loses no tag: each is placed by the choices and decisions that still stand, or goes back to review.
 
 ## Other rules
 - Names of labels and searches ignore case, spaces at either end, and how an accent was typed. Names of files and nodes don't. No name is blank or holds a control character, and a label's can't begin with @.
@@ -24,12 +26,20 @@
 - If all the parts of a divided label are combined again, its files go there and leave the review list.
 - Of rival renames, or rival searches saved under one name, the one whose node had seen more changes wins, and then the node whose name sorts last. A losing rename still counts as an old name.
 - A rename that crosses a combination or a split renames only the retired label.
-- A tag's routes are the chains of combinations and splits from the label that it was made with to a current label, both ends included. If choices stand for the tag, only the routes through a chosen label count.
+- A tag's routes are the chains of combinations and splits from the label that it was made with to a current label, both ends included. If choices stand for the tag, only the routes through a chosen label count. A choice or a decision that was replaced or withdrawn is forgotten.
 - `untag` removes the file's tags whose every route passes through a label that the name means, even if they're in review, and is refused if there are none. It spares tags that the node hadn't seen, and beats a choice made at the same time.
 - `choose` looks up its first name among the labels that the file's tags in review were made with, even if a current label has taken that name. If several of those have had the name, it's refused and lists their ids, even if they've ended up together.
 - A choice picks one label, for the tags that the node had seen. A later tag with the divided label needs its own choice, and so does a chosen label that's divided in turn.
 - Two different choices for one tag go back to review, between those two.
 - A choice stands when a rival plan brings more options.
+- A folder ends in `/`, or else the script is wrong. It holds every file whose name begins with exactly that text, and needn't hold any.
+- `decide` looks up its first name among the labels that have ever had it and now lead to several current labels. It's refused if there are none, or several, even if those have ended up together. Its second must be a current label that the first leads to.
+- A decision reaches the folder's tags that were made with its first label. It counts as their choice in every report and in `untag`, and follows later changes to the vocabulary as a choice does.
+- Of the folders that hold a file and have decisions for a label, only the deepest counts. If any of the file's tags made with that label has a choice of its own, no decision reaches any of them. A tag that has been removed doesn't count.
+- `choose` works as though there were no decisions. So it can make an exception of a file, even with a label that the review list doesn't offer. Searches don't treat such an exception as a pending choice.
+- A decision replaces those that its node had seen for the same folder and label. Rival decisions both stand, and if they differ, their files go to review between them.
+- `withdraw` removes the decisions that the node has seen for exactly that folder and label. It looks up the name among the labels that the folder has decisions for, by any name they've had, and is refused if there are none, or several.
+- `backlog` totals the review list by question, and then by each file's name up to its last `/`. `decisions` has a line for each folder and label with standing decisions, which counts the files that they reach, even those still in review. In both, a line counts a file once, and the lines of each level are sorted as printed text.
 - A search for a divided label covers all of its parts. One for a combined label finds all of the combination's files, so `A without B` finds nothing once A and B are combined.
 - A condition is a run of labels joined by `or`. It covers the labels that it names and all that descend from them. It has brought in a label that was combined with one that it covers, unless it covers that label too, or names one of that label's descendants.
 - Directly under a search's heading, `(now also takes in LABELS)` lists what its first condition and its `with` conditions have brought in, and then `(now also leaves out LABELS)` what its `without` conditions have. A line with no labels is left out. Each line gives a label once, by its latest name, ordered and joined as in the heading, and with its id where the review list would print one.
