@@ -265,3 +265,32 @@ test "a name that means several labels takes off a tag whose routes each pass on
     ["s = X: 0 files"],
   )
 }
+
+test "the backlog counts a file once in each line, and sorts lines as they're printed" {
+  expect_outcome(
+    [
+      "x: split A into P Q",
+      "x: split B into R S",
+      "y: tag s/a A",
+      "z: tag s/a A",
+      "z: tag s/a B",
+      "z: tag s/b A",
+      "z: tag s/2/c A",
+      "z: tag s/settled C",
+      "z: tag top A",
+      "z: tag /root A",
+      "z: tag 'é t/d' A",
+    ],
+    "backlog",
+    [
+      "tagged A, choose P or Q: 6 files",
+      "  'é t/': 1 file",
+      "  (no folder): 1 file",
+      "  /: 1 file",
+      "  s/2/: 1 file",
+      "  s/: 2 files",
+      "tagged B, choose R or S: 1 file",
+      "  s/: 1 file",
+    ],
+  )
+}

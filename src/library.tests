@@ -68,7 +68,10 @@ fn expect_review_can_be_answered(library: Library) {
 fn as_typed(title: Str) -> Str { title.cut('(').1?.trim_suffix(")") else title }
 
 fn Library.printout(self) -> List<Text> {
-  report.vocabulary_lines(self) + report.saved_search_lines(self) + report.review_lines(self)
+  report.vocabulary_lines(self)
+    + report.saved_search_lines(self)
+    + report.review_lines(self)
+    + report.backlog_lines(self)
 }
 
 // The offices make random requests while the network misbehaves.

@@ -8,7 +8,7 @@ import ./vocabulary { Reference, Vocabulary }
 
 // There are few names, so that they often clash and are reused.
 const names: List<Text> = ["a", "b", "c", "d", "e", "f", "g", "h", "é", "ω", "i j", "k'"]
-pub const files: List<Text> = ["A.jpg", "a.jpg", "b.jpg", "c.jpg"]
+pub const files: List<Text> = ["A/b.jpg", "a.jpg", "a/b.jpg", "a/b/c.jpg", "a/c.jpg"]
 
 fn pick<T: Copy>(edit rng: Rng, items: [T]) -> T { items[rng.below(items.size)] }
 

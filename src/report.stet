@@ -73,6 +73,37 @@ pub fn review_lines(library: Library) -> List<Text> {
   lines.keys().sorted()
 }
 
+// The review list in totals: the files that pose each question, and then those in each folder.
+pub fn backlog_lines(library: Library) -> List<Text> {
+  vocabulary = library.vocabulary
+  var questions = Map<Text, Set<Text>>()
+  for file, _ in library.catalog.files {
+    for tag in library.catalog.tags_in_review(vocabulary.lineage, file) {
+      options = alternatives(vocabulary, tag.options(vocabulary.lineage))
+      question = "tagged {title(vocabulary, tag.label)}, choose {options}"
+      questions.get_or_insert(question, Set()).add(file)
+    }
+  }
+
+  questions
+    .map((question, files) => [total(question, files.size)] + folder_totals(files))
+    .sorted()
+    .flat_map(lines => lines)
+}
+
+fn folder_totals(files: Set<Text>) -> List<Text> {
+  var counts = Map<Text, Int>()
+  for file in files {
+    counts.increment(
+      if file.find_last('/') is some(at) { shlex.quote(file[..at + 1]) } else { "(no folder)" }
+    )
+  }
+
+  counts.map((folder, count) => total("  {folder}", count)).sorted()
+}
+
+fn total(subject: Str, files: Int) -> Text { "{subject}: {files.with_noun("file", "files")}" }
+
 fn heading(vocabulary: Vocabulary, label: Label) -> Text {
   former = vocabulary.former_names(label).map(name => shlex.quote(name))
   suffix = if former.is_empty() { "" } else { ", formerly {former.join(", ")}" }

@@ -25,6 +25,7 @@ pub fn printout(model: Model) -> List<Text> {
   labels.flat_map(label => model.label_lines(label))
     + model.searches.keys().sorted().flat_map(key => model.search_lines(key))
     + Set.of(files.flat_map(file => model.review_lines(file))).keys().sorted()
+    + model.backlog_lines()
 }
 
 fn Model.label_lines(self, label: Text) -> List<Text> {
@@ -69,6 +70,37 @@ fn Model.review_lines(self, file: Text) -> List<Text> {
   @tags(file)
     .filter(tag => tag.options.size > 1)
     .map(tag => "{file}, tagged {@title(tag.label)}: choose {@titles(tag.options.keys())}")
+}
+
+// Counts the lines of the review list.
+fn Model.backlog_lines(self) -> List<Text> {
+  var asked = List<(Text, Text)>()
+  for file in files {
+    for line in @review_lines(file) {
+      asked.push_unique((line.trim_prefix("{file}, ").replace(": choose", ", choose"), file))
+    }
+  }
+
+  var lines = List<Text>()
+  for heading in tally(asked.map(pair => pair.0)) {
+    listed = asked.filter(pair => heading.starts_with("{pair.0}: "))
+    lines += [heading] + tally(listed.map(pair => "  {folder_of(pair.1)}"))
+  }
+
+  lines
+}
+
+fn folder_of(file: Str) -> Text {
+  (folder, some(_)) = file.cut_last('/') else return "(no folder)"
+  quote("{folder}/")
+}
+
+fn tally(subjects: [Text]) -> List<Text> {
+  Set.of(subjects)
+    .map(
+      subject => "{subject}: {subjects.count(each => each == subject).with_noun("file", "files")}"
+    )
+    .sorted()
 }
 
 fn Model.titles(self, labels: [Text]) -> Text {

@@ -16,7 +16,7 @@ pub type Command =
   | sync
   | network
 
-pub type View = show | vocabulary | searches | review | search(List<Clause<Reference>>)
+pub type View = show | vocabulary | searches | review | backlog | search(List<Clause<Reference>>)
 pub type Event = offline | partition | online | crash | restart
 pub type Ticks = Int where 0 <= it <= 1_000_000
 
@@ -95,6 +95,7 @@ fn parse_view(words: [Text]) -> View? {
     ["vocabulary"] => :vocabulary
     ["searches"] => :searches
     ["review"] => :review
+    ["backlog"] => :backlog
     ["search", ..] => :search(parse_query(words[1..]))
     else => none
   }
@@ -173,7 +174,7 @@ fn form_of(verb: Str) -> Text? {
     "choose" => "NODE: choose FILE LABEL as LABEL"
     "save" => "NODE: save NAME as QUERY"
     "search" => "NODE: search QUERY"
-    "show" | "vocabulary" | "searches" | "review" => "NODE: {verb}"
+    "show" | "vocabulary" | "searches" | "review" | "backlog" => "NODE: {verb}"
     "offline" | "partition" | "online" | "crash" | "restart" => "{verb} NODE..."
     "wait" => "wait TICKS"
     "sync" | "network" => "{verb} alone on its line"
