@@ -1,6 +1,8 @@
 // Files and their tags. A tag is never rewritten when its label changes. It's translated through
 // the lineage when it's read, so it doesn't matter whether the tag or the change arrived first.
+// Folders' decisions are applied to it then too, for the same reason.
 import ./change { ChangeId, Tagging }
+import ./decisions { Decisions, Scope }
 import ./lineage { Label, Lineage }
 import ./vocabulary { Vocabulary }
 
@@ -9,7 +11,7 @@ pub data Choice { id: ChangeId, label: Label }
 // A tag has several choices only if people made them without seeing each other's.
 pub data Tag { id: ChangeId, label: Label, choices: List<Choice> = [] }
 
-pub type Catalog { pub readonly files: Map<Text, List<Tag>> }
+pub type Catalog { pub readonly files: Map<Text, List<Tag>>, pub readonly decisions: Decisions }
 
 // Whether the tag could mean this current label, given what people have chosen so far.
 pub spec fn Tag.could_mean(self, lineage: Lineage, heir: Label) -> Bool {
@@ -66,9 +68,65 @@ pub fn Tag.was_surely_under(self, lineage: Lineage, labels: Set<Label>) -> Bool 
   @choices.all(choice => lineage.must_pass(@label, choice.label, labels))
 }
 
-pub fn Catalog.new() -> Catalog { Catalog { files: Map() } }
+pub fn Catalog.new() -> Catalog { Catalog { files: Map(), decisions: Decisions() } }
 
+// The file's tags with only their own choices, as though there were no decisions.
 pub fn Catalog.tags(self, file: Str) -> List<Tag> { @files.get(file) else [] }
+
+// Whether the scope's decisions reach the file's tags that were made with its label.
+pub spec fn Catalog.is_reached(self, file: Str, scope: Scope) -> Bool {
+  @decisions.is_deepest(scope, file)
+    and (any tag in @tags(file) { tag.label == scope.label })
+    and every tag in @tags(file) { tag.label != scope.label or tag.choices.size == 0 }
+}
+
+// The file's tags, where each decision that reaches one counts as its choice.
+pub spec fn Catalog.as_decided(self, file: Str) -> [Tag] {
+  @tags(file).map(tag => @tag_as_decided(file, tag))
+}
+
+spec fn Catalog.tag_as_decided(self, file: Str, tag: Tag) -> Tag {
+  scopes = @decisions.standing.keys()
+  scope =
+    scopes.first_where(each => each.label == tag.label and @is_reached(file, each)) else return tag
+  Tag { ..tag, choices: @decisions.choices(scope) }
+}
+
+// The scopes whose decisions reach the file, by their labels.
+pub fn Catalog.scopes_reaching(self, file: Str) -> Map<Label, Scope> {
+  claim every label: Label, scope: Scope {
+    (result.get(label) == scope) == (scope.label == label and @is_reached(file, scope))
+  }
+
+  tags = @tags(file)
+  exceptions = Set.of(tags.filter(tag => not tag.choices.is_empty()).map(tag => tag.label))
+  var scopes = Map<Label, Scope>()
+  for tag in tags {
+    if exceptions.has(tag.label) { continue }
+    if @decisions.deepest(file, tag.label) is some(scope) { scopes[tag.label] = scope }
+  }
+
+  scopes
+}
+
+pub fn Catalog.decided_tags(self, file: Str) -> List<Tag> {
+  claim result == @as_decided(file)
+
+  if @decisions.is_empty() { return @tags(file) }
+  scopes = @scopes_reaching(file)
+  @tags(file).map(tag => {
+    scope = scopes.get(tag.label) else return tag
+    Tag { ..tag, choices: @decisions.choices(scope) }
+  })
+}
+
+// Replaces some of a scope's decisions. It rewrites no tag.
+pub fn Catalog.replace_decisions(edit self, scope: Scope, removed: [ChangeId], added: [Choice]) {
+  claim @decisions.has_replaced(old @decisions, scope, removed, added)
+  claim identical(@files, old @files)
+
+  @decisions.replace(scope, removed, added)
+}
 
 // All that the change with this id does to its file's tags.
 pub spec fn is_retagged(
@@ -150,7 +208,7 @@ pub fn Catalog.files_by_label(self, lineage: Lineage) -> List<List<Text>> {
   claim every label in 0..result.size {
     every file: Text {
       result[label].count_of(file)
-        == Int(@files.has(file) and is_under(lineage, @files[file], label))
+        == Int(@files.has(file) and is_under(lineage, @as_decided(file), label))
     }
   }
 
@@ -159,12 +217,13 @@ pub fn Catalog.files_by_label(self, lineage: Lineage) -> List<List<Text>> {
     invariant every label in 0..lists.size {
       every name: Text {
         lists[label].count_of(name) == Int(
-          @files.has(name) and not _rest.has(name) and is_under(lineage, @files[name], label)
+          @files.has(name) and not _rest.has(name) and is_under(lineage, @as_decided(name), label)
         )
       }
     }
 
-    add_file(edit lists, assignments(lineage, tags), file)
+    decided = if @decisions.is_empty() { tags } else { @decided_tags(file) }
+    add_file(edit lists, assignments(lineage, decided), file)
   }
 
   lists
@@ -194,8 +253,15 @@ fn add_file(edit lists: [List<Text>], labels: Set<Label>, file: Text) {
 
 // The file's tags that need a person's choice.
 pub fn Catalog.tags_in_review(self, lineage: Lineage, file: Str) -> List<Tag> {
-  claim every tag in @tags(file) { result.has(tag) == tag.is_in_review(lineage) }
-  claim every tag in result { @tags(file).has(tag) }
+  claim every tag in @as_decided(file) { result.has(tag) == tag.is_in_review(lineage) }
+  claim every tag in result { @as_decided(file).has(tag) }
 
-  @tags(file).filter(tag => tag.assignment(lineage) is none)
+  in_review(lineage, @decided_tags(file))
+}
+
+pub fn in_review(lineage: Lineage, tags: [Tag]) -> List<Tag> {
+  claim every tag in tags { result.has(tag) == tag.is_in_review(lineage) }
+  claim every tag in result { tags.has(tag) }
+
+  tags.filter(tag => tag.assignment(lineage) is none)
 }

@@ -61,3 +61,30 @@ test "a removal spares a tag that it didn't see, and a late choice doesn't undo 
   catalog.apply(vocabulary, id(6), "pan.jpg", :choose([id(3)], [], kitchen))
   expect catalog.summary(vocabulary) == ["review 4"]
 }
+
+fn Catalog.decide(edit self, vocabulary: Vocabulary, number: Int, folder: Str, chosen: LabelId) {
+  scope = Scope { folder, label: vocabulary.label(home) }
+  @replace_decisions(scope, [], [Choice { id: id(number), label: vocabulary.label(chosen) }])
+}
+
+test "a decision reaches its folder's tags for its label, whichever came first" {
+  var (vocabulary, catalog) = divided_home()
+  catalog.apply(vocabulary, id(4), "s/early", :tag(home))
+  catalog.decide(vocabulary, 5, "s/", kitchen)
+  catalog.apply(vocabulary, id(6), "s/late", :tag(home))
+  catalog.apply(vocabulary, id(7), "s/other", :tag(garden))
+  expect catalog.summary(vocabulary)
+    == ["s/early in Kitchen", "s/late in Kitchen", "s/other in Garden", "review 3"]
+}
+
+test "a choice keeps decisions from all of a file's tags for that label, until its tag is removed" {
+  var (vocabulary, catalog) = divided_home()
+  catalog.decide(vocabulary, 4, "s/", kitchen)
+  catalog.apply(vocabulary, id(5), "s/a", :tag(home))
+  catalog.apply(vocabulary, id(6), "s/a", :choose([id(5)], [], garden))
+  catalog.apply(vocabulary, id(7), "s/a", :tag(home))
+  expect catalog.summary(vocabulary) == ["s/a in Garden", "review 3"]
+  expect catalog.tags_in_review(vocabulary.lineage, "s/a").map(tag => tag.id) == [id(7)]
+  catalog.apply(vocabulary, id(8), "s/a", :untag([id(5)]))
+  expect catalog.summary(vocabulary) == ["s/a in Kitchen", "review 3"]
+}

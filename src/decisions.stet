@@ -13,6 +13,8 @@ pub type Decisions { pub readonly standing: Map<Scope, List<Choice>> }
 
 pub fn Decisions.new() -> Decisions { Decisions { standing: Map() } }
 
+pub fn Decisions.is_empty(self) -> Bool { @standing.is_empty() }
+
 pub fn Decisions.choices(self, scope: Scope) -> List<Choice> { @standing.get(scope) else [] }
 
 // Whether the scope has lost just the listed decisions and gained the new ones, and no other

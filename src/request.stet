@@ -3,7 +3,7 @@ part request_rules
 
 import shlex
 import unicode
-import ./catalog { Tag }
+import ./catalog { Tag, in_review }
 import ./change { Action, ChangeId, Clause, LabelId, Revision, Tagging }
 import ./library { Library }
 import ./lineage { Label }
@@ -150,7 +150,7 @@ fn untag(library: Library, file: Str, reference: Reference) -> Tagging {
 
   // A name may stand for several labels that have ended up together, and any of them will do.
   namesakes = Set.of(vocabulary.candidates(reference))
-  tags = library.catalog.tags(file)
+  tags = library.catalog.decided_tags(file)
   var removed = List<ChangeId>()
   for at, tag in tags {
     invariant every id: ChangeId {
@@ -196,6 +196,7 @@ fn choose(library: Library, file: Str, tagged: Reference, chosen: Reference) -> 
 }
 
 // The name is looked up among the tags in review, since a current label may have taken it over.
+// Decisions play no part, so that a choice can make an exception of a file.
 fn find_open_tags(library: Library, file: Str, tagged: Reference) -> List<Tag> {
   spec tags = library.catalog.tags(file)
   claim succeeds == any tag in tags { is_only_open_label(library.vocabulary, tags, tag, tagged) }
@@ -208,7 +209,7 @@ fn find_open_tags(library: Library, file: Str, tagged: Reference) -> List<Tag> {
   vocabulary = library.vocabulary
   meanings = vocabulary.all_meanings(tagged)
   open =
-    library.catalog.tags_in_review(vocabulary.lineage, file).filter(tag => meanings.has(tag.label))
+    in_review(vocabulary.lineage, library.catalog.tags(file)).filter(tag => meanings.has(tag.label))
   prove every tag: Tag {
     open.has(tag) == (tags.has(tag) and is_open(vocabulary, tag, tagged))
   }

@@ -108,7 +108,7 @@ spec fn due_verdict(conditions: [Condition], lineage: Lineage, tags: [Tag]) -> V
 pub fn run(vocabulary: Vocabulary, catalog: Catalog, conditions: [Condition]) -> Results {
   // Every file is judged, and is listed once or not at all.
   claim every file: Text {
-    due = due_verdict(conditions, vocabulary.lineage, catalog.tags(file))
+    due = due_verdict(conditions, vocabulary.lineage, catalog.as_decided(file))
     result.matches.count_of(file) == Int(catalog.files.has(file) and due == :yes)
       and result.pending.count_of(file) == Int(catalog.files.has(file) and due == :maybe)
   }
@@ -117,12 +117,19 @@ pub fn run(vocabulary: Vocabulary, catalog: Catalog, conditions: [Condition]) ->
   for file, tags in catalog.files {
     invariant every name: Text {
       is_done = catalog.files.has(name) and not _rest.has(name)
-      due = due_verdict(conditions, vocabulary.lineage, catalog.tags(name))
+      due = due_verdict(conditions, vocabulary.lineage, catalog.as_decided(name))
       results.matches.count_of(name) == Int(is_done and due == :yes)
         and results.pending.count_of(name) == Int(is_done and due == :maybe)
     }
 
-    match judge_file(conditions, vocabulary.lineage, tags) {
+    // Copying every file's tags would double the time that a search takes.
+    judged = if catalog.decisions.is_empty() {
+      judge_file(conditions, vocabulary.lineage, tags)
+    } else {
+      judge_file(conditions, vocabulary.lineage, catalog.decided_tags(file))
+    }
+
+    match judged {
       :yes => results.matches.push(file)
       :maybe => results.pending.push(file)
       :no => {}
@@ -198,7 +205,7 @@ pub proof fn searches_never_guess(
   file: Text,
   chosen: [Label],
 ) {
-  require catalog.files.has(file), can_settle(vocabulary.lineage, catalog.tags(file), chosen)
+  require catalog.files.has(file), can_settle(vocabulary.lineage, catalog.as_decided(file), chosen)
 
   claim if translate(vocabulary, clauses) returns conditions
       and run(vocabulary, catalog, conditions) returns found
@@ -220,7 +227,7 @@ pub proof fn only_relevant_reviews_count(
       and run(vocabulary, catalog, conditions) returns found
       and found.pending.has(file) {
     any clause in clauses {
-      any tag in catalog.tags(file) {
+      any tag in catalog.as_decided(file) {
         any inside: Label, outside: Label {
           tag.could_mean(vocabulary.lineage, inside)
             and is_sought(vocabulary, clause, inside)
