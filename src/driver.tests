@@ -294,3 +294,53 @@ test "the backlog counts a file once in each line, and sorts lines as they're pr
     ],
   )
 }
+
+test "offices that made the same split and the same decision agree, and a rival plan changes nothing" {
+  expect_outcome(
+    [
+      "x: split A into P Q",
+      "y: split A into Q P",
+      "x: decide s/ A as P",
+      "y: decide s/ A as P",
+      "z: tag s/a A",
+      "z: tag t/b A",
+      "z: combine A B into X",
+    ],
+    "review",
+    ["t/b, tagged A: choose P or Q or X"],
+  )
+}
+
+test "a choice beats a decision made at the same time, and a decision skips other labels' tags" {
+  expect_outcome(
+    [
+      "x: tag s/a A",
+      "x: tag s/b B",
+      "x: combine A B into X",
+      "x: split X into P Q",
+      "x: save p as P",
+      "sync",
+      "x: decide s/ A as P",
+      "y: choose s/a A as Q",
+      "z: tag s/c A",
+    ],
+    "searches",
+    ["p = P: 1 file", "  s/c", "  s/b (depends on review)"],
+  )
+}
+
+test "untagging spares a tag that a choice kept in review, which a decision then reaches" {
+  expect_outcome(
+    [
+      "x: tag s/a A",
+      "x: split A into P Q",
+      "x: save p as P",
+      "x: decide s/ A as P",
+      "x: choose s/a A as P",
+      "x: tag s/a A",
+      "x: untag s/a P",
+    ],
+    "searches",
+    ["p = P: 1 file", "  s/a"],
+  )
+}

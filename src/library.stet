@@ -1,7 +1,8 @@
 // One node's copy of the asset library. It's built from changes alone, so a replay restores it.
 import unicode
-import ./catalog { Catalog, Tag, is_retagged }
+import ./catalog { Catalog, Choice, Tag, is_retagged }
 import ./change { Change, Clause, LabelId, Revision, Stamp }
+import ./decisions { Scope }
 import ./lineage { Label }
 import ./vocabulary { Vocabulary, split_replaces_current }
 
@@ -18,9 +19,9 @@ pub fn Library.new() -> Library {
 }
 
 // Each change has to be applied once, after all those that its author had seen. Any such order
-// gives the same labels, tags and searches.
+// gives the same labels, tags, decisions and searches.
 pub fn Library.apply(edit self, change: Change) {
-  // Revising the vocabulary rewrites no tag and no saved search.
+  // Revising the vocabulary rewrites no tag, no decision and no saved search.
   claim if change.action is :revise(_) {
     identical(@catalog, old @catalog) and identical(@searches, old @searches)
   }
@@ -36,7 +37,7 @@ pub fn Library.apply(edit self, change: Change) {
 
   claim @vocabulary.keeps_ids_of(old @vocabulary, change.stamp.id)
 
-  // Tags and searches leave the vocabulary alone.
+  // Tags, decisions and searches leave the vocabulary alone.
   claim change.action is :revise(_) or identical(@vocabulary, old @vocabulary)
 
   // A tag, a removal or a choice does what it says to its own file, and nothing to any other.
@@ -69,6 +70,19 @@ pub fn Library.apply(edit self, change: Change) {
     }
   }
 
+  // A decision does what it says to its own folder and label, and nothing else makes or ends one.
+  claim match change.action {
+    :decide(folder, tagged, replaces, chosen) => @vocabulary.label_of(tagged) is some(label)
+      and @vocabulary.label_of(chosen) is some(part)
+      and @catalog.decisions.has_replaced(
+        old @catalog.decisions,
+        Scope { folder, label },
+        replaces,
+        [Choice { id: change.stamp.id, label: part }],
+      )
+    else => identical(@catalog.decisions, old @catalog.decisions)
+  }
+
   // A search is saved as it was asked for, and only a later one with its name replaces it.
   claim every key: Text {
     had = (old @searches).get(key)
@@ -85,6 +99,11 @@ pub fn Library.apply(edit self, change: Change) {
   match change.action {
     :revise(revision) => @vocabulary.apply(stamp, revision)
     :retag(file, tagging) => @catalog.apply(@vocabulary, stamp.id, file, tagging)
+    :decide(folder, tagged, replaces, chosen) => {
+      scope = Scope { folder, label: @vocabulary.label(tagged) }
+      choice = Choice { id: stamp.id, label: @vocabulary.label(chosen) }
+      @catalog.replace_decisions(scope, replaces, [choice])
+    }
     :save_search(name, clauses) => {
       key = unicode.name_key(name)
       if @searches.get(key) is some(saved) and saved.stamp > stamp { return }

@@ -89,7 +89,7 @@ fn Rebranding.run(seed: Int) -> Rebranding {
     network: Network(["x", "y", "z"], faults, seed),
   }
 
-  for _ in 0..300 { run.step() }
+  for _ in 0..360 { run.step() }
   for host in 0..3 { run.repair(host) }
   run.network.sync()
   run
@@ -162,6 +162,7 @@ test "random rebrandings reach every refusal, and wide, repeated and rival chang
     "isn't tagged",
     "to review",
     "isn't one of that tag's options",
+    "no divided label",
   ] {
     expect refusals.any(refusal => refusal.contains(words))
   }
@@ -170,6 +171,7 @@ test "random rebrandings reach every refusal, and wide, repeated and rival chang
   expect actions.any(action => action is :revise(:combine(labels, _)) and labels.size == 4)
   expect actions.any(action => action is :revise(:split(_, names)) and names.size == 4)
   expect actions.any(action => action is :retag(_, :choose(_, replaces, _)) and replaces.size > 0)
+  expect actions.any(action => action is :decide(_, _, replaces, _) and replaces.size > 0)
 
   models = runs.map(run => Model(run.accepted))
   namings = models.flat_map(model => model.labels.values())
@@ -178,6 +180,8 @@ test "random rebrandings reach every refusal, and wide, repeated and rival chang
   tags = models.flat_map(model => files.flat_map(file => model.tags(file)))
   expect tags.any(tag => tag.choices.size > 1)
   expect tags.any(tag => tag.choices.size > 0 and tag.routes.size > tag.options.size)
+  expect tags.any(tag => tag.decisions.size > 0 and tag.options.size == 1)
+  expect tags.any(tag => tag.decisions.any(rival => rival.chosen != tag.decisions[0].chosen))
 
   lines = models.flat_map(model => report_model.printout(model))
   for words in ["now also takes in", "now also leaves out"] {

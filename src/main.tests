@@ -335,3 +335,17 @@ test "each condition of a search brings in labels by itself" with scenarios {
     """
   expect_result(input, CommandResult { stdout })
 }
+
+test "a script is wrong if a folder doesn't end in a slash" with scenarios {
+  input = """
+    nodes paris
+    paris: create Home
+    paris: split Home into Kitchen Garden
+    paris: review
+    paris: decide cook Home as Kitchen
+    """
+  expect_result(input, CommandResult {
+    exit_code: 2,
+    stderr: "labels: line 5: a folder has to end in /\n",
+  })
+}

@@ -35,7 +35,7 @@ pub fn Model.new(changes: [Change]) -> Model {
         model.add(LabelId { ..id, part: at + 1 }, name, [label], names)
       }
       :save_search(name, clauses) => model.searches[name_key(name)] = (name, clauses)
-      :retag(_, _) => {}
+      :retag(_, _) | :decide(_, _, _, _) => {}
     }
   }
 
@@ -94,17 +94,55 @@ pub fn Model.routes(self, label: Text) -> List<List<Text>> {
   children.flat_map(descent => @routes(descent.1)).map(rest => start + rest)
 }
 
-// A tag with the label that it was made with, the choices that stand, what it could mean, and how
-// it could have got there.
+pub data Decision { id: ChangeId, folder: Text, label: Text, chosen: Text }
+
+// The decisions that no other change has replaced.
+pub fn Model.decisions(self) -> List<Decision> {
+  var made = List<Decision>(), ended = List<ChangeId>()
+  for change in @changes {
+    :decide(folder, tagged, replaces, chosen) = change.action else continue
+    made.push(Decision {
+      id: change.stamp.id,
+      folder,
+      label: @pedigree(tagged),
+      chosen: @pedigree(chosen),
+    })
+
+    ended += replaces
+  }
+
+  made.filter(decision => not ended.has(decision.id))
+}
+
+// A tag with the label that it was made with, the choices that stand, what it could mean, how it
+// could have got there, and the decisions that reach it.
 pub data LiveTag {
   id: ChangeId,
   label: Text,
   choices: List<ChangeId>,
   options: Set<Text>,
   routes: List<List<Text>>,
+  decisions: List<Decision> = [],
 }
 
 pub fn Model.tags(self, file: Str) -> List<LiveTag> {
+  tags = @undecided_tags(file)
+  tags.map(tag => {
+    if tags.any(other => other.label == tag.label and not other.choices.is_empty()) { return tag }
+    holding = @decisions().filter(each => each.label == tag.label and file.starts_with(each.folder))
+    decisions = holding.filter(each => holding.all(other => each.folder.starts_with(other.folder)))
+    if decisions.is_empty() { return tag }
+    LiveTag {
+      ..tag,
+      options: Set.of(decisions.flat_map(each => @outcomes(each.chosen))),
+      routes: tag.routes.filter(route => decisions.any(each => route.has(each.chosen))),
+      decisions,
+    }
+  })
+}
+
+// The file's tags as though there were no decisions.
+pub fn Model.undecided_tags(self, file: Str) -> List<LiveTag> {
   var tags = List<LiveTag>()
   for change in @changes {
     :retag(tagged, :tag(label)) = change.action else continue

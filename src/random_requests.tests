@@ -1,6 +1,7 @@
 // Random requests, many of which a node has to refuse.
 import random { Rng }
 import unicode
+import ./catalog { in_review }
 import ./change { Clause }
 import ./library { Library }
 import ./request { Request }
@@ -9,6 +10,7 @@ import ./vocabulary { Reference, Vocabulary }
 // There are few names, so that they often clash and are reused.
 const names: List<Text> = ["a", "b", "c", "d", "e", "f", "g", "h", "é", "ω", "i j", "k'"]
 pub const files: List<Text> = ["A/b.jpg", "a.jpg", "a/b.jpg", "a/b/c.jpg", "a/c.jpg"]
+const folders: List<Text> = ["A/", "a/", "a/b/", "empty/"]
 
 fn pick<T: Copy>(edit rng: Rng, items: [T]) -> T { items[rng.below(items.size)] }
 
@@ -52,11 +54,11 @@ fn random_query(edit rng: Rng, vocabulary: Vocabulary) -> List<Clause<Reference>
   })
 }
 
-// Usually a fair choice for a tag that's in review.
+// Usually a fair choice for a tag that's in review, or would be but for a decision.
 fn random_choice(edit rng: Rng, library: Library, file: Str) -> Request {
   vocabulary = library.vocabulary
   stray = random_label(edit rng, vocabulary)
-  tag = rng.choice(library.catalog.tags_in_review(vocabulary.lineage, file))
+  tag = rng.choice(in_review(vocabulary.lineage, library.catalog.tags(file)))
     else return :tag(file, stray)
   option = pick(edit rng, tag.options(vocabulary.lineage).keys())
   tagged = refer_to(edit rng, vocabulary, tag.label)
@@ -66,6 +68,23 @@ fn random_choice(edit rng: Rng, library: Library, file: Str) -> Request {
     1 => :choose(file, tagged, stray)
     else => :choose(file, tagged, chosen)
   }
+}
+
+// Usually a fair decision about a label that the file is tagged with.
+fn random_decision(edit rng: Rng, library: Library, file: Str) -> Request {
+  :choose(_, tagged, chosen) = random_choice(edit rng, library, file)
+    else return :tag(file, random_divided_label(edit rng, library.vocabulary))
+
+  holding = folders.filter(folder => file.starts_with(folder) or rng.chance(0.2))
+  :decide(rng.choice(holding) else "a/", tagged, chosen)
+}
+
+fn random_divided_label(edit rng: Rng, vocabulary: Vocabulary) -> Reference {
+  divided = List
+    .filled_by(vocabulary.lineage.count(), label => Size(label))
+    .filter(label => vocabulary.lineage.heirs([label]).size > 1)
+  label = rng.choice(divided.first_items(2)) else return random_label(edit rng, vocabulary)
+  refer_to(edit rng, vocabulary, label)
 }
 
 // Often by a label, current or retired, that has ended up where one of the file's tags may have.
@@ -89,7 +108,7 @@ pub fn random_request(edit rng: Rng, library: Library) -> Request {
   name = random_name(edit rng)
   file = pick(edit rng, files)
   count = pick(edit rng, [0, 1, 2, 2, 2, 2, 2, 3, 3, 3, 4, 4])
-  match rng.below(14) {
+  match rng.below(17) {
     0 => :create(name)
     1 | 2 => :rename(label, name)
     3 | 4 | 5 => :combine(random_labels(edit rng, vocabulary, count), name)
@@ -97,6 +116,7 @@ pub fn random_request(edit rng: Rng, library: Library) -> Request {
     8 | 9 => :tag(file, label)
     10 => random_removal(edit rng, library, file)
     11 => :save_search(name, random_query(edit rng, vocabulary))
+    12 | 13 | 14 => random_decision(edit rng, library, file)
     else => random_choice(edit rng, library, file)
   }
 }
@@ -110,7 +130,7 @@ pub fn reworded(edit rng: Rng, request: Request) -> Request {
     :split(label, parts) =>
       :split(label, shuffled(edit rng, parts).map(name => respelled(edit rng, name)))
     :save_search(name, query) => :save_search(respelled(edit rng, name), query)
-    :tag(_, _) | :untag(_, _) | :choose(_, _, _) => request
+    :tag(_, _) | :untag(_, _) | :choose(_, _, _) | :decide(_, _, _) => request
   }
 }
 

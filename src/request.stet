@@ -5,6 +5,7 @@ import shlex
 import unicode
 import ./catalog { Tag, in_review }
 import ./change { Action, ChangeId, Clause, LabelId, Revision, Tagging }
+import ./decisions { Scope }
 import ./library { Library }
 import ./lineage { Label }
 import ./vocabulary { Reference, Vocabulary }
@@ -17,6 +18,7 @@ pub type Request =
   | tag(file: Text, label: Reference)
   | untag(file: Text, label: Reference)
   | choose(file: Text, tagged: Reference, chosen: Reference)
+  | decide(folder: Text, tagged: Reference, chosen: Reference)
   | save_search(name: Text, clauses: List<Clause<Reference>>)
 
 pub type Refusal =
@@ -28,6 +30,7 @@ pub type Refusal =
   | not_tagged(Reference)
   | not_in_review(Reference)
   | not_an_option(Reference)
+  | not_divided(Reference)
 
 pub Refusal is Shown {
   fn text(self) -> Text {
@@ -40,6 +43,7 @@ pub Refusal is Shown {
       :not_tagged(label) => "the file isn't tagged {label}"
       :not_in_review(label) => "the file has no tag {label} to review"
       :not_an_option(label) => "{label} isn't one of that tag's options"
+      :not_divided(label) => "no divided label is known as {label}"
     }
   }
 }
@@ -71,6 +75,7 @@ pub fn Request.action(self, library: Library) -> Action {
     :tag(file, label) => :retag(file, :tag(vocabulary.id(find(vocabulary, label))))
     :untag(file, label) => :retag(file, untag(library, file, label))
     :choose(file, tagged, chosen) => :retag(file, choose(library, file, tagged, chosen))
+    :decide(folder, tagged, chosen) => decide(library, folder, tagged, chosen)
     :save_search(name, clauses) => :save_search(name, resolve_clauses(vocabulary, clauses))
   }
 }
@@ -245,6 +250,29 @@ fn settle(tags: [Tag], label: LabelId) -> Tagging {
     tags.flat_map(tag => tag.choices.map(choice => choice.id)),
     label,
   )
+}
+
+fn decide(library: Library, folder: Str, tagged: Reference, chosen: Reference) -> Action {
+  claim succeeds == can_decide(library.vocabulary, tagged, chosen)
+  claim if succeeds { is_decision(library, folder, tagged, chosen, result) }
+
+  vocabulary = library.vocabulary
+  label = find_divided(vocabulary, tagged)
+  part = find_current(vocabulary, chosen)
+  if not vocabulary.lineage.heirs([label]).has(part) { fail Refusal.not_an_option(chosen) }
+  replaces = library.catalog.decisions.choices(Scope { folder, label }).map(choice => choice.id)
+  :decide(folder, vocabulary.id(label), replaces, vocabulary.id(part))
+}
+
+// The name is looked up among the divided labels, since a current label may have taken it over.
+fn find_divided(vocabulary: Vocabulary, reference: Reference) -> Label {
+  claim succeeds == any label: Label { is_only_divided(vocabulary, reference, label) }
+  claim if succeeds { is_only_divided(vocabulary, reference, result) }
+
+  labels =
+    vocabulary.all_meanings(reference).filter(label => vocabulary.lineage.heirs([label]).size > 1)
+  if labels.size > 1 { fail ambiguity(vocabulary, reference, labels) }
+  labels.first() else fail Refusal.not_divided(reference)
 }
 
 fn find(vocabulary: Vocabulary, reference: Reference) -> Label {

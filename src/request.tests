@@ -47,6 +47,13 @@ test "each refusal" {
   expect after([:tag("a", home), :untag("a", garden)]) fails :not_tagged(_)
   expect after([:tag("a", sport), :choose("a", sport, sport)]) fails :not_in_review(_)
   expect after([:tag("a", home), :choose("a", home, sport)]) fails :not_an_option(_)
+  expect after([:decide("s/", sport, sport)]) fails :not_divided(_)
+  expect after([:decide("s/", home, sport)]) fails :not_an_option(_)
+  expect after([:decide("s/", home, home)]) fails :retired(_)
+  expect after([
+    :combine([kitchen, garden], "House"),
+    :decide("s/", home, :name("House")),
+  ]) fails :not_divided(_)
   expect after([:create("Home"), :rename(home, "Smart"), :tag("a", home)]) fails :ambiguous(_, _)
 }
 
@@ -99,14 +106,15 @@ test "untagging takes off just the tags that were under a label, whatever it bec
   earlier = library.vocabulary
   for seen in 100..160 {
     request = random_request(edit rng, library)
-    if request is :tag(_, _) | :untag(_, _) | :choose(_, _, _) { continue }
+    if request is :tag(_, _) | :untag(_, _) | :choose(_, _, _) | :decide(_, _, _) { continue }
     library.carry_out(seen, request) catch _ {}
   }
 
   for label in 0..earlier.lineage.count() {
     if not earlier.lineage.is_current(label) { continue }
     for file in files {
-      under = library.catalog.tags(file).filter(tag => tag.assignment(earlier.lineage) == label)
+      under =
+        library.catalog.decided_tags(file).filter(tag => tag.assignment(earlier.lineage) == label)
       removal = Request.untag(file, :id(earlier.id(label)))
       if under.is_empty() {
         expect removal.action(library) fails :not_tagged(_)

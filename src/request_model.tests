@@ -16,12 +16,14 @@ pub fn expected_answer(model: Model, request: Request) -> Answer {
   :accepted(with_sorted_ids(model.action(request) catch refusal { return :refused(refusal) }))
 }
 
-// A node lists tags and choices in the order that they arrived, which the model doesn't know.
+// A node lists tags, choices and decisions in the order that they arrived, which the model doesn't
+// know.
 fn with_sorted_ids(action: Action) -> Action {
   match action {
     :retag(file, :untag(tags)) => :retag(file, :untag(tags.sorted()))
     :retag(file, :choose(tags, replaces, label)) =>
       :retag(file, :choose(tags.sorted(), replaces.sorted(), label))
+    :decide(folder, tagged, replaces, chosen) => :decide(folder, tagged, replaces.sorted(), chosen)
     else => action
   }
 }
@@ -52,6 +54,7 @@ fn Model.action(self, request: Request) -> Action {
     :tag(file, reference) => :retag(file, :tag(@id(@look_up(reference))))
     :untag(file, reference) => @untag(file, reference)
     :choose(file, tagged, chosen) => @choose(file, tagged, chosen)
+    :decide(folder, tagged, chosen) => @decide(folder, tagged, chosen)
     :save_search(name, clauses) => :save_search(name, clauses.map(clause => Clause {
       labels: clause.labels.map(reference => @id(@look_up(reference))),
       is_excluded: clause.is_excluded,
@@ -68,7 +71,8 @@ fn Model.untag(self, file: Str, reference: Reference) -> Action {
 }
 
 fn Model.choose(self, file: Str, tagged: Reference, chosen: Reference) -> Action {
-  open = @tags(file).filter(tag => tag.options.size > 1 and @ever_called(tagged).has(tag.label))
+  open = @undecided_tags(file)
+    .filter(tag => tag.options.size > 1 and @ever_called(tagged).has(tag.label))
   if open.is_empty() { fail Refusal.not_in_review(tagged) }
   if open.any(tag => tag.label != open[0].label) {
     fail @ambiguity(tagged, open.map(tag => tag.label))
@@ -81,6 +85,16 @@ fn Model.choose(self, file: Str, tagged: Reference, chosen: Reference) -> Action
     file,
     :choose(settled.map(tag => tag.id), settled.flat_map(tag => tag.choices), @id(label)),
   )
+}
+
+fn Model.decide(self, folder: Str, tagged: Reference, chosen: Reference) -> Action {
+  divided = @ever_called(tagged).filter(label => Set.of(@outcomes(label)).size > 1)
+  if divided.is_empty() { fail Refusal.not_divided(tagged) }
+  [label] = divided else fail @ambiguity(tagged, divided)
+  part = @look_up_current(chosen)
+  if not @outcomes(label).has(part) { fail Refusal.not_an_option(chosen) }
+  seen = @decisions().filter(each => each.folder == folder and each.label == label)
+  :decide(folder, @id(label), seen.map(each => each.id), @id(part))
 }
 
 fn Model.id(self, label: Text) -> LabelId { @labels[label].id() }

@@ -11,6 +11,7 @@ pub spec fn Request.is_valid(self, library: Library) -> Bool {
     :tag(_, label) => is_clear(vocabulary, label)
     :untag(file, label) => can_untag(library, file, label)
     :choose(file, tagged, chosen) => can_choose(library, file, tagged, chosen)
+    :decide(_, tagged, chosen) => can_decide(vocabulary, tagged, chosen)
     :save_search(_, clauses) => every clause in clauses { are_clear(vocabulary, clause.labels) }
   }
 }
@@ -34,6 +35,7 @@ pub spec fn Request.is_carried_out_by(self, action: Action, library: Library) ->
     :choose(file, tagged, chosen) => action is :retag(named, tagging)
       and named == file
       and is_choice(library, file, tagged, chosen, tagging)
+    :decide(folder, tagged, chosen) => is_decision(library, folder, tagged, chosen, action)
     :save_search(name, clauses) => action is :save_search(given, saved)
       and given == name
       and is_resolved(vocabulary, clauses, saved)
@@ -212,4 +214,49 @@ spec fn is_choice(
     and any tags: List<Tag> {
       are_settled(library, file, tagged, chosen, tags) and settles(tagging, tags, label)
     }
+}
+
+// Whether the label has ever had this name or id, and now leads to several current labels.
+spec fn is_divided(vocabulary: Vocabulary, reference: Reference, label: Label) -> Bool {
+  vocabulary.answers_to(label, reference) and any one: Label, other: Label {
+    one != other
+      and vocabulary.lineage.has_heir(label, one)
+      and vocabulary.lineage.has_heir(label, other)
+  }
+}
+
+spec fn is_only_divided(vocabulary: Vocabulary, reference: Reference, label: Label) -> Bool {
+  is_divided(vocabulary, reference, label) and every other: Label {
+    other == label or not is_divided(vocabulary, reference, other)
+  }
+}
+
+spec fn can_decide(vocabulary: Vocabulary, tagged: Reference, chosen: Reference) -> Bool {
+  any label: Label, part: Label {
+    is_only_divided(vocabulary, tagged, label)
+      and means_current(vocabulary, chosen, part)
+      and vocabulary.lineage.has_heir(label, part)
+  }
+}
+
+// Whether these are the ids of just the decisions that stand for the scope.
+spec fn are_standing(library: Library, scope: Scope, ids: [ChangeId]) -> Bool {
+  every id: ChangeId {
+    ids.has(id) == any choice in library.catalog.decisions.choices(scope) { choice.id == id }
+  }
+}
+
+spec fn is_decision(
+  library: Library,
+  folder: Str,
+  tagged: Reference,
+  chosen: Reference,
+  action: Action,
+) -> Bool {
+  action is :decide(named, id, replaces, part)
+    and named == folder
+    and library.vocabulary.label_of(id) is some(label)
+    and is_only_divided(library.vocabulary, tagged, label)
+    and means(library.vocabulary, chosen, part)
+    and are_standing(library, Scope { folder: named, label }, replaces)
 }

@@ -40,6 +40,12 @@ fn Script.add_line(edit self, line: Int, text: Str) {
   words = shlex.split(text, skip_comments: true)
     else fail Mistake { message: "a quote or an escape is unfinished" }
   if words.is_empty() { return }
+
+  // This comes first so that a blank folder is reported as a folder.
+  if words is [node, "decide", folder, ..] and node.ends_with(":") and not folder.ends_with("/") {
+    fail Mistake { message: "a folder has to end in /" }
+  }
+
   if words.any(word => word.is_blank() or word.chars.any(c => c.is_unsafe_to_print())) {
     fail Mistake { message: "a name can't be blank or hold a control character" }
   }
@@ -114,6 +120,8 @@ fn parse_request(words: [Text]) -> Request {
     ["untag", file, label] => :untag(file, parse_label(label))
     ["choose", file, tagged, "as", chosen] =>
       :choose(file, parse_label(tagged), parse_label(chosen))
+    ["decide", folder, tagged, "as", chosen] =>
+      :decide(folder, parse_label(tagged), parse_label(chosen))
     ["save", name, "as", ..] => :save_search(name, parse_query(words[3..]))
     else => fail usage(words)
   }
@@ -172,6 +180,7 @@ fn form_of(verb: Str) -> Text? {
     "split" => "NODE: split LABEL into NAME..."
     "tag" | "untag" => "NODE: {verb} FILE LABEL"
     "choose" => "NODE: choose FILE LABEL as LABEL"
+    "decide" => "NODE: decide FOLDER LABEL as LABEL"
     "save" => "NODE: save NAME as QUERY"
     "search" => "NODE: search QUERY"
     "show" | "vocabulary" | "searches" | "review" | "backlog" => "NODE: {verb}"

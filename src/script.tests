@@ -41,6 +41,7 @@ test "a label can be given a name only if its plainest spelling reads as a name"
 test "a mistake is reported with its line" {
   expect complaint("# nothing\n") == "none"
   expect complaint("\nsync") == "2: a script begins with: nodes NAME..."
+  expect complaint("nodes decide a\ncrash decide a") == "none"
   expect complaint("nodes a a") == "1: two nodes have the same name"
   expect complaint("nodes a.b") == "1: a node's name has only ASCII letters, digits, - and _"
   for (line, message) in [
@@ -56,6 +57,10 @@ test "a mistake is reported with its line" {
     ("a: create @A", "a label's name can't begin with @"),
     ("a: create ' @a.1'", "a label's name can't begin with @"),
     ("a: tag f @a", "a label's id looks like @paris.3 or @paris.3.1"),
+    ("a: decide s A as B", "a folder has to end in /"),
+    ("a: decide '' A as B", "a folder has to end in /"),
+    (`a: decide $'s\n/' A as B`, "a name can't be blank or hold a control character"),
+    ("a: decide s/ A B", "expected NODE: decide FOLDER LABEL as LABEL"),
     ("a: search", "a query is labels joined by or, with and without"),
     ("a: search without A", "a query is labels joined by or, with and without"),
     ("a: search A and B", "a query is labels joined by or, with and without"),
