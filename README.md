@@ -38,6 +38,7 @@ A script begins with `nodes NAME...`, and has one command on each line. Quotes a
 | `NODE: vocabulary`, `NODE: searches`, `NODE: review` | Prints the labels, the saved searches' results, or the files that need a choice |
 | `NODE: show` | Prints all three |
 | `NODE: backlog` | Totals the review list, by question and then by folder |
+| `NODE: decisions` | Prints the standing decisions, and how many files each reaches |
 | `offline NODE...`, `partition NODE...`, `online NODE...` | Cuts nodes off one by one, cuts them off together, or reconnects them |
 | `crash NODE...`, `restart NODE...` | Stops nodes, or starts them from their disks |
 | `wait TICKS` | Lets time pass |

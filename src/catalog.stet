@@ -109,6 +109,16 @@ pub fn Catalog.scopes_reaching(self, file: Str) -> Map<Label, Scope> {
   scopes
 }
 
+// How many files each scope's decisions reach. Those that reach none are left out.
+pub fn Catalog.files_reached(self) -> Map<Scope, Int> {
+  var counts = Map<Scope, Int>()
+  for file, _ in @files {
+    for _, scope in @scopes_reaching(file) { counts.increment(scope) }
+  }
+
+  counts
+}
+
 pub fn Catalog.decided_tags(self, file: Str) -> List<Tag> {
   claim result == @as_decided(file)
 

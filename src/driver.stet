@@ -71,6 +71,7 @@ fn render(node: Str, library: Library, view: View) -> Text {
     :searches => section("{node}: searches", report.saved_search_lines(library))
     :review => section("{node}: review", report.review_lines(library))
     :backlog => section("{node}: backlog", report.backlog_lines(library))
+    :decisions => section("{node}: decisions", report.decision_lines(library))
     :search(query) => {
       clauses = resolve_clauses(library.vocabulary, query)
       section("{node}: search", report.search_lines(library, clauses))

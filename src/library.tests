@@ -72,6 +72,7 @@ fn Library.printout(self) -> List<Text> {
     + report.saved_search_lines(self)
     + report.review_lines(self)
     + report.backlog_lines(self)
+    + report.decision_lines(self)
 }
 
 // The offices make random requests while the network misbehaves.

@@ -349,3 +349,155 @@ test "a script is wrong if a folder doesn't end in a slash" with scenarios {
     stderr: "labels: line 5: a folder has to end in /\n",
   })
 }
+
+test "a decision settles its folder's tags, even those from an office that was offline"
+    with scenarios {
+  input = """
+    nodes paris tokyo
+    paris: create Home
+    paris: save outdoors as Home
+    sync
+    offline tokyo
+    paris: tag cook/pan.jpg Home
+    paris: tag cook/2026/pot.jpg Home
+    paris: tag cookware/lid.jpg Home
+    paris: tag yard/rake.jpg Home
+    paris: tag yard/hose.jpg Home
+    paris: tag logo.png Home
+    paris: split Home into Kitchen Garden
+    paris: save outdoors as Garden
+    paris: backlog
+    paris: decide cook/ Home as Kitchen
+    paris: decide yard/ Home as Garden
+    tokyo: tag cook/wok.jpg Home
+    tokyo: tag cook/pan.jpg Home
+    tokyo: tag Cook/cup.jpg Home
+    online tokyo
+    sync
+    tokyo: show
+    tokyo: decisions
+    """
+  stdout = """
+    paris: backlog
+      tagged Home, choose Garden or Kitchen: 6 files
+        (no folder): 1 file
+        cook/2026/: 1 file
+        cook/: 1 file
+        cookware/: 1 file
+        yard/: 2 files
+    tokyo: vocabulary
+      Garden (@paris.9.2): 2 files
+        yard/hose.jpg
+        yard/rake.jpg
+      Kitchen (@paris.9.1): 3 files
+        cook/2026/pot.jpg
+        cook/pan.jpg
+        cook/wok.jpg
+      Home (@paris.1): retired, now Garden or Kitchen
+    tokyo: searches
+      outdoors = Garden: 2 files
+        yard/hose.jpg
+        yard/rake.jpg
+        Cook/cup.jpg (depends on review)
+        cookware/lid.jpg (depends on review)
+        logo.png (depends on review)
+    tokyo: review
+      Cook/cup.jpg, tagged Home: choose Garden or Kitchen
+      cookware/lid.jpg, tagged Home: choose Garden or Kitchen
+      logo.png, tagged Home: choose Garden or Kitchen
+    tokyo: decisions
+      cook/, tagged Home, as Kitchen: 3 files
+      yard/, tagged Home, as Garden: 2 files
+
+    """
+  expect_result(input, CommandResult { stdout })
+}
+
+test "a file's own choice keeps a decision from its late tag too" with scenarios {
+  input = """
+    nodes paris tokyo
+    paris: create Home
+    paris: tag s/pan.jpg Home
+    paris: tag s/rake.jpg Home
+    sync
+    offline tokyo
+    paris: split Home into Kitchen Garden
+    paris: choose s/rake.jpg Home as Garden
+    paris: decide s/ Home as Kitchen
+    tokyo: tag s/rake.jpg Home
+    online tokyo
+    sync
+    tokyo: search Garden
+    tokyo: search Kitchen
+    tokyo: review
+    tokyo: decisions
+    tokyo: choose s/rake.jpg Home as Garden
+    tokyo: backlog
+    """
+  stdout = """
+    tokyo: search
+      Garden: 1 file
+        s/rake.jpg
+    tokyo: search
+      Kitchen: 1 file
+        s/pan.jpg
+        s/rake.jpg (depends on review)
+    tokyo: review
+      s/rake.jpg, tagged Home: choose Garden or Kitchen
+    tokyo: decisions
+      s/, tagged Home, as Kitchen: 1 file
+    tokyo: backlog
+      (none)
+
+    """
+  expect_result(input, CommandResult { stdout })
+}
+
+test "a decision follows its label as a choice does, and counts in untag" with scenarios {
+  input = """
+    nodes paris
+    paris: create Home
+    paris: create Dining
+    paris: tag s/a.jpg Home
+    paris: tag s/b.jpg Home
+    paris: tag t/c.jpg Home
+    paris: split Home into Kitchen Garden
+    paris: decide s/ Home as Kitchen
+    paris: rename Kitchen to Galley
+    paris: combine Galley Dining into Cooking
+    paris: tag s/d.jpg Cooking
+    paris: decisions
+    paris: untag s/b.jpg Kitchen
+    paris: untag t/c.jpg Kitchen
+    paris: split Cooking into Pots Knives
+    paris: backlog
+    paris: decisions
+    paris: decide s/ Home as Pots
+    paris: review
+    paris: search Pots
+    """
+  stdout = """
+    paris: decisions
+      s/, tagged Home, as Cooking: 2 files
+    line 14 refused: the file isn't tagged Kitchen
+    paris: backlog
+      tagged Cooking, choose Knives or Pots: 1 file
+        s/: 1 file
+      tagged Home, choose Garden or Knives or Pots: 1 file
+        t/: 1 file
+      tagged Home, choose Knives or Pots: 1 file
+        s/: 1 file
+    paris: decisions
+      s/, tagged Home, as Knives or Pots: 1 file
+    paris: review
+      s/d.jpg, tagged Cooking: choose Knives or Pots
+      t/c.jpg, tagged Home: choose Garden or Knives or Pots
+    paris: search
+      Pots: 1 file
+        s/a.jpg
+        s/d.jpg (depends on review)
+        t/c.jpg (depends on review)
+
+    """
+  expect_result(input, CommandResult { exit_code: 1, stdout })
+}

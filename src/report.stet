@@ -102,6 +102,19 @@ fn folder_totals(files: Set<Text>) -> List<Text> {
   counts.map((folder, count) => total("  {folder}", count)).sorted()
 }
 
+// The standing decisions, with what they lead to today and how many files they reach.
+pub fn decision_lines(library: Library) -> List<Text> {
+  vocabulary = library.vocabulary
+  counts = library.catalog.files_reached()
+  lines = library.catalog.decisions.standing.map((scope, choices) => {
+    chosen = alternatives(vocabulary, vocabulary.lineage.heirs(choices.map(choice => choice.label)))
+    subject = "{shlex.quote(scope.folder)}, tagged {title(vocabulary, scope.label)}, as {chosen}"
+    total(subject, counts.get(scope) else 0)
+  })
+
+  lines.sorted()
+}
+
 fn total(subject: Str, files: Int) -> Text { "{subject}: {files.with_noun("file", "files")}" }
 
 fn heading(vocabulary: Vocabulary, label: Label) -> Text {

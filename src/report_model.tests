@@ -26,6 +26,7 @@ pub fn printout(model: Model) -> List<Text> {
     + model.searches.keys().sorted().flat_map(key => model.search_lines(key))
     + Set.of(files.flat_map(file => model.review_lines(file))).keys().sorted()
     + model.backlog_lines()
+    + model.decision_lines()
 }
 
 fn Model.label_lines(self, label: Text) -> List<Text> {
@@ -88,6 +89,19 @@ fn Model.backlog_lines(self) -> List<Text> {
   }
 
   lines
+}
+
+fn Model.decision_lines(self) -> List<Text> {
+  lines = @decisions().map(decision => {
+    rivals =
+      @decisions().filter(each => each.folder == decision.folder and each.label == decision.label)
+    chosen = @titles(rivals.flat_map(each => @outcomes(each.chosen)))
+    reached = files.count(file => @tags(file).any(tag => tag.decisions.has(decision)))
+    "{quote(decision.folder)}, tagged {@title(decision.label)}, as {chosen}: "
+      + reached.with_noun("file", "files")
+  })
+
+  Set.of(lines).keys().sorted()
 }
 
 fn folder_of(file: Str) -> Text {

@@ -16,7 +16,15 @@ pub type Command =
   | sync
   | network
 
-pub type View = show | vocabulary | searches | review | backlog | search(List<Clause<Reference>>)
+pub type View =
+  | show
+  | vocabulary
+  | searches
+  | review
+  | backlog
+  | decisions
+  | search(List<Clause<Reference>>)
+
 pub type Event = offline | partition | online | crash | restart
 pub type Ticks = Int where 0 <= it <= 1_000_000
 
@@ -102,6 +110,7 @@ fn parse_view(words: [Text]) -> View? {
     ["searches"] => :searches
     ["review"] => :review
     ["backlog"] => :backlog
+    ["decisions"] => :decisions
     ["search", ..] => :search(parse_query(words[1..]))
     else => none
   }
@@ -183,7 +192,7 @@ fn form_of(verb: Str) -> Text? {
     "decide" => "NODE: decide FOLDER LABEL as LABEL"
     "save" => "NODE: save NAME as QUERY"
     "search" => "NODE: search QUERY"
-    "show" | "vocabulary" | "searches" | "review" | "backlog" => "NODE: {verb}"
+    "show" | "vocabulary" | "searches" | "review" | "backlog" | "decisions" => "NODE: {verb}"
     "offline" | "partition" | "online" | "crash" | "restart" => "{verb} NODE..."
     "wait" => "wait TICKS"
     "sync" | "network" => "{verb} alone on its line"
