@@ -34,6 +34,7 @@ A script begins with `nodes NAME...`, and has one command on each line. Quotes a
 | `NODE: tag FILE LABEL`, `NODE: untag FILE LABEL` | Adds or removes a tag |
 | `NODE: choose FILE LABEL as LABEL` | Settles a tag that's in review |
 | `NODE: decide FOLDER LABEL as LABEL` | Settles a folder's tags for a divided label, even those that arrive later |
+| `NODE: withdraw FOLDER LABEL` | Takes back a folder's decisions for a label |
 | `NODE: save NAME as QUERY`, `NODE: search QUERY` | Saves a search, or runs one |
 | `NODE: vocabulary`, `NODE: searches`, `NODE: review` | Prints the labels, the saved searches' results, or the files that need a choice |
 | `NODE: show` | Prints all three |

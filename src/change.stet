@@ -47,8 +47,9 @@ pub data Clause<L> { labels: List<L>, is_excluded: Bool = false }
 pub type Action =
   | revise(Revision)
   | retag(file: Text, Tagging)
-  // As a choice does, a decision lists those that its author saw, and so spares any others.
+  // Decisions and withdrawals list the decisions that their author saw, and so spare any others.
   | decide(folder: Text, tagged: LabelId, replaces: List<ChangeId>, chosen: LabelId)
+  | withdraw(folder: Text, tagged: LabelId, decisions: List<ChangeId>)
   | save_search(name: Text, clauses: List<Clause<LabelId>>)
 
 pub data Change { stamp: Stamp, action: Action }

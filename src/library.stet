@@ -70,7 +70,8 @@ pub fn Library.apply(edit self, change: Change) {
     }
   }
 
-  // A decision does what it says to its own folder and label, and nothing else makes or ends one.
+  // A decision or a withdrawal does what it says to its own folder and label. Nothing else makes or
+  // ends a decision.
   claim match change.action {
     :decide(folder, tagged, replaces, chosen) => @vocabulary.label_of(tagged) is some(label)
       and @vocabulary.label_of(chosen) is some(part)
@@ -79,6 +80,13 @@ pub fn Library.apply(edit self, change: Change) {
         Scope { folder, label },
         replaces,
         [Choice { id: change.stamp.id, label: part }],
+      )
+    :withdraw(folder, tagged, removed) => @vocabulary.label_of(tagged) is some(label)
+      and @catalog.decisions.has_replaced(
+        old @catalog.decisions,
+        Scope { folder, label },
+        removed,
+        [],
       )
     else => identical(@catalog.decisions, old @catalog.decisions)
   }
@@ -104,6 +112,8 @@ pub fn Library.apply(edit self, change: Change) {
       choice = Choice { id: stamp.id, label: @vocabulary.label(chosen) }
       @catalog.replace_decisions(scope, replaces, [choice])
     }
+    :withdraw(folder, tagged, removed) =>
+      @catalog.replace_decisions(Scope { folder, label: @vocabulary.label(tagged) }, removed, [])
     :save_search(name, clauses) => {
       key = unicode.name_key(name)
       if @searches.get(key) is some(saved) and saved.stamp > stamp { return }

@@ -90,7 +90,7 @@ fn Rebranding.run(seed: Int) -> Rebranding {
     network: Network(["x", "y", "z"], faults, seed),
   }
 
-  for _ in 0..360 { run.step() }
+  for _ in 0..385 { run.step() }
   for host in 0..3 { run.repair(host) }
   run.network.sync()
   run
@@ -164,6 +164,7 @@ test "random rebrandings reach every refusal, and wide, repeated and rival chang
     "to review",
     "isn't one of that tag's options",
     "no divided label",
+    "has no decision",
   ] {
     expect refusals.any(refusal => refusal.contains(words))
   }
@@ -173,6 +174,7 @@ test "random rebrandings reach every refusal, and wide, repeated and rival chang
   expect actions.any(action => action is :revise(:split(_, names)) and names.size == 4)
   expect actions.any(action => action is :retag(_, :choose(_, replaces, _)) and replaces.size > 0)
   expect actions.any(action => action is :decide(_, _, replaces, _) and replaces.size > 0)
+  expect actions.any(action => action is :withdraw(_, _, removed) and removed.size > 1)
 
   models = runs.map(run => Model(run.accepted))
   namings = models.flat_map(model => model.labels.values())

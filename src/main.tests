@@ -501,3 +501,132 @@ test "a decision follows its label as a choice does, and counts in untag" with s
     """
   expect_result(input, CommandResult { exit_code: 1, stdout })
 }
+
+test "the deepest decision counts, a choice beats it, and a withdrawal falls back" with scenarios {
+  input = """
+    nodes paris
+    paris: create Home
+    paris: tag s/pan.jpg Home
+    paris: tag s/out/rake.jpg Home
+    paris: tag s/out/grill.jpg Home
+    paris: split Home into Kitchen Garden
+    paris: decide s/out/ Home as Garden
+    paris: decide s/ Home as Kitchen
+    paris: choose s/out/grill.jpg Home as Kitchen
+    paris: search Kitchen
+    paris: decisions
+    paris: withdraw s/out/ Home
+    paris: decisions
+    paris: withdraw s/ Home
+    paris: withdraw s/ Home
+    paris: search Kitchen
+    paris: decisions
+    """
+  stdout = """
+    paris: search
+      Kitchen: 2 files
+        s/out/grill.jpg
+        s/pan.jpg
+    paris: decisions
+      s/, tagged Home, as Kitchen: 1 file
+      s/out/, tagged Home, as Garden: 1 file
+    paris: decisions
+      s/, tagged Home, as Kitchen: 2 files
+    line 15 refused: the folder has no decision for Home
+    paris: search
+      Kitchen: 1 file
+        s/out/grill.jpg
+        s/out/rake.jpg (depends on review)
+        s/pan.jpg (depends on review)
+    paris: decisions
+      (none)
+
+    """
+  expect_result(input, CommandResult { exit_code: 1, stdout })
+}
+
+test "rival decisions both stand, and a withdrawal spares one that it hadn't seen" with scenarios {
+  input = """
+    nodes paris tokyo
+    paris: create Home
+    paris: tag s/a.jpg Home
+    paris: tag s/b.jpg Home
+    paris: tag t/c.jpg Home
+    paris: split Home into Kitchen Garden Bath
+    paris: decide t/ Home as Bath
+    sync
+    offline tokyo
+    paris: decide s/ Home as Kitchen
+    tokyo: decide s/ Home as Garden
+    paris: withdraw t/ Home
+    tokyo: decide t/ Home as Garden
+    online tokyo
+    sync
+    paris: decisions
+    paris: review
+    paris: choose s/b.jpg Home as Bath
+    paris: decide s/ Home as Kitchen
+    sync
+    tokyo: vocabulary
+    tokyo: decisions
+    """
+  stdout = """
+    paris: decisions
+      s/, tagged Home, as Garden or Kitchen: 2 files
+      t/, tagged Home, as Garden: 1 file
+    paris: review
+      s/a.jpg, tagged Home: choose Garden or Kitchen
+      s/b.jpg, tagged Home: choose Garden or Kitchen
+    tokyo: vocabulary
+      Bath (@paris.5.3): 1 file
+        s/b.jpg
+      Garden (@paris.5.2): 1 file
+        t/c.jpg
+      Kitchen (@paris.5.1): 1 file
+        s/a.jpg
+      Home (@paris.1): retired, now Bath or Garden or Kitchen
+    tokyo: decisions
+      s/, tagged Home, as Kitchen: 1 file
+      t/, tagged Home, as Garden: 1 file
+
+    """
+  expect_result(input, CommandResult { stdout })
+}
+
+test "decide and withdraw look up their names, or say why they can't" with scenarios {
+  input = """
+    nodes paris
+    paris: create Home
+    paris: create Toys
+    paris: tag 'new shoot/a.jpg' Home
+    paris: decide 'new shoot/' Home as Toys
+    paris: split Home into Home Garden
+    paris: decide 'new shoot/' Home as Toys
+    paris: decide 'new shoot/' Home as Shed
+    paris: decide 'new shoot/' Home as @paris.1
+    paris: decide 'new shoot/' home as Home
+    paris: decide later/ Home as Garden
+    paris: decisions
+    paris: split Home into Kitchen Bath
+    paris: decide 'new shoot/' Home as Bath
+    paris: decide 'new shoot/' @paris.1 as Bath
+    paris: withdraw later/ Home
+    paris: withdraw later/ Toys
+    paris: decisions
+    """
+  stdout = """
+    line 5 refused: no divided label is known as Home
+    line 7 refused: Toys isn't one of that tag's options
+    line 8 refused: no label is known as Shed
+    line 9 refused: @paris.1 has been combined or divided
+    paris: decisions
+      'new shoot/', tagged Home (@paris.1), as Home: 1 file
+      later/, tagged Home (@paris.1), as Garden: 0 files
+    line 14 refused: Home could mean @paris.1 or @paris.4.1
+    line 17 refused: the folder has no decision for Toys
+    paris: decisions
+      'new shoot/', tagged Home (@paris.1), as Bath: 1 file
+
+    """
+  expect_result(input, CommandResult { exit_code: 1, stdout })
+}

@@ -35,7 +35,7 @@ pub fn Model.new(changes: [Change]) -> Model {
         model.add(LabelId { ..id, part: at + 1 }, name, [label], names)
       }
       :save_search(name, clauses) => model.searches[name_key(name)] = (name, clauses)
-      :retag(_, _) | :decide(_, _, _, _) => {}
+      :retag(_, _) | :decide(_, _, _, _) | :withdraw(_, _, _) => {}
     }
   }
 
@@ -96,10 +96,11 @@ pub fn Model.routes(self, label: Text) -> List<List<Text>> {
 
 pub data Decision { id: ChangeId, folder: Text, label: Text, chosen: Text }
 
-// The decisions that no other change has replaced.
+// The decisions that no other change has replaced or withdrawn.
 pub fn Model.decisions(self) -> List<Decision> {
   var made = List<Decision>(), ended = List<ChangeId>()
   for change in @changes {
+    if change.action is :withdraw(_, _, removed) { ended += removed }
     :decide(folder, tagged, replaces, chosen) = change.action else continue
     made.push(Decision {
       id: change.stamp.id,

@@ -87,6 +87,15 @@ fn random_divided_label(edit rng: Rng, vocabulary: Vocabulary) -> Reference {
   refer_to(edit rng, vocabulary, label)
 }
 
+// Usually of a decision that stands, though not always for that folder.
+fn random_withdrawal(edit rng: Rng, library: Library) -> Request {
+  folder = pick(edit rng, folders)
+  scope = rng.choice(library.catalog.decisions.standing.keys())
+    else return :withdraw(folder, random_label(edit rng, library.vocabulary))
+  tagged = refer_to(edit rng, library.vocabulary, scope.label)
+  :withdraw(if rng.chance(0.5) { scope.folder } else { folder }, tagged)
+}
+
 // Often by a label, current or retired, that has ended up where one of the file's tags may have.
 fn random_removal(edit rng: Rng, library: Library, file: Str) -> Request {
   vocabulary = library.vocabulary
@@ -108,7 +117,7 @@ pub fn random_request(edit rng: Rng, library: Library) -> Request {
   name = random_name(edit rng)
   file = pick(edit rng, files)
   count = pick(edit rng, [0, 1, 2, 2, 2, 2, 2, 3, 3, 3, 4, 4])
-  match rng.below(17) {
+  match rng.below(18) {
     0 => :create(name)
     1 | 2 => :rename(label, name)
     3 | 4 | 5 => :combine(random_labels(edit rng, vocabulary, count), name)
@@ -117,6 +126,7 @@ pub fn random_request(edit rng: Rng, library: Library) -> Request {
     10 => random_removal(edit rng, library, file)
     11 => :save_search(name, random_query(edit rng, vocabulary))
     12 | 13 | 14 => random_decision(edit rng, library, file)
+    15 => random_withdrawal(edit rng, library)
     else => random_choice(edit rng, library, file)
   }
 }
@@ -130,7 +140,7 @@ pub fn reworded(edit rng: Rng, request: Request) -> Request {
     :split(label, parts) =>
       :split(label, shuffled(edit rng, parts).map(name => respelled(edit rng, name)))
     :save_search(name, query) => :save_search(respelled(edit rng, name), query)
-    :tag(_, _) | :untag(_, _) | :choose(_, _, _) | :decide(_, _, _) => request
+    :tag(_, _) | :untag(_, _) | :choose(_, _, _) | :decide(_, _, _) | :withdraw(_, _) => request
   }
 }
 

@@ -19,6 +19,7 @@ pub type Request =
   | untag(file: Text, label: Reference)
   | choose(file: Text, tagged: Reference, chosen: Reference)
   | decide(folder: Text, tagged: Reference, chosen: Reference)
+  | withdraw(folder: Text, tagged: Reference)
   | save_search(name: Text, clauses: List<Clause<Reference>>)
 
 pub type Refusal =
@@ -31,6 +32,7 @@ pub type Refusal =
   | not_in_review(Reference)
   | not_an_option(Reference)
   | not_divided(Reference)
+  | not_decided(Reference)
 
 pub Refusal is Shown {
   fn text(self) -> Text {
@@ -44,6 +46,7 @@ pub Refusal is Shown {
       :not_in_review(label) => "the file has no tag {label} to review"
       :not_an_option(label) => "{label} isn't one of that tag's options"
       :not_divided(label) => "no divided label is known as {label}"
+      :not_decided(label) => "the folder has no decision for {label}"
     }
   }
 }
@@ -76,6 +79,7 @@ pub fn Request.action(self, library: Library) -> Action {
     :untag(file, label) => :retag(file, untag(library, file, label))
     :choose(file, tagged, chosen) => :retag(file, choose(library, file, tagged, chosen))
     :decide(folder, tagged, chosen) => decide(library, folder, tagged, chosen)
+    :withdraw(folder, tagged) => withdraw(library, folder, tagged)
     :save_search(name, clauses) => :save_search(name, resolve_clauses(vocabulary, clauses))
   }
 }
@@ -260,7 +264,7 @@ fn decide(library: Library, folder: Str, tagged: Reference, chosen: Reference) -
   label = find_divided(vocabulary, tagged)
   part = find_current(vocabulary, chosen)
   if not vocabulary.lineage.heirs([label]).has(part) { fail Refusal.not_an_option(chosen) }
-  replaces = library.catalog.decisions.choices(Scope { folder, label }).map(choice => choice.id)
+  replaces = standing_ids(library, Scope { folder, label })
   :decide(folder, vocabulary.id(label), replaces, vocabulary.id(part))
 }
 
@@ -273,6 +277,24 @@ fn find_divided(vocabulary: Vocabulary, reference: Reference) -> Label {
     vocabulary.all_meanings(reference).filter(label => vocabulary.lineage.heirs([label]).size > 1)
   if labels.size > 1 { fail ambiguity(vocabulary, reference, labels) }
   labels.first() else fail Refusal.not_divided(reference)
+}
+
+fn withdraw(library: Library, folder: Str, tagged: Reference) -> Action {
+  claim succeeds == can_withdraw(library, folder, tagged)
+  claim if succeeds { is_withdrawal(library, folder, tagged, result) }
+
+  vocabulary = library.vocabulary
+  labels = vocabulary.all_meanings(tagged)
+    .filter(label => library.catalog.decisions.standing.has(Scope { folder, label }))
+  if labels.size > 1 { fail ambiguity(vocabulary, tagged, labels) }
+  label = labels.first() else fail Refusal.not_decided(tagged)
+  :withdraw(folder, vocabulary.id(label), standing_ids(library, Scope { folder, label }))
+}
+
+fn standing_ids(library: Library, scope: Scope) -> List<ChangeId> {
+  claim are_standing(library, scope, result)
+
+  library.catalog.decisions.choices(scope).map(choice => choice.id)
 }
 
 fn find(vocabulary: Vocabulary, reference: Reference) -> Label {

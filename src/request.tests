@@ -54,6 +54,7 @@ test "each refusal" {
     :combine([kitchen, garden], "House"),
     :decide("s/", home, :name("House")),
   ]) fails :not_divided(_)
+  expect after([:decide("s/", home, garden), :withdraw("s/t/", home)]) fails :not_decided(_)
   expect after([:create("Home"), :rename(home, "Smart"), :tag("a", home)]) fails :ambiguous(_, _)
 }
 
@@ -106,7 +107,8 @@ test "untagging takes off just the tags that were under a label, whatever it bec
   earlier = library.vocabulary
   for seen in 100..160 {
     request = random_request(edit rng, library)
-    if request is :tag(_, _) | :untag(_, _) | :choose(_, _, _) | :decide(_, _, _) { continue }
+    if request is :tag(_, _) | :untag(_, _) | :choose(_, _, _) { continue }
+    if request is :decide(_, _, _) | :withdraw(_, _) { continue }
     library.carry_out(seen, request) catch _ {}
   }
 
@@ -123,6 +125,27 @@ test "untagging takes off just the tags that were under a label, whatever it bec
       }
     }
   }
+}
+
+test "a decision is withdrawn by an old name, even once its label is whole again" {
+  library = after([
+    :rename(sport, "Play"),
+    :split(sport, ["Golf", "Gym"]),
+    :decide("s/", sport, :name("Golf")),
+    :combine([:name("Golf"), :name("Gym")], "Sport"),
+    :withdraw("s/", sport),
+  ])
+  expect library.catalog.decisions.is_empty()
+}
+
+test "a name that two of a folder's decided labels have had withdraws neither" {
+  expect after([
+    :decide("s/", home, kitchen),
+    :rename(garden, "Home"),
+    :split(home, ["Lawn", "Shed"]),
+    :decide("s/", garden, :name("Lawn")),
+    :withdraw("s/", home),
+  ]) fails :ambiguous(_, _)
 }
 
 test "saving a search again replaces it" {

@@ -24,6 +24,7 @@ fn with_sorted_ids(action: Action) -> Action {
     :retag(file, :choose(tags, replaces, label)) =>
       :retag(file, :choose(tags.sorted(), replaces.sorted(), label))
     :decide(folder, tagged, replaces, chosen) => :decide(folder, tagged, replaces.sorted(), chosen)
+    :withdraw(folder, tagged, removed) => :withdraw(folder, tagged, removed.sorted())
     else => action
   }
 }
@@ -55,6 +56,7 @@ fn Model.action(self, request: Request) -> Action {
     :untag(file, reference) => @untag(file, reference)
     :choose(file, tagged, chosen) => @choose(file, tagged, chosen)
     :decide(folder, tagged, chosen) => @decide(folder, tagged, chosen)
+    :withdraw(folder, tagged) => @withdraw(folder, tagged)
     :save_search(name, clauses) => :save_search(name, clauses.map(clause => Clause {
       labels: clause.labels.map(reference => @id(@look_up(reference))),
       is_excluded: clause.is_excluded,
@@ -95,6 +97,16 @@ fn Model.decide(self, folder: Str, tagged: Reference, chosen: Reference) -> Acti
   if not @outcomes(label).has(part) { fail Refusal.not_an_option(chosen) }
   seen = @decisions().filter(each => each.folder == folder and each.label == label)
   :decide(folder, @id(label), seen.map(each => each.id), @id(part))
+}
+
+fn Model.withdraw(self, folder: Str, tagged: Reference) -> Action {
+  seen = @decisions().filter(each => each.folder == folder and @ever_called(tagged).has(each.label))
+  if seen.is_empty() { fail Refusal.not_decided(tagged) }
+  if seen.any(each => each.label != seen[0].label) {
+    fail @ambiguity(tagged, seen.map(each => each.label))
+  }
+
+  :withdraw(folder, @id(seen[0].label), seen.map(each => each.id))
 }
 
 fn Model.id(self, label: Text) -> LabelId { @labels[label].id() }

@@ -12,6 +12,7 @@ pub spec fn Request.is_valid(self, library: Library) -> Bool {
     :untag(file, label) => can_untag(library, file, label)
     :choose(file, tagged, chosen) => can_choose(library, file, tagged, chosen)
     :decide(_, tagged, chosen) => can_decide(vocabulary, tagged, chosen)
+    :withdraw(folder, tagged) => can_withdraw(library, folder, tagged)
     :save_search(_, clauses) => every clause in clauses { are_clear(vocabulary, clause.labels) }
   }
 }
@@ -36,6 +37,7 @@ pub spec fn Request.is_carried_out_by(self, action: Action, library: Library) ->
       and named == file
       and is_choice(library, file, tagged, chosen, tagging)
     :decide(folder, tagged, chosen) => is_decision(library, folder, tagged, chosen, action)
+    :withdraw(folder, tagged) => is_withdrawal(library, folder, tagged, action)
     :save_search(name, clauses) => action is :save_search(given, saved)
       and given == name
       and is_resolved(vocabulary, clauses, saved)
@@ -259,4 +261,28 @@ spec fn is_decision(
     and is_only_divided(library.vocabulary, tagged, label)
     and means(library.vocabulary, chosen, part)
     and are_standing(library, Scope { folder: named, label }, replaces)
+}
+
+// Whether the folder has decisions for the label, which has ever had this name or id.
+spec fn is_decided(library: Library, folder: Text, tagged: Reference, label: Label) -> Bool {
+  library.vocabulary.answers_to(label, tagged)
+    and library.catalog.decisions.standing.has(Scope { folder, label })
+}
+
+spec fn is_only_decided(library: Library, folder: Text, tagged: Reference, label: Label) -> Bool {
+  is_decided(library, folder, tagged, label) and every other: Label {
+    other == label or not is_decided(library, folder, tagged, other)
+  }
+}
+
+spec fn can_withdraw(library: Library, folder: Text, tagged: Reference) -> Bool {
+  any label: Label { is_only_decided(library, folder, tagged, label) }
+}
+
+spec fn is_withdrawal(library: Library, folder: Text, tagged: Reference, action: Action) -> Bool {
+  action is :withdraw(named, id, removed)
+    and named == folder
+    and library.vocabulary.label_of(id) is some(label)
+    and is_only_decided(library, folder, tagged, label)
+    and are_standing(library, Scope { folder, label }, removed)
 }

@@ -50,7 +50,9 @@ fn Script.add_line(edit self, line: Int, text: Str) {
   if words.is_empty() { return }
 
   // This comes first so that a blank folder is reported as a folder.
-  if words is [node, "decide", folder, ..] and node.ends_with(":") and not folder.ends_with("/") {
+  if words is [node, "decide" | "withdraw", folder, ..]
+      and node.ends_with(":")
+      and not folder.ends_with("/") {
     fail Mistake { message: "a folder has to end in /" }
   }
 
@@ -131,6 +133,7 @@ fn parse_request(words: [Text]) -> Request {
       :choose(file, parse_label(tagged), parse_label(chosen))
     ["decide", folder, tagged, "as", chosen] =>
       :decide(folder, parse_label(tagged), parse_label(chosen))
+    ["withdraw", folder, tagged] => :withdraw(folder, parse_label(tagged))
     ["save", name, "as", ..] => :save_search(name, parse_query(words[3..]))
     else => fail usage(words)
   }
@@ -190,6 +193,7 @@ fn form_of(verb: Str) -> Text? {
     "tag" | "untag" => "NODE: {verb} FILE LABEL"
     "choose" => "NODE: choose FILE LABEL as LABEL"
     "decide" => "NODE: decide FOLDER LABEL as LABEL"
+    "withdraw" => "NODE: withdraw FOLDER LABEL"
     "save" => "NODE: save NAME as QUERY"
     "search" => "NODE: search QUERY"
     "show" | "vocabulary" | "searches" | "review" | "backlog" | "decisions" => "NODE: {verb}"

@@ -61,6 +61,8 @@ test "a mistake is reported with its line" {
     ("a: decide '' A as B", "a folder has to end in /"),
     (`a: decide $'s\n/' A as B`, "a name can't be blank or hold a control character"),
     ("a: decide s/ A B", "expected NODE: decide FOLDER LABEL as LABEL"),
+    ("a: withdraw s A", "a folder has to end in /"),
+    ("a: withdraw s/", "expected NODE: withdraw FOLDER LABEL"),
     ("a: search", "a query is labels joined by or, with and without"),
     ("a: search without A", "a query is labels joined by or, with and without"),
     ("a: search A and B", "a query is labels joined by or, with and without"),
