@@ -149,6 +149,25 @@ test "nodes match the model, keep every change and end up printing the same" (se
   }
 }
 
+// Whether a deeper decision reaches a tag in place of one that differs.
+fn Model.has_nested_decisions(self) -> Bool {
+  files.any(file => @tags(file).any(tag => tag.decisions.any(inner => @decisions().any(outer => {
+    outer.label == tag.label
+      and file.starts_with(outer.folder)
+      and outer.folder != inner.folder
+      and outer.chosen != inner.chosen
+  }))))
+}
+
+// Whether a tag has no choice and no decision, though its folder has one for its label.
+fn Model.has_late_exception(self) -> Bool {
+  files.any(file => @tags(file).any(tag => {
+    tag.choices.is_empty()
+      and tag.decisions.is_empty()
+      and @decisions().any(each => each.label == tag.label and file.starts_with(each.folder))
+  }))
+}
+
 // Otherwise the test above could pass by never drawing the hard cases.
 test "random rebrandings reach every refusal, and wide, repeated and rival changes" {
   set_time_limit(120s)
@@ -185,6 +204,8 @@ test "random rebrandings reach every refusal, and wide, repeated and rival chang
   expect tags.any(tag => tag.choices.size > 0 and tag.routes.size > tag.options.size)
   expect tags.any(tag => tag.decisions.size > 0 and tag.options.size == 1)
   expect tags.any(tag => tag.decisions.any(rival => rival.chosen != tag.decisions[0].chosen))
+  expect models.any(model => model.has_nested_decisions())
+  expect models.any(model => model.has_late_exception())
 
   lines = models.flat_map(model => report_model.printout(model))
   for words in ["now also takes in", "now also leaves out"] {

@@ -148,6 +148,31 @@ test "a name that two of a folder's decided labels have had withdraws neither" {
   ]) fails :ambiguous(_, _)
 }
 
+// This knows nothing of which decision counts, so it doesn't share a mistake in that rule.
+test "a decision moves no tag but its own, and withdrawing a new one puts all of them back" (
+  seed: Int,
+) {
+  var rng = random.new(seed), library = Library()
+  for seen in 0..200 {
+    request = random_request(edit rng, library)
+    before = copy library
+    library.carry_out(seen, request) catch _ { continue }
+    :decide(folder, id, replaces, _) = request.action(before) else continue
+    for file in files {
+      for at, tag in before.catalog.tags(file) {
+        is_its_own = file.starts_with(folder) and tag.label == library.vocabulary.label(id)
+        if is_its_own and tag.choices.is_empty() { continue }
+        expect library.catalog.decided_tags(file)[at] == before.catalog.decided_tags(file)[at]
+      }
+    }
+
+    if not replaces.is_empty() { continue }
+    var undone = copy library
+    undone.carry_out(seen + 1, :withdraw(folder, :id(id)))
+    expect undone.catalog == before.catalog
+  }
+}
+
 test "saving a search again replaces it" {
   library = after([
     :save_search("mine", [Clause { labels: [home] }]),
