@@ -101,7 +101,18 @@ pub fn Catalog.scopes_reaching(self, file: Str) -> Map<Label, Scope> {
   tags = @tags(file)
   exceptions = Set.of(tags.filter(tag => not tag.choices.is_empty()).map(tag => tag.label))
   var scopes = Map<Label, Scope>()
-  for tag in tags {
+  prove every label: Label {
+    exceptions.has(label) == any tag in tags { tag.label == label and tag.choices.size > 0 }
+  }
+
+  for at, tag in tags {
+    invariant every label: Label, scope: Scope {
+      (scopes.get(label) == scope)
+        == (scope.label == label
+          and @is_reached(file, scope)
+          and any done in tags[..at] { done.label == label })
+    }
+
     if exceptions.has(tag.label) { continue }
     if @decisions.deepest(file, tag.label) is some(scope) { scopes[tag.label] = scope }
   }
@@ -111,12 +122,39 @@ pub fn Catalog.scopes_reaching(self, file: Str) -> Map<Label, Scope> {
 
 // How many files each scope's decisions reach. Those that reach none are left out.
 pub fn Catalog.files_reached(self) -> Map<Scope, Int> {
+  claim every scope: Scope {
+    (result.get(scope) else 0) == @files.keys().count(file => @is_reached(file, scope))
+  }
+
   var counts = Map<Scope, Int>()
   for file, _ in @files {
-    for _, scope in @scopes_reaching(file) { counts.increment(scope) }
+    invariant every scope: Scope {
+      (counts.get(scope) else 0)
+        == @files.keys()[..@files.size - _rest.size()].count(done => @is_reached(done, scope))
+    }
+
+    count_each(edit counts, @scopes_reaching(file))
   }
 
   counts
+}
+
+fn count_each(edit counts: Map<Scope, Int>, scopes: Map<Label, Scope>) {
+  proved require every label, scope in scopes { scope.label == label }
+  claim every scope: Scope {
+    (counts.get(scope) else 0)
+      == ((old counts).get(scope) else 0) + Int(scopes.get(scope.label) == scope)
+  }
+
+  for _, reaching in scopes {
+    invariant every scope: Scope {
+      (counts.get(scope) else 0)
+        == ((old counts).get(scope) else 0)
+          + Int(scopes.get(scope.label) == scope and not _rest.has(scope.label))
+    }
+
+    counts.get_or_insert(reaching, 0) += 1
+  }
 }
 
 pub fn Catalog.decided_tags(self, file: Str) -> List<Tag> {
@@ -128,6 +166,41 @@ pub fn Catalog.decided_tags(self, file: Str) -> List<Tag> {
     scope = scopes.get(tag.label) else return tag
     Tag { ..tag, choices: @decisions.choices(scope) }
   })
+}
+
+// Whatever decisions stand, they lose no tag and override no choice. A tag's choices are its own,
+// or else were decided for its label in a folder that its file is in.
+pub proof fn decisions_keep_to_their_tags(catalog: Catalog, file: Text) {
+  spec tags = catalog.tags(file)
+  spec decided = catalog.as_decided(file)
+  claim decided.size == tags.size
+  claim every at, tag in tags { decided[at].id == tag.id and decided[at].label == tag.label }
+  claim every at, tag in tags {
+    if any other in tags { other.label == tag.label and other.choices.size > 0 } {
+      decided[at] == tag
+    }
+  }
+
+  claim every at, tag in tags {
+    decided[at] == tag or any scope, choices in catalog.decisions.standing {
+      scope.label == tag.label and file.starts_with(scope.folder) and decided[at].choices == choices
+    }
+  }
+}
+
+// No tag is missed, whenever it arrived: the deepest decisions are its choices, unless its file has
+// one of its own for that label.
+pub proof fn decisions_miss_no_tag(catalog: Catalog, file: Text, scope: Scope) {
+  spec tags = catalog.tags(file)
+
+  require catalog.decisions.is_deepest(scope, file)
+  require every tag in tags { tag.label != scope.label or tag.choices.size == 0 }
+
+  claim every at, tag in tags {
+    if tag.label == scope.label {
+      catalog.as_decided(file)[at].choices == catalog.decisions.choices(scope)
+    }
+  }
 }
 
 // Replaces some of a scope's decisions. It rewrites no tag.

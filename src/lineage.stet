@@ -219,6 +219,20 @@ pub fn Lineage.heirs(self, labels: [Label]) -> Set<Label> {
   heirs
 }
 
+// Whether the label now leads to several current ones.
+pub fn Lineage.is_divided(self, label: Label) -> Bool {
+  claim result == any one: Label, other: Label {
+    one != other and @has_heir(label, one) and @has_heir(label, other)
+  }
+
+  heirs = @heirs([label])
+  prove if heirs.size > 1 {
+    @has_heir(label, heirs.key_at(0)) and @has_heir(label, heirs.key_at(1))
+  }
+
+  heirs.size > 1
+}
+
 // Whether every route that goes from `start` by way of `via` passes through one of the labels.
 // There can be exponentially many, so this looks for a way around the labels instead.
 pub fn Lineage.must_pass(self, start: Label, via: Label, labels: Set<Label>) -> Bool {

@@ -273,8 +273,15 @@ fn find_divided(vocabulary: Vocabulary, reference: Reference) -> Label {
   claim succeeds == any label: Label { is_only_divided(vocabulary, reference, label) }
   claim if succeeds { is_only_divided(vocabulary, reference, result) }
 
-  labels =
-    vocabulary.all_meanings(reference).filter(label => vocabulary.lineage.heirs([label]).size > 1)
+  labels = vocabulary.all_meanings(reference).filter(label => vocabulary.lineage.is_divided(label))
+  prove every label: Label {
+    labels.has(label) == is_divided(vocabulary, reference, label)
+  }
+
+  prove if labels.size > 1 {
+    labels[0] != labels[1] and labels.has(labels[0]) and labels.has(labels[1])
+  }
+
   if labels.size > 1 { fail ambiguity(vocabulary, reference, labels) }
   labels.first() else fail Refusal.not_divided(reference)
 }
@@ -286,6 +293,14 @@ fn withdraw(library: Library, folder: Str, tagged: Reference) -> Action {
   vocabulary = library.vocabulary
   labels = vocabulary.all_meanings(tagged)
     .filter(label => library.catalog.decisions.standing.has(Scope { folder, label }))
+  prove every label: Label {
+    labels.has(label) == is_decided(library, folder, tagged, label)
+  }
+
+  prove if labels.size > 1 {
+    labels[0] != labels[1] and labels.has(labels[0]) and labels.has(labels[1])
+  }
+
   if labels.size > 1 { fail ambiguity(vocabulary, tagged, labels) }
   label = labels.first() else fail Refusal.not_decided(tagged)
   :withdraw(folder, vocabulary.id(label), standing_ids(library, Scope { folder, label }))
