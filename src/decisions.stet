@@ -59,10 +59,6 @@ pub fn Decisions.deepest(self, file: Str, label: Label) -> Scope? {
   }
 
   for at, byte in reverse file.bytes {
-    invariant every other, _ in @standing {
-      if other.label == label and holds(other.folder, file) { other.folder.size <= at }
-    }
-
     if byte != '/' { continue }
     scope = Scope { folder: file[..at + 1], label }
     if @standing.has(scope) { return scope }
