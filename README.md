@@ -61,23 +61,71 @@ A search judges its conditions one by one, so a file may depend on review though
 
 `untag` takes off each of the file's tags that was surely under the label, whatever that has since become. Say Cups was combined into Drinkware, and Drinkware and Plates into Table. Then `untag FILE Drinkware` removes a tag that was made with Cups, and leaves one that was made with Plates.
 
+## Settling a review by folder
+
+`backlog` shows where the work is, and `decide` settles a whole folder, even for tags that are still on their way. [This script](examples/folders.txt):
+
+    nodes paris tokyo
+    paris: create Home
+    sync
+    offline tokyo
+    paris: tag cook/pan.jpg Home
+    paris: tag cook/herbs.jpg Home
+    paris: tag yard/rake.jpg Home
+    paris: tag logo.png Home
+    paris: split Home into Kitchen Garden
+    paris: backlog
+
+    paris: decide cook/ Home as Kitchen
+    paris: choose cook/herbs.jpg Home as Garden  # an exception
+    tokyo: tag cook/wok.jpg Home                 # a late tag
+    online tokyo
+    sync
+    tokyo: decisions
+    tokyo: search Kitchen
+
+prints:
+
+    paris: backlog
+      tagged Home, choose Garden or Kitchen: 4 files
+        (no folder): 1 file
+        cook/: 2 files
+        yard/: 1 file
+    tokyo: decisions
+      cook/, tagged Home, as Kitchen: 2 files
+    tokyo: search
+      Kitchen: 2 files
+        cook/pan.jpg
+        cook/wok.jpg
+        logo.png (depends on review)
+        yard/rake.jpg (depends on review)
+
+A FOLDER ends in `/`, and holds every file whose name begins with exactly that text. A decision reaches the folder's tags that were made with its first label, and counts as their choice.
+
+- If several folders hold a file and have decisions for a label, the deepest counts.
+- `choose` works as though there were no decisions. Once any of a file's tags with that label has a choice, no decision reaches any of them.
+- Deciding again replaces the decisions that the node has seen. If offices decide differently while out of touch, the files go to review between their labels.
+- `withdraw cook/ Home` takes back the decisions that the node has seen. Each tag is then placed by the choices and decisions that still stand, or goes back to review.
+
 ## How it works
 
-A node turns names into permanent ids when it accepts a request (`request`, `vocabulary`, `directory`). Renames, combinations and splits change only the vocabulary (`revisions`). Tags and searches keep those ids (`catalog`, `search`), and are translated when they're read (`lineage`). Each node journals its changes, sends them to the others, and keeps asking peers for what it lacks (`journal`, `node`). The simulation is in `network`, and the command in `script`, `driver` and `report`. All are in src/.
+A node turns names into permanent ids when it accepts a request (`request`, `vocabulary`, `directory`). Renames, combinations and splits change only the vocabulary (`revisions`). Tags and searches keep those ids (`catalog`, `search`), and are translated when they're read (`lineage`). That's also when a folder's decisions are applied to its tags (`decisions`). Each node journals its changes, sends them to the others, and keeps asking peers for what it lacks (`journal`, `node`). The simulation is in `network`, and the command in `script`, `driver` and `report`. All are in src/.
 
 ## What's proved, and what's tested
 
 These are proved, for calls that return. The numbers are those of the rules in NOTES.md.
 
-- **Names (1).** A name becomes the id of the current label that has it, or else of a label that once had it. It's refused if it could mean labels that haven't ended up together. (`choose` looks up its first name among the file's tags in review.) An id never comes to mean another label.
-- **Requests (1, 2).** A request is accepted exactly when it's valid, as src/request_rules.stet spells out, and becomes the change that was asked for. A choice settles only tags that are in review, with one of their options.
-- **Renames (1).** Renaming a label, or creating one with any name, rewrites no tag or saved search, and doesn't change which current labels an existing label leads to.
+- **Names (1).** A name becomes the id of the current label that has it, or else of a label that once had it. It's refused if it could mean labels that haven't ended up together. (`choose` looks up its first name among the file's tags in review, `decide` among the divided labels, and `withdraw` among those that the folder has decisions for.) An id never comes to mean another label.
+- **Requests (1, 2).** A request is accepted exactly when it's valid, as src/request_rules.stet spells out, and becomes the change that was asked for. A choice settles only tags that are in review, with one of their options, both judged as though there were no decisions.
+- **Renames (1).** Renaming a label, or creating one with any name, rewrites no tag, decision or saved search, and doesn't change which current labels an existing label leads to.
 - **Combinations and splits (2, 3, 4).** Whatever led to one of the old labels then leads to all of the new ones, and nothing else moves. That holds even if a rival change has already retired the old labels. Repeating a combination or a split moves nothing, and gets the labels that the first one made, however they've been renamed. A split leaves in review every tag that could have meant the divided label, and a combination takes over every tag that was assigned to one of its labels.
-- **Tags (2, 4).** A new tag has no choice. A removal or a choice touches only the tags that it lists, and no other change removes a tag or chooses for one.
+- **Tags (2, 4).** A new tag has no choice. A removal or a choice touches only the tags that it lists, and no other change removes a tag or gives one a choice of its own.
+- **Decisions (10).** A decision reaches exactly the tags made with its label in its folder, unless a deeper folder has one for that label, or one of the file's tags with that label has a choice of its own. It then counts as their choice in labels' lists, in searches, in finding the tags in review, and in `untag`. The number of files that it reaches is right.
+- **Replacing and withdrawing (11).** A decision or a withdrawal ends just the decisions that stood at its node for that folder and label, and nothing else makes or ends one. Neither changes a tag or a file's own choice, and whatever decisions stand, every tag is assigned or in review.
 - **Untagging (8).** A removal lists exactly the file's tags whose every route, as NOTES.md defines it, passes through a label that the name means. If the name is clear, it's refused only when there are none.
 - **Translation (2, 4).** Translating a tag finds exactly the current labels that it could mean, and there's always at least one. The file is assigned if there's just one, and otherwise the tag is in review.
 - **Counting (3).** A label's list has each of its files exactly once, and no other file.
-- **Searches (5).** A saved search is replaced only by one with its name that wins over it, by the rule in NOTES.md. It looks for just what its labels have become, and lists no file twice. A file that's called a match, or left out, stays so whichever options are chosen. A file depends on review only if one of its tags has options both inside and outside one of the search's conditions.
+- **Searches (5).** A saved search is replaced only by one with its name that wins over it, by the rule in NOTES.md. It looks for just what its labels have become, and lists no file twice. A file that's called a match, or left out, stays so whichever of the review list's options are chosen. A file depends on review only if one of its tags has options both inside and outside one of the search's conditions.
 - **Widened searches (9).** The labels that are worked out for the two `now also` lines are exactly those that the search's conditions have brought in, by the rule in NOTES.md. A condition that names only current labels has none. One that can find the files of a label that's neither an ancestor nor a descendant of those that it names always has some. Printing the lines is only tested.
 - **Nodes (6).** A node's library is always what comes of applying each change in its journal once, an accepted request is recorded once, and a journal never holds a change twice. No message removes a change, and nothing that the network does, even a crash, takes away a node's own. News is taken in full once the node has what it builds on, and one answer that arrives before the asker crashes brings it every change that the peer had. When `sync` ends, the running nodes that can reach each other have the same changes, on disk. A node that's down hears nothing while time passes.
 
@@ -85,24 +133,24 @@ The proofs stop at these, which are only tested:
 
 - Rule 7, that nodes with the same changes show the same in whatever order those came. The proofs say what each change does, and not that two orders agree.
 - That `sync` ends, and that nothing panics.
-- That a removal or a choice reaches each node after the tags that it lists, and that an edit beats all those that its author had seen.
-- That every tag has a route, since a chosen label descends from the tag's own on every node.
+- That a removal or a choice reaches each node after the tags that it lists, and a decision or a withdrawal after the decisions that it lists, and that an edit beats all those that its author had seen.
+- That every tag has a route, since a label that's chosen or decided descends from the tag's own on every node.
 - That the network really has the faults that were asked for.
 - Which reason a refusal gives, which id and spelling a label shows if several offices made it, and which label an old name picks among retired ones that ended up together.
-- Parsing a script, which is where blank and other unusable names are refused, handing each command to its node, and printing the reports.
+- Parsing a script, which is where blank and other unusable names and folders are refused, handing each command to its node, and printing the reports, which includes totaling the backlog.
 
 The claims take Unicode's rules for matching names from the same library as the code. That changes are applied without gaps and after the labels that they name, and that no label's id is given out twice, is checked at run time.
 
-The main test runs random rebrandings on a faulty network, with names in several spellings, and combinations and splits of up to four labels. It compares the answer to every request, and the nodes' reports, with a plain model that ignores arrival order and looks up names for itself. Another test checks that those runs reach every refusal, rival and repeated changes, and widened searches. A third goes on reorganizing a random library, and expects `untag` to take off just the tags that were under a label before.
+The main test runs random rebrandings on a faulty network, with names in several spellings, and combinations and splits of up to four labels. It compares the answer to every request, and the nodes' reports, with a plain model that ignores arrival order and looks up names for itself. Another test checks that those runs reach every refusal, rival and repeated changes, widened searches, and decisions that are nested or kept from a file by its own choice. A third goes on reorganizing a random library, and expects `untag` to take off just the tags that were under a label before. A fourth expects a decision to move no tag but its own, and withdrawing a new one to put them all back.
 
-The largest test has 21 nodes, 2,000 labels and 100,000 tags. It takes about 6 seconds and 900 MB. Another test runs the options at all of their limits, where a sync of three nodes takes a second or two.
+The largest test has 21 nodes, 2,000 labels and 100,000 tags. It takes about 6 seconds and 950 MB. One with 150,000 tags and 5,000 decisions prints every report in about a second. Another test runs the options at all of their limits, where a sync of three nodes takes a second or two.
 
 ## Which runs grow slow
 
 Every node keeps every change in memory, and there are no snapshots and no index of files. So these take time in proportion to the product of two sizes:
 
 - Many crashes in a long history, since a crash that loses news replays the node's whole journal. 20,000 tags with a `sync` after each take about 4 seconds.
-- Many searches over many files, since each search visits every file. 2,000 saved searches over 100,000 files take about 10 seconds.
+- Many searches over many files, since each search visits every file. 2,000 saved searches over 100,000 files take about 10 seconds. A search takes about four times as long once there are decisions, since it looks up each file's folders.
 - Many `untag` or `choose` commands for a file with many tags, since each looks at them all. Removing 8,000 tags from one file, one at a time, takes 2 seconds.
 - Many tags on labels with long histories, since a tag is translated each time it's read. The largest test is such a run. `untag` goes through a tag's whole history even if a choice has settled it.
 - Many commands that use an old name that many labels have had, since each of those labels is translated. 1,000 tags by a name that 1,000 retired labels have had take about 7 seconds.

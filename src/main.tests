@@ -3,6 +3,8 @@ import server/scenarios { CommandResult, run_command, write_file }
 
 const rebrand: Str = embed "../examples/rebrand.txt"
 const rebrand_output: Str = embed "../examples/rebrand.out"
+const folders: Str = embed "../examples/folders.txt"
+const folders_output: Str = embed "../examples/folders.out"
 
 fn with_tool(scene: fn()) {
   scenarios.run(main, autostart: false, files: [("rebrand", rebrand)], scene)
@@ -17,6 +19,10 @@ test "the example has the same outcome on a good network and a bad one" with sce
   with_tool(() => {
     expect run_command("rebrand {options}") == CommandResult { stdout: rebrand_output }
   })
+}
+
+test "the example of folders prints what README.md shows" with scenarios {
+  expect_result(folders, CommandResult { stdout: folders_output })
 }
 
 test "each option reaches the simulation" with scenarios {
