@@ -1,7 +1,8 @@
 # Notes
 
 ## Open questions
-- **Should `untag` also take off a tag that a decision reaches only because of that untag?** It doesn't, since by rule 8 that tag wasn't surely under the label. Say a folder is decided as Garden, and one of its files has a Home tag chosen as Garden, and a late Home tag that the choice keeps in review. `untag FILE Garden` removes the first. The decision then reaches the second, so the file is under Garden until it's untagged again.
+- **Should a label that was dropped at one office while another used it be back for good?** The ticket doesn't cover this, and dropping it regardless would lose the other office's tag, against rule 4. So the drop waits: the label stays while it's in use, and goes as soon as it isn't. That may be months later, when someone takes off its last tag.
+- **Should a combination or a split that crosses a drop keep the dropped label's line?** It doesn't, since no rule needs that. So by rule 9 a search may say `(now also takes in Kitchn)`, though Kitchn isn't in the vocabulary.
 
 ## Rules that always hold
 1. My tag follows its label through renames, even if the old name is reused for something else.
@@ -15,6 +16,8 @@
 9. A search says so whenever a combination has brought another label into it, and only then.
 10. A decision settles only tags made with its label in its folder, however late they arrive, and never overrides a person's choice for a file.
 11. Withdrawing a decision loses no tag: each is placed by the choices and decisions that still stand, or goes back to review.
+12. Dropping a label changes no other label's name or files.
+13. A dropped label's id never comes to mean another label.
 
 ## Other rules
 - Names of labels and searches ignore case, spaces at either end, and how an accent was typed. Names of files and nodes don't. No name is blank or holds a control character, and a label's can't begin with @.
@@ -26,8 +29,13 @@
 - If all the parts of a divided label are combined again, its files go there and leave the review list.
 - Of rival renames, or rival searches saved under one name, the one whose node had seen more changes wins, and then the node whose name sorts last. A losing rename still counts as an old name.
 - A rename that crosses a combination or a split renames only the retired label.
+- `drop` looks up its label as `rename` does. It's then refused if `create` didn't make the label, or else if the node knows it to be in use.
+- A label is in use while a tag made with it, a saved search that names it or a decision for its tags stands. Removed tags, replaced searches and withdrawn decisions don't count.
+- A dropped label has no line in the vocabulary. Names and ids are looked up, and reports decide where to print ids, as though it had never been made.
+- A drop is in force only while its label isn't in use. If it crosses a use, the label is like any other at every office until its last use ends, even if a new label has taken its name.
+- Two offices may drop the same label. A rename, a combination or a split that crosses a drop doesn't keep the label. The labels that it makes stand, and a search still names a dropped label that a combination has brought in, with its id if another label has had that name.
 - A tag's routes are the chains of combinations and splits from the label that it was made with to a current label, both ends included. If choices stand for the tag, only the routes through a chosen label count. A choice or a decision that was replaced or withdrawn is forgotten.
-- `untag` removes the file's tags whose every route passes through a label that the name means, even if they're in review, and is refused if there are none. It spares tags that the node hadn't seen, and beats a choice made at the same time.
+- `untag` removes the file's tags whose every route passes through a label that the name means, even if they're in review, and is refused if there are none. It judges each tag as it stood before that `untag`. It spares tags that the node hadn't seen, and beats a choice made at the same time.
 - `choose` looks up its first name among the labels that the file's tags in review were made with, even if a current label has taken that name. If several of those have had the name, it's refused and lists their ids, even if they've ended up together.
 - A choice picks one label, for the tags that the node had seen. A later tag with the divided label needs its own choice, and so does a chosen label that's divided in turn.
 - Two different choices for one tag go back to review, between those two.
