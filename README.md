@@ -61,6 +61,8 @@ A search judges its conditions one by one, so a file may depend on review though
 
 `untag` takes off each of the file's tags that was surely under the label, whatever that has since become. Say Cups was combined into Drinkware, and Drinkware and Plates into Table. Then `untag FILE Drinkware` removes a tag that was made with Cups, and leaves one that was made with Plates.
 
+`untag` judges each tag as it stood before that `untag`. So a second one is needed when the first removes a choice that was keeping a folder's decision from another of the file's tags. Say the folder is decided as Garden, and the file has a Home tag that was chosen as Garden, and a late Home tag that this choice keeps in review. `untag FILE Garden` removes only the first. The decision then reaches the late tag, so the file is under Garden until you untag it again.
+
 ## Settling a review by folder
 
 `backlog` shows where the work is, and `decide` settles a whole folder, even for tags that are still on their way. [This script](examples/folders.txt):

@@ -344,3 +344,20 @@ test "untagging spares a tag that a choice kept in review, which a decision then
     ["p = P: 1 file", "  s/a"],
   )
 }
+
+test "a second untag takes off the tag that the decision has reached" {
+  expect_outcome(
+    [
+      "x: tag s/a A",
+      "x: split A into P Q",
+      "x: save p as P",
+      "x: decide s/ A as P",
+      "x: choose s/a A as P",
+      "x: tag s/a A",
+      "x: untag s/a P",
+      "x: untag s/a P",
+    ],
+    "searches",
+    ["p = P: 0 files"],
+  )
+}
