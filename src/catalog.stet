@@ -243,14 +243,21 @@ spec fn Tag.gains(self, made: Choice, replaces: [ChangeId], after: Tag) -> Bool 
     and after.choices == @choices.filter(choice => not replaces.has(choice.id)) + [made]
 }
 
-pub fn Catalog.apply(edit self, vocabulary: Vocabulary, id: ChangeId, file: Str, tagging: Tagging) {
+// Returns the label of each tag that it removes.
+pub fn Catalog.apply(
+  edit self,
+  vocabulary: Vocabulary,
+  id: ChangeId,
+  file: Str,
+  tagging: Tagging,
+) -> ignorable List<Label> {
   claim is_retagged((old self).tags(file), @tags(file), vocabulary, id, tagging)
   claim every other: Text { other == file or @tags(other) == (old self).tags(other) }
 
   edit tags = @files.get_or_insert(file, [])
   match tagging {
     :tag(label) => tags.push(Tag { id, label: vocabulary.label(label) })
-    :untag(removed) => tags.retain(tag => not removed.has(tag.id))
+    :untag(removed) => return remove_tags(edit tags, removed)
     :choose(settled, replaces, label) => for at, edit tag in tags {
       invariant every other, had in (old self).tags(file) {
         if other < at and settled.has(had.id) {
@@ -266,6 +273,19 @@ pub fn Catalog.apply(edit self, vocabulary: Vocabulary, id: ChangeId, file: Str,
       tag.choices.push(Choice { id, label: vocabulary.label(label) })
     }
   }
+
+  []
+}
+
+fn remove_tags(edit tags: List<Tag>, removed: [ChangeId]) -> List<Label> {
+  var labels = List<Label>()
+  tags.retain(tag => {
+    is_removed = removed.has(tag.id)
+    if is_removed { labels.push(tag.label) }
+    not is_removed
+  })
+
+  labels
 }
 
 pub spec fn is_under(lineage: Lineage, tags: [Tag], label: Label) -> Bool {

@@ -1,12 +1,18 @@
 // One node's copy of the asset library. It's built from changes alone, so a replay restores it.
 import unicode
 import ./catalog { Catalog, Choice, Tag, is_retagged }
-import ./change { Change, Clause, LabelId, Revision, Stamp }
+import ./change { Change, ChangeId, Clause, LabelId, Revision, Stamp, Tagging }
 import ./decisions { Scope }
 import ./lineage { Label }
 import ./vocabulary { Vocabulary, split_replaces_current }
 
-pub data SavedSearch { name: Text, clauses: List<Clause<LabelId>>, stamp: Stamp }
+// `labels` has those that the clauses name.
+pub data SavedSearch {
+  name: Text,
+  clauses: List<Clause<LabelId>>,
+  stamp: Stamp,
+  labels: List<Label>,
+}
 
 pub type Library {
   pub readonly vocabulary: Vocabulary,
@@ -37,8 +43,8 @@ pub fn Library.apply(edit self, change: Change) {
 
   claim @vocabulary.keeps_ids_of(old @vocabulary, change.stamp.id)
 
-  // Tags, decisions and searches leave the vocabulary alone.
-  claim change.action is :revise(_) or identical(@vocabulary, old @vocabulary)
+  // Tags, decisions and searches leave the vocabulary alone, but for its counts of them.
+  claim change.action is :revise(_) or @vocabulary.differs_only_in_usage(old @vocabulary)
 
   // A tag, a removal or a choice does what it says to its own file, and nothing to any other.
   claim every file: Text {
@@ -97,7 +103,8 @@ pub fn Library.apply(edit self, change: Change) {
     if change.action is :save_search(name, clauses)
         and key == unicode.name_key(name)
         and not (had is some(saved) and saved.stamp > change.stamp) {
-      @searches.get(key) == SavedSearch { name, clauses, stamp: change.stamp }
+      @searches.get(key) is some(kept)
+        and kept == SavedSearch { ..kept, name, clauses, stamp: change.stamp }
     } else {
       @searches.get(key) == had
     }
@@ -106,20 +113,44 @@ pub fn Library.apply(edit self, change: Change) {
   stamp = change.stamp
   match change.action {
     :revise(revision) => @vocabulary.apply(stamp, revision)
-    :retag(file, tagging) => @catalog.apply(@vocabulary, stamp.id, file, tagging)
+    :retag(file, tagging) => @retag(stamp.id, file, tagging)
     :decide(folder, tagged, replaces, chosen) => {
       scope = Scope { folder, label: @vocabulary.label(tagged) }
       choice = Choice { id: stamp.id, label: @vocabulary.label(chosen) }
-      @catalog.replace_decisions(scope, replaces, [choice])
+      @replace_decisions(scope, replaces, [choice])
     }
     :withdraw(folder, tagged, removed) =>
-      @catalog.replace_decisions(Scope { folder, label: @vocabulary.label(tagged) }, removed, [])
-    :save_search(name, clauses) => {
-      key = unicode.name_key(name)
-      if @searches.get(key) is some(saved) and saved.stamp > stamp { return }
-      @searches[key] = SavedSearch { name, clauses, stamp }
-    }
+      @replace_decisions(Scope { folder, label: @vocabulary.label(tagged) }, removed, [])
+    :save_search(name, clauses) => @save_search(stamp, name, clauses)
   }
+}
+
+fn Library.retag(edit self, id: ChangeId, file: Str, tagging: Tagging) {
+  ended = @catalog.apply(@vocabulary, id, file, tagging)
+  if tagging is :tag(label) {
+    @vocabulary.replace_uses([], [@vocabulary.label(label)])
+  } else {
+    @vocabulary.replace_uses(ended, [])
+  }
+}
+
+// A scope counts as one use of its label, however many rival decisions it has.
+fn Library.replace_decisions(edit self, scope: Scope, removed: [ChangeId], added: [Choice]) {
+  if @catalog.decisions.standing.has(scope) { @vocabulary.replace_uses([scope.label], []) }
+  @catalog.replace_decisions(scope, removed, added)
+  if @catalog.decisions.standing.has(scope) { @vocabulary.replace_uses([], [scope.label]) }
+}
+
+fn Library.save_search(edit self, stamp: Stamp, name: Str, clauses: [Clause<LabelId>]) {
+  key = unicode.name_key(name)
+  if @searches.get(key) is some(saved) {
+    if saved.stamp > stamp { return }
+    @vocabulary.replace_uses(saved.labels, [])
+  }
+
+  labels = @vocabulary.labels(clauses.flat_map(clause => clause.labels))
+  @vocabulary.replace_uses([], labels)
+  @searches[key] = SavedSearch { name, clauses, stamp, labels }
 }
 
 // A split assigns no tag that could have meant the divided label, whatever else it could mean.

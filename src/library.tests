@@ -19,6 +19,11 @@ fn expect_matches_model(node: Node) {
   pedigrees = List.filled_by(lineage.count(), label => model.pedigree(vocabulary.id(label)))
   expect pedigrees.sorted() == model.labels.keys().sorted()
 
+  in_use = model.labels_in_use()
+  for label, pedigree in pedigrees {
+    expect vocabulary.usage.count(label).sign() == Int(in_use.has(pedigree))
+  }
+
   tags = Map.of(files, file => (file, model.tags(file)))
   for label, listed in catalog.files_by_label(lineage) {
     naming = model.labels[pedigrees[label]]

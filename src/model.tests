@@ -115,6 +115,19 @@ pub fn Model.decisions(self) -> List<Decision> {
   made.filter(decision => not ended.has(decision.id))
 }
 
+// The labels of the tags, the decisions and the saved searches that stand.
+pub fn Model.labels_in_use(self) -> Set<Text> {
+  var tags = Map<ChangeId, LabelId>(), removed = Set<ChangeId>()
+  for change in @changes {
+    if change.action is :retag(_, :tag(label)) { tags[change.stamp.id] = label }
+    if change.action is :retag(_, :untag(ids)) { removed.extend(ids) }
+  }
+
+  tags.retain((id, _) => not removed.has(id))
+  named = @searches.values().flat_map(search => search.1).flat_map(clause => clause.labels)
+  Set.of((tags.values() + named).map(id => @pedigree(id)) + @decisions().map(each => each.label))
+}
+
 // A tag with the label that it was made with, the choices that stand, what it could mean, how it
 // could have got there, and the decisions that reach it.
 pub data LiveTag {

@@ -6,6 +6,7 @@ import unicode
 import ./change { ChangeId, LabelId, Revision, Stamp }
 import ./directory { Directory }
 import ./lineage { Label, Lineage }
+import ./usage { Usage }
 
 // A combination or a split, whoever made it. Offices that carry out the same plan while they're out
 // of touch get the same labels, and not rival copies that would send every file to review.
@@ -15,6 +16,7 @@ pub type Vocabulary {
   pub readonly lineage: Lineage,
   directory: Directory,
   by_plan: Map<Plan, Map<Text, Label>>,  // The labels that each plan made, by name_key.
+  pub readonly usage: Usage,
 }
   claim @directory.entries.size == @lineage.count()
   // A plan leads only to labels that were made from just its parents, under those names.
@@ -39,7 +41,15 @@ pub Reference is Shown {
 }
 
 pub fn Vocabulary.new() -> Vocabulary {
-  Vocabulary { lineage: Lineage(), directory: Directory(), by_plan: Map() }
+  Vocabulary { lineage: Lineage(), directory: Directory(), by_plan: Map(), usage: Usage() }
+}
+
+pub spec fn Vocabulary.differs_only_in_usage(self, earlier: Vocabulary) -> Bool {
+  identical(self, Vocabulary { ..earlier, usage: @usage })
+}
+
+pub fn Vocabulary.replace_uses(edit self, ended: [Label], begun: [Label]) {
+  @usage.replace(ended, begun)
 }
 
 pub spec fn Vocabulary.label_of(self, id: LabelId) -> Label? { @directory.by_id.get(id) }
