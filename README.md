@@ -31,6 +31,7 @@ A script begins with `nodes NAME...`, and has one command on each line. Quotes a
 | `NODE: rename LABEL to NAME` | Renames a label |
 | `NODE: combine LABEL... into NAME` | Replaces several labels with one |
 | `NODE: split LABEL into NAME...` | Replaces one label with several |
+| `NODE: drop LABEL` | Clears away a label that `create` made, if it isn't in use |
 | `NODE: tag FILE LABEL`, `NODE: untag FILE LABEL` | Adds or removes a tag |
 | `NODE: choose FILE LABEL as LABEL` | Settles a tag that's in review |
 | `NODE: decide FOLDER LABEL as LABEL` | Settles a folder's tags for a divided label, even those that arrive later |

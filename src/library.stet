@@ -24,6 +24,20 @@ pub fn Library.new() -> Library {
   Library { vocabulary: Vocabulary(), catalog: Catalog(), searches: Map() }
 }
 
+// Whether a tag that was made with the label stands, or a search that names it, or a decision for
+// it.
+pub spec fn Library.is_in_use(self, label: Label) -> Bool {
+  (any _, tags in @catalog.files { tags.any(tag => tag.label == label) })
+    or (any _, saved in @searches { saved.names(@vocabulary, label) })
+    or any scope, _ in @catalog.decisions.standing { scope.label == label }
+}
+
+spec fn SavedSearch.names(self, vocabulary: Vocabulary, label: Label) -> Bool {
+  any clause in @clauses {
+    any id in clause.labels { vocabulary.label_of(id) == label }
+  }
+}
+
 // Each change has to be applied once, after all those that its author had seen. Any such order
 // gives the same labels, tags, decisions and searches.
 pub fn Library.apply(edit self, change: Change) {

@@ -84,6 +84,13 @@ pub fn Lineage.count(self) -> Size { @successors.size }
 
 pub fn Lineage.is_current(self, label: Label) -> Bool { @successors[label].is_empty() }
 
+// Whether the label came from no combination and no split.
+pub fn Lineage.is_original(self, label: Label) -> Bool {
+  claim result == not any parent: Label { @is_parent(parent, label) }
+
+  @parents[label].is_empty()
+}
+
 // Adds a label that succeeds each of the parents, and so retires them.
 pub fn Lineage.add(edit self, parents: [Label]) -> Label {
   require parents.all(parent => parent < @count())

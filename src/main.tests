@@ -636,3 +636,194 @@ test "decide and withdraw look up their names, or say why they can't" with scena
     """
   expect_result(input, CommandResult { exit_code: 1, stdout })
 }
+
+test "a dropped label is gone from every office, even after a crash" with scenarios {
+  input = """
+    nodes paris tokyo
+    paris: create Kitchn
+    paris: create Kitchen
+    paris: tag pan.jpg Kitchen
+    sync
+    paris: drop kitchn
+    sync
+    crash tokyo
+    restart tokyo
+    tokyo: show
+    tokyo: search Kitchn
+    tokyo: drop @paris.1
+    """
+  stdout = """
+    tokyo: vocabulary
+      Kitchen (@paris.2): 1 file
+        pan.jpg
+    tokyo: searches
+      (none)
+    tokyo: review
+      (none)
+    line 11 refused: no label is known as Kitchn
+    line 12 refused: no label is known as @paris.1
+
+    """
+  expect_result(input, CommandResult { exit_code: 1, stdout })
+}
+
+test "a label can't be dropped until its tags are removed and its searches replaced"
+    with scenarios {
+  input = """
+    nodes paris
+    paris: create 'Spring Sale'
+    paris: create Home
+    paris: tag flyer.pdf 'Spring Sale'
+    paris: drop 'spring sale'
+    paris: untag flyer.pdf 'Spring Sale'
+    paris: save plain as Home without 'Spring Sale'
+    paris: drop @paris.1
+    paris: save plain as Home
+    paris: drop 'Spring Sale'
+    paris: show
+    """
+  stdout = """
+    line 5 refused: 'spring sale' is still in use
+    line 8 refused: @paris.1 is still in use
+    paris: vocabulary
+      Home (@paris.2): 0 files
+    paris: searches
+      plain = Home: 0 files
+    paris: review
+      (none)
+
+    """
+  expect_result(input, CommandResult { exit_code: 1, stdout })
+}
+
+test "only a current label that create made can be dropped" with scenarios {
+  input = """
+    nodes paris
+    paris: create Home
+    paris: create Cups
+    paris: create Plates
+    paris: split Home into Kitchen Garden
+    paris: combine Cups Plates into Table
+    paris: tag mug.jpg Table
+    paris: drop Home
+    paris: drop Garden
+    paris: drop Table
+    paris: drop Attic
+    paris: vocabulary
+    """
+  stdout = """
+    line 8 refused: Home has been combined or divided
+    line 9 refused: Garden came from a combination or a split
+    line 10 refused: Table came from a combination or a split
+    line 11 refused: no label is known as Attic
+    paris: vocabulary
+      Garden (@paris.4.2): 0 files
+      Kitchen (@paris.4.1): 0 files
+      Table (@paris.5): 1 file
+        mug.jpg
+      Cups (@paris.2): retired, now Table
+      Home (@paris.1): retired, now Garden or Kitchen
+      Plates (@paris.3): retired, now Table
+
+    """
+  expect_result(input, CommandResult { exit_code: 1, stdout })
+}
+
+test "dropping a label leaves its namesake clear, with no id in reports" with scenarios {
+  input = """
+    nodes paris tokyo
+    offline tokyo
+    paris: create Sale
+    tokyo: create Sale
+    paris: tag flyer.pdf Sale
+    online tokyo
+    sync
+    paris: search @paris.1
+    paris: drop Sale
+    paris: drop @tokyo.1
+    sync
+    tokyo: search Sale
+    tokyo: vocabulary
+    """
+  stdout = """
+    paris: search
+      Sale (@paris.1): 1 file
+        flyer.pdf
+    line 9 refused: Sale could mean @paris.1 or @tokyo.1
+    tokyo: search
+      Sale: 1 file
+        flyer.pdf
+    tokyo: vocabulary
+      Sale (@paris.1): 1 file
+        flyer.pdf
+
+    """
+  expect_result(input, CommandResult { exit_code: 1, stdout })
+}
+
+test "a dropped label's name is free again, and its id isn't" with scenarios {
+  input = """
+    nodes paris
+    paris: create Spark
+    paris: tag poster.png Spark
+    paris: rename Spark to Bolt
+    paris: create Spark
+    paris: drop Spark
+    paris: search Spark
+    paris: create Spark
+    paris: search @paris.4
+    paris: vocabulary
+    """
+  stdout = """
+    paris: search
+      Bolt: 1 file
+        poster.png
+    line 9 refused: no label is known as @paris.4
+    paris: vocabulary
+      Bolt (@paris.1, formerly Spark): 1 file
+        poster.png
+      Spark (@paris.6): 0 files
+
+    """
+  expect_result(input, CommandResult { exit_code: 1, stdout })
+}
+
+test "two offices may drop a label, and a rename that crosses them doesn't keep it" with scenarios {
+  input = """
+    nodes paris tokyo lima
+    paris: create Pilot
+    paris: rename Pilot to Trial
+    sync
+    offline tokyo lima
+    paris: drop Pilot
+    tokyo: drop Trial
+    lima: rename Trial to Beta
+    online tokyo lima
+    sync
+    paris: vocabulary
+    lima: vocabulary
+    lima: search Beta
+    """
+  stdout = """
+    paris: vocabulary
+      (none)
+    lima: vocabulary
+      (none)
+    line 13 refused: no label is known as Beta
+
+    """
+  expect_result(input, CommandResult { exit_code: 1, stdout })
+}
+
+test "a script is wrong if it drops two labels on one line" with scenarios {
+  input = """
+    nodes paris
+    paris: create Pilot
+    paris: vocabulary
+    paris: drop Pilot Trial
+    """
+  expect_result(input, CommandResult {
+    exit_code: 2,
+    stderr: "labels: line 4: expected NODE: drop LABEL\n",
+  })
+}

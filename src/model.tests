@@ -11,6 +11,8 @@ pub type Model {
   descents: List<(Text, Text)> = [],
   pub readonly labels: Map<Text, Naming> = Map(),
   pub readonly searches: Map<Text, (Text, List<Clause<LabelId>>)> = Map(),  // By name_key.
+  pub readonly drops: List<Text> = [],
+  pub readonly dropped: Set<Text> = Set(),  // Those of the drops that are in force.
 }
 
 // The id and the spelling that each office made a label with, and its renames. The last one wins.
@@ -34,11 +36,13 @@ pub fn Model.new(changes: [Change]) -> Model {
       :revise(:split(label, names)) => for at, name in names {
         model.add(LabelId { ..id, part: at + 1 }, name, [label], names)
       }
+      :revise(:drop(label)) => model.drops.push(model.pedigree(label))
       :save_search(name, clauses) => model.searches[name_key(name)] = (name, clauses)
       :retag(_, _) | :decide(_, _, _, _) | :withdraw(_, _, _) => {}
     }
   }
 
+  model.dropped = Set.of(model.drops).difference(model.labels_in_use())
   model
 }
 
@@ -55,15 +59,24 @@ pub fn Model.pedigree(self, id: LabelId) -> Text { @pedigrees[id] }
 
 pub fn Model.is_current(self, label: Text) -> Bool { @descents.all(descent => descent.0 != label) }
 
+pub fn Model.was_created(self, label: Text) -> Bool {
+  birth = @labels[label].id().change
+  @changes.any(change => change.stamp.id == birth and change.action is :revise(:create(_)))
+}
+
+pub fn Model.known_labels(self) -> List<Text> {
+  @labels.keys().filter(label => not @dropped.has(label))
+}
+
 pub fn Model.ever_called(self, reference: Reference) -> List<Text> {
-  @labels.keys().filter(label => match reference {
+  @known_labels().filter(label => match reference {
     :name(name) => @labels[label].all_names().any(had => name_key(had) == name_key(name))
     :id(id) => @pedigrees.get(id) == label
   })
 }
 
 pub fn Model.now_called(self, name: Str) -> List<Text> {
-  @labels.keys()
+  @known_labels()
     .filter(label => @is_current(label) and name_key(@labels[label].name()) == name_key(name))
 }
 

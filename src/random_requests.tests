@@ -140,7 +140,8 @@ pub fn reworded(edit rng: Rng, request: Request) -> Request {
     :split(label, parts) =>
       :split(label, shuffled(edit rng, parts).map(name => respelled(edit rng, name)))
     :save_search(name, query) => :save_search(respelled(edit rng, name), query)
-    :tag(_, _) | :untag(_, _) | :choose(_, _, _) | :decide(_, _, _) | :withdraw(_, _) => request
+    :drop(_) | :tag(_, _) | :untag(_, _) | :choose(_, _, _) | :decide(_, _, _) | :withdraw(_, _) =>
+      request
   }
 }
 

@@ -13,6 +13,7 @@ pub fn vocabulary_lines(library: Library) -> List<Text> {
   files = library.catalog.files_by_label(vocabulary.lineage)
   var current = List<Text>(), retired = List<Text>()
   for label in in_order(vocabulary, List.filled_by(files.size, label => Label(label))) {
+    if vocabulary.is_dropped(label) { continue }
     if vocabulary.lineage.is_current(label) {
       current.push("{heading(vocabulary, label)}: {files[label].size.with_noun("file", "files")}")
       for file in files[label].sorted() { current.push("  {shlex.quote(file)}") }
@@ -132,7 +133,7 @@ fn title(vocabulary: Vocabulary, label: Label) -> Text {
     vocabulary.all_meanings(:name(name))
   }
 
-  if namesakes.size == 1 {
+  if namesakes.all(other => other == label) {
     shlex.quote(name)
   } else {
     "{shlex.quote(name)} ({vocabulary.id(label)})"

@@ -21,7 +21,7 @@ pub fn results(model: Model, clauses: [Clause<LabelId>]) -> Results {
 }
 
 pub fn printout(model: Model) -> List<Text> {
-  labels = model.in_order(model.labels.keys()).sorted_by(label => not model.is_current(label))
+  labels = model.in_order(model.known_labels()).sorted_by(label => not model.is_current(label))
   labels.flat_map(label => model.label_lines(label))
     + model.searches.keys().sorted().flat_map(key => model.search_lines(key))
     + Set.of(files.flat_map(file => model.review_lines(file))).keys().sorted()

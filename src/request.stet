@@ -15,6 +15,7 @@ pub type Request =
   | rename(label: Reference, name: Text)
   | combine(labels: List<Reference>, name: Text)
   | split(label: Reference, names: List<Text>)
+  | drop(label: Reference)
   | tag(file: Text, label: Reference)
   | untag(file: Text, label: Reference)
   | choose(file: Text, tagged: Reference, chosen: Reference)
@@ -33,6 +34,8 @@ pub type Refusal =
   | not_an_option(Reference)
   | not_divided(Reference)
   | not_decided(Reference)
+  | not_original(Reference)
+  | in_use(Reference)
 
 pub Refusal is Shown {
   fn text(self) -> Text {
@@ -47,6 +50,8 @@ pub Refusal is Shown {
       :not_an_option(label) => "{label} isn't one of that tag's options"
       :not_divided(label) => "no divided label is known as {label}"
       :not_decided(label) => "the folder has no decision for {label}"
+      :not_original(label) => "{label} came from a combination or a split"
+      :in_use(label) => "{label} is still in use"
     }
   }
 }
@@ -75,6 +80,7 @@ pub fn Request.action(self, library: Library) -> Action {
     :rename(label, name) => :revise(rename(vocabulary, label, name))
     :combine(labels, name) => :revise(combine(vocabulary, labels, name))
     :split(label, names) => :revise(split(vocabulary, label, names))
+    :drop(label) => :revise(drop(library, label))
     :tag(file, label) => :retag(file, :tag(vocabulary.id(find(vocabulary, label))))
     :untag(file, label) => :retag(file, untag(library, file, label))
     :choose(file, tagged, chosen) => :retag(file, choose(library, file, tagged, chosen))
@@ -148,6 +154,19 @@ fn split(vocabulary: Vocabulary, reference: Reference, names: [Text]) -> Revisio
   check_several(names.map(name => unicode.name_key(name)))
   for name in names { check_name(vocabulary, name, [label]) }
   :split(vocabulary.id(label), names)
+}
+
+fn drop(library: Library, reference: Reference) -> Revision {
+  claim succeeds == can_drop(library, reference)
+  claim if succeeds {
+    result is :drop(id) and means(library.vocabulary, reference, id)
+  }
+
+  vocabulary = library.vocabulary
+  label = find_current(vocabulary, reference)
+  if not vocabulary.lineage.is_original(label) { fail Refusal.not_original(reference) }
+  if vocabulary.usage.count(label) > 0 { fail Refusal.in_use(reference) }
+  :drop(vocabulary.id(label))
 }
 
 fn untag(library: Library, file: Str, reference: Reference) -> Tagging {

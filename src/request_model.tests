@@ -52,6 +52,12 @@ fn Model.action(self, request: Request) -> Action {
       @check_free(names, [label])
       :revise(:split(@id(label), names))
     }
+    :drop(reference) => {
+      label = @look_up_current(reference)
+      if not @was_created(label) { fail Refusal.not_original(reference) }
+      if @labels_in_use().has(label) { fail Refusal.in_use(reference) }
+      :revise(:drop(@id(label)))
+    }
     :tag(file, reference) => :retag(file, :tag(@id(@look_up(reference))))
     :untag(file, reference) => @untag(file, reference)
     :choose(file, tagged, chosen) => @choose(file, tagged, chosen)

@@ -8,6 +8,7 @@ pub spec fn Request.is_valid(self, library: Library) -> Bool {
     :rename(label, name) => can_rename(vocabulary, label, name)
     :combine(labels, name) => can_combine(vocabulary, labels, name)
     :split(label, names) => can_split(vocabulary, label, names)
+    :drop(label) => can_drop(library, label)
     :tag(_, label) => is_clear(vocabulary, label)
     :untag(file, label) => can_untag(library, file, label)
     :choose(file, tagged, chosen) => can_choose(library, file, tagged, chosen)
@@ -28,6 +29,7 @@ pub spec fn Request.is_carried_out_by(self, action: Action, library: Library) ->
       and each_means(vocabulary, labels, ids)
     :split(label, names) =>
       action is :revise(:split(id, given)) and given == names and means(vocabulary, label, id)
+    :drop(label) => action is :revise(:drop(id)) and means(vocabulary, label, id)
     :tag(file, label) =>
       action is :retag(named, :tag(id)) and named == file and means(vocabulary, label, id)
     :untag(file, label) => action is :retag(named, tagging)
@@ -118,6 +120,14 @@ spec fn can_split(vocabulary: Vocabulary, reference: Reference, names: [Text]) -
   names.size >= 2 and is_current(vocabulary, reference) and every j, name in names {
     is_free(vocabulary, name, [reference])
       and every i in 0..j { unicode.name_key(names[i]) != unicode.name_key(name) }
+  }
+}
+
+spec fn can_drop(library: Library, reference: Reference) -> Bool {
+  any label: Label {
+    means_current(library.vocabulary, reference, label)
+      and not library.is_in_use(label)
+      and not any parent: Label { library.vocabulary.lineage.is_parent(parent, label) }
   }
 }
 

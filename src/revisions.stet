@@ -1,4 +1,4 @@
-// Applies renames, combinations and splits. The terms that the claims use come after the code.
+// Applies renames, combinations, splits and drops. The claims' terms come after the code.
 part of vocabulary
 
 pub fn Vocabulary.apply(edit self, stamp: Stamp, revision: Revision) {
@@ -13,12 +13,22 @@ pub fn Vocabulary.apply(edit self, stamp: Stamp, revision: Revision) {
   // Neither a rename nor a new label, even with a reused name, changes what a label has become.
   claim if revision is :rename(_, _) | :create(_) { @lineage.keeps_heirs_of(old @lineage) }
 
+  // No other revision drops a label, or brings one back.
+  claim identical(@usage, old @usage) and (revision is :drop(_) or identical(@drops, old @drops))
+
   match revision {
     :create(name) => @make(stamp.id, [], [name])
     :rename(id, name) => @directory.rename(stamp, @label(id), name)
     :combine(ids, name) => @reorganize(stamp.id, @labels(ids), [name])
     :split(id, names) => @reorganize(stamp.id, [@label(id)], names)
+    :drop(id) => @drop(@label(id))
   }
+}
+
+fn Vocabulary.drop(edit self, label: Label) {
+  require @lineage.is_original(label)
+
+  @drops.add(label)
 }
 
 // Replaces the parents with a label for each name: one for a combination, and several for a split.
@@ -108,6 +118,14 @@ pub spec fn Vocabulary.is_revised(
     :combine(ids, name) => @has_reorganized(earlier, stamp.id, earlier.labels_of(ids), [name])
     :split(id, names) =>
       earlier.label_of(id) is some(label) and @has_reorganized(earlier, stamp.id, [label], names)
+    :drop(id) => earlier.label_of(id) is some(label) and @has_dropped(earlier, label)
+  }
+}
+
+// Every label keeps its ids, its names and its place in the lineage.
+spec fn Vocabulary.has_dropped(self, earlier: Vocabulary, label: Label) -> Bool {
+  identical(self, Vocabulary { ..earlier, drops: @drops }) and every other: Label {
+    @drops.has(other) == (other == label or earlier.drops.has(other))
   }
 }
 
@@ -199,7 +217,7 @@ spec fn Vocabulary.has_repeated(
     and @directory.answers_as(earlier.directory)
     and every at, name in names {
       @directory.part(change, at, names.size) is some(label)
-        and earlier.answers_to(label, :name(name))
+        and earlier.directory.answers_to(label, unicode.name_key(name))
         and every parent: Label { @lineage.is_parent(parent, label) == parents.has(parent) }
     }
 }

@@ -127,6 +127,7 @@ fn parse_request(words: [Text]) -> Request {
       :combine(words[1..words.size - 2].map(word => parse_label(word)), parse_name(name))
     ["split", label, "into", ..] =>
       :split(parse_label(label), words[3..].map(word => parse_name(word)))
+    ["drop", label] => :drop(parse_label(label))
     ["tag", file, label] => :tag(file, parse_label(label))
     ["untag", file, label] => :untag(file, parse_label(label))
     ["choose", file, tagged, "as", chosen] =>
@@ -190,6 +191,7 @@ fn form_of(verb: Str) -> Text? {
     "rename" => "NODE: rename LABEL to NAME"
     "combine" => "NODE: combine LABEL... into NAME"
     "split" => "NODE: split LABEL into NAME..."
+    "drop" => "NODE: drop LABEL"
     "tag" | "untag" => "NODE: {verb} FILE LABEL"
     "choose" => "NODE: choose FILE LABEL as LABEL"
     "decide" => "NODE: decide FOLDER LABEL as LABEL"

@@ -49,6 +49,7 @@ test "a mistake is reported with its line" {
     ("a:", "the node needs a command"),
     ("a: paint", "unknown command paint"),
     ("a: rename A B", "expected NODE: rename LABEL to NAME"),
+    ("a: drop", "expected NODE: drop LABEL"),
     ("crash", "expected crash NODE..."),
     ("wait -1", "wait takes 0 to 1000000 ticks"),
     ("a: create 'A", "a quote or an escape is unfinished"),

@@ -17,6 +17,7 @@ pub type Vocabulary {
   directory: Directory,
   by_plan: Map<Plan, Map<Text, Label>>,  // The labels that each plan made, by name_key.
   pub readonly usage: Usage,
+  pub readonly drops: Set<Label>,  // Those that any office has dropped, even if they're in use.
 }
   claim @directory.entries.size == @lineage.count()
   // A plan leads only to labels that were made from just its parents, under those names.
@@ -41,7 +42,13 @@ pub Reference is Shown {
 }
 
 pub fn Vocabulary.new() -> Vocabulary {
-  Vocabulary { lineage: Lineage(), directory: Directory(), by_plan: Map(), usage: Usage() }
+  Vocabulary {
+    lineage: Lineage(),
+    directory: Directory(),
+    by_plan: Map(),
+    usage: Usage(),
+    drops: Set(),
+  }
 }
 
 pub spec fn Vocabulary.differs_only_in_usage(self, earlier: Vocabulary) -> Bool {
@@ -78,9 +85,15 @@ pub fn Vocabulary.name(self, label: Label) -> Str { @directory.entries[label].na
 
 pub fn Vocabulary.former_names(self, label: Label) -> List<Text> { @directory.former_names(label) }
 
-// Whether the label has this id, or has ever had this name.
+// A dropped label keeps its id and its place in the lineage, since an office that hasn't heard may
+// still use it. For as long as such a use stands, the drop isn't in force.
+pub fn Vocabulary.is_dropped(self, label: Label) -> Bool {
+  @drops.has(label) and @usage.count(label) == 0
+}
+
+// Whether the label has this id, or has ever had this name. A dropped one answers to nothing.
 pub spec fn Vocabulary.answers_to(self, label: Label, reference: Reference) -> Bool {
-  match reference {
+  not @is_dropped(label) and match reference {
     :name(name) => @directory.answers_to(label, unicode.name_key(name))
     :id(id) => @label_of(id) == label
   }
@@ -89,6 +102,7 @@ pub spec fn Vocabulary.answers_to(self, label: Label, reference: Reference) -> B
 // Whether the label is current, and has this name today.
 pub spec fn Vocabulary.holds(self, label: Label, name: Str) -> Bool {
   @lineage.has_heir(label, label)
+    and not @is_dropped(label)
     and unicode.name_key(@directory.entries[label].name) == unicode.name_key(name)
 }
 
@@ -114,10 +128,12 @@ pub fn Vocabulary.all_meanings(self, reference: Reference) -> List<Label> {
   claim every label: Label { result.has(label) == @answers_to(label, reference) }
   claim every label: Label { result.count_of(label) <= 1 }
 
-  match reference {
+  labels: List<Label> = match reference {
     :name(name) => @directory.ever_called(name)
     :id(id) => if @directory.by_id.get(id) is some(label) { [label] } else { [] }
   }
+
+  if @drops.is_empty() { labels } else { labels.filter(label => not @is_dropped(label)) }
 }
 
 // The current labels that have this name. Offices that were out of touch may have made several.

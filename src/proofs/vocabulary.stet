@@ -17,7 +17,7 @@ pub proof fn split_replaces_current(
   prove every child: Label { not before.lineage.is_parent(divided, child) }
   prove if after.has_repeated(before, stamp.id, [divided], names) {
     after.directory.part(stamp.id, 0, names.size) is some(label)
-      and before.answers_to(label, :name(names[0]))
+      and before.directory.answers_to(label, unicode.name_key(names[0]))
       and before.lineage.is_parent(divided, label)
   }
 }
