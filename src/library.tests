@@ -4,7 +4,7 @@ import unicode { name_key }
 import ./model { Model }
 import ./network { Faults, Network }
 import ./node { Node }
-import ./random_requests { files, random_request, reworded }
+import ./random_requests { files, random_crossing, random_request, reworded }
 import ./report
 import ./report_model
 import ./request { Refusal, Request }
@@ -55,6 +55,17 @@ fn expect_matches_model(node: Node) {
 
   expect node.library.printout() == report_model.printout(model)
   expect_review_can_be_answered(node.library)
+  expect_no_file_is_hidden(node.library)
+}
+
+// This knows nothing of when a drop is in force, so it doesn't share a mistake in that rule.
+fn expect_no_file_is_hidden(library: Library) {
+  listed = report.vocabulary_lines(library)
+  review = report.review_lines(library)
+  for file, tags in library.catalog.files {
+    if tags.is_empty() { continue }
+    expect listed.has("  {file}") or review.any(line => line.starts_with("{file}, tagged "))
+  }
 }
 
 // Whatever a line of the review list offers, a person can choose by typing what it says.
@@ -95,7 +106,7 @@ fn Rebranding.run(seed: Int) -> Rebranding {
     network: Network(["x", "y", "z"], faults, seed),
   }
 
-  for _ in 0..385 { run.step() }
+  for _ in 0..428 { run.step() }
   for host in 0..3 { run.repair(host) }
   run.network.sync()
   run
@@ -115,6 +126,9 @@ fn Rebranding.step(edit self) {
       for office in 0..3 {
         if @network.hosts[office].is_running and (office == host or @rng.chance(0.3)) {
           asked = reworded(edit @rng, memo)
+          @ask(office, asked)
+        } else if @network.hosts[office].is_running and memo is :drop(label) and @rng.chance(0.5) {
+          asked = random_crossing(edit @rng, @network.hosts[office].node.library, label)
           @ask(office, asked)
         }
       }
@@ -189,6 +203,8 @@ test "random rebrandings reach every refusal, and wide, repeated and rival chang
     "isn't one of that tag's options",
     "no divided label",
     "has no decision",
+    "came from a combination or a split",
+    "is still in use",
   ] {
     expect refusals.any(refusal => refusal.contains(words))
   }
@@ -211,6 +227,13 @@ test "random rebrandings reach every refusal, and wide, repeated and rival chang
   expect tags.any(tag => tag.decisions.any(rival => rival.chosen != tag.decisions[0].chosen))
   expect models.any(model => model.has_nested_decisions())
   expect models.any(model => model.has_late_exception())
+
+  // Drops are in force and held off, of both current labels and retired ones.
+  drops = models.flat_map(
+    model => model.drops.map(label => (model.dropped.has(label), model.is_current(label)))
+  )
+  expect Set.of(drops).size == 4
+  expect models.any(model => Set.of(model.drops).size < model.drops.size)
 
   lines = models.flat_map(model => report_model.printout(model))
   for words in ["now also takes in", "now also leaves out"] {

@@ -111,14 +111,38 @@ fn random_removal(edit rng: Rng, library: Library, file: Str) -> Request {
   :untag(file, random_label(edit rng, vocabulary))
 }
 
+// Usually of the newest label that `create` made, which is the likeliest to be unused.
+fn random_drop(edit rng: Rng, vocabulary: Vocabulary) -> Request {
+  created = List
+    .filled_by(vocabulary.lineage.count(), label => Size(label))
+    .filter(label => vocabulary.lineage.is_original(label))
+  if rng.chance(0.8) and created.last() is some(label) {
+    return :drop(refer_to(edit rng, vocabulary, label))
+  }
+
+  :drop(random_label(edit rng, vocabulary))
+}
+
+// What another office might do with a label that's being dropped.
+pub fn random_crossing(edit rng: Rng, library: Library, label: Reference) -> Request {
+  name = random_name(edit rng)
+  match rng.below(5) {
+    0 => :rename(label, name)
+    1 => :combine([label, random_label(edit rng, library.vocabulary)], name)
+    2 => :split(label, [name, random_name(edit rng)])
+    3 => :save_search(name, [Clause { labels: [label] }])
+    else => :tag(pick(edit rng, files), label)
+  }
+}
+
 pub fn random_request(edit rng: Rng, library: Library) -> Request {
   vocabulary = library.vocabulary
   label = random_label(edit rng, vocabulary)
   name = random_name(edit rng)
   file = pick(edit rng, files)
   count = pick(edit rng, [0, 1, 2, 2, 2, 2, 2, 3, 3, 3, 4, 4])
-  match rng.below(18) {
-    0 => :create(name)
+  match rng.below(20) {
+    0 | 16 => :create(name)
     1 | 2 => :rename(label, name)
     3 | 4 | 5 => :combine(random_labels(edit rng, vocabulary, count), name)
     6 | 7 => :split(label, List.filled_by(count, _ => random_name(edit rng)))
@@ -127,6 +151,7 @@ pub fn random_request(edit rng: Rng, library: Library) -> Request {
     11 => :save_search(name, random_query(edit rng, vocabulary))
     12 | 13 | 14 => random_decision(edit rng, library, file)
     15 => random_withdrawal(edit rng, library)
+    17 => random_drop(edit rng, vocabulary)
     else => random_choice(edit rng, library, file)
   }
 }

@@ -1,6 +1,7 @@
 import random
 import ./change { Change, ChangeId, Stamp }
 import ./random_requests { files, random_request }
+import ./report
 
 fn Library.carry_out(edit self, seen: Size, request: Request) {
   stamp = Stamp { seen, id: ChangeId { node: "paris", number: seen + 1 } }
@@ -55,6 +56,10 @@ test "each refusal" {
     :decide("s/", home, :name("House")),
   ]) fails :not_divided(_)
   expect after([:decide("s/", home, garden), :withdraw("s/t/", home)]) fails :not_decided(_)
+  expect after([:drop(home)]) fails :retired(_)
+  expect after([:tag("a", garden), :drop(garden)]) fails :not_original(_)
+  expect after([:tag("a", sport), :drop(sport)]) fails :in_use(_)
+  expect after([:drop(sport), :drop(sport)]) fails :unknown(_)
   expect after([:create("Home"), :rename(home, "Smart"), :tag("a", home)]) fails :ambiguous(_, _)
 }
 
@@ -118,7 +123,9 @@ test "untagging takes off just the tags that were under a label, whatever it bec
       under =
         library.catalog.decided_tags(file).filter(tag => tag.assignment(earlier.lineage) == label)
       removal = Request.untag(file, :id(earlier.id(label)))
-      if under.is_empty() {
+      if under.is_empty() and library.vocabulary.is_dropped(label) {
+        expect removal.action(library) fails :unknown(_)
+      } else if under.is_empty() {
         expect removal.action(library) fails :not_tagged(_)
       } else {
         expect removal.action(library) == :retag(file, :untag(under.map(tag => tag.id)))
@@ -170,6 +177,19 @@ test "a decision moves no tag but its own, and withdrawing a new one puts all of
     var undone = copy library
     undone.carry_out(seen + 1, :withdraw(folder, :id(id)))
     expect undone.catalog == before.catalog
+  }
+}
+
+test "a drop takes its own line out of the vocabulary, and changes no other" (seed: Int) {
+  var rng = random.new(seed), library = Library()
+  for seen in 0..200 {
+    request = random_request(edit rng, library)
+    before = copy library
+    library.carry_out(seen, request) catch _ { continue }
+    :revise(:drop(id)) = request.action(before) else continue
+    lines = report.vocabulary_lines(before)
+    others = lines.filter(line => not line.contains("({id})") and not line.contains("({id},"))
+    expect report.vocabulary_lines(library) == others and others.size == lines.size - 1
   }
 }
 
