@@ -73,6 +73,11 @@ pub fn Catalog.new() -> Catalog { Catalog { files: Map(), decisions: Decisions()
 // The file's tags with only their own choices, as though there were no decisions.
 pub fn Catalog.tags(self, file: Str) -> List<Tag> { @files.get(file) else [] }
 
+// How many tags were made with the label.
+pub spec fn Catalog.tag_count(self, label: Label) -> Int {
+  @files.values().sum(tags => tags.count(tag => tag.label == label))
+}
+
 // Whether the scope's decisions reach the file's tags that were made with its label.
 pub spec fn Catalog.is_reached(self, file: Str, scope: Scope) -> Bool {
   @decisions.is_deepest(scope, file)
@@ -253,6 +258,13 @@ pub fn Catalog.apply(
 ) -> ignorable List<Label> {
   claim is_retagged((old self).tags(file), @tags(file), vocabulary, id, tagging)
   claim every other: Text { other == file or @tags(other) == (old self).tags(other) }
+  claim tagging is :untag(_) or result.size == 0
+  claim every label: Label {
+    @tag_count(label)
+      == (old self).tag_count(label)
+        - result.count_of(label)
+        + Int(tagging is :tag(added) and vocabulary.label_of(added) == label)
+  }
 
   edit tags = @files.get_or_insert(file, [])
   match tagging {
@@ -278,6 +290,12 @@ pub fn Catalog.apply(
 }
 
 fn remove_tags(edit tags: List<Tag>, removed: [ChangeId]) -> List<Label> {
+  claim tags == (old tags).filter(tag => not removed.has(tag.id))
+  claim every label: Label {
+    result.count_of(label) + tags.count(tag => tag.label == label)
+      == (old tags).count(tag => tag.label == label)
+  }
+
   var labels = List<Label>()
   tags.retain(tag => {
     is_removed = removed.has(tag.id)

@@ -17,6 +17,11 @@ pub fn Decisions.is_empty(self) -> Bool { @standing.is_empty() }
 
 pub fn Decisions.choices(self, scope: Scope) -> List<Choice> { @standing.get(scope) else [] }
 
+// How many folders have decisions for the label.
+pub spec fn Decisions.scope_count(self, label: Label) -> Int {
+  @standing.keys().count(scope => scope.label == label)
+}
+
 // Whether the scope has lost just the listed decisions and gained the new ones, and no other
 // scope has changed.
 pub spec fn Decisions.has_replaced(
@@ -34,6 +39,10 @@ pub spec fn Decisions.has_replaced(
 
 pub fn Decisions.replace(edit self, scope: Scope, removed: [ChangeId], added: [Choice]) {
   claim @has_replaced(old self, scope, removed, added)
+  claim every label: Label {
+    @scope_count(label) - Int(label == scope.label and @standing.has(scope))
+      == (old self).scope_count(label) - Int(label == scope.label and (old @standing).has(scope))
+  }
 
   choices = @choices(scope).filter(choice => not removed.has(choice.id)) + added
   if choices.is_empty() { @standing.swap_remove(scope) } else { @standing[scope] = choices }

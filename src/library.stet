@@ -3,7 +3,7 @@ import unicode
 import ./catalog { Catalog, Choice, Tag, is_retagged }
 import ./change { Change, ChangeId, Clause, LabelId, Revision, Stamp, Tagging }
 import ./decisions { Scope }
-import ./lineage { Label }
+import ./lineage { Label, descendants_have_parents }
 import ./vocabulary { Vocabulary, split_replaces_current }
 
 // `labels` has those that the clauses name.
@@ -19,6 +19,26 @@ pub type Library {
   pub readonly catalog: Catalog,
   pub readonly searches: Map<Text, SavedSearch>,  // By name_key.
 }
+  // The counts of uses are never stale.
+  claim every label: Label {
+    @vocabulary.usage.count(label)
+      == @catalog.tag_count(label)
+        + @catalog.decisions.scope_count(label)
+        + mention_count(@searches, label)
+  }
+  claim every _, saved in @searches { are_named(@vocabulary, saved.clauses, saved.labels) }
+
+spec fn mention_count(searches: Map<Text, SavedSearch>, label: Label) -> Int {
+  searches.values().sum(saved => saved.labels.count_of(label))
+}
+
+// Whether the clauses name just these labels, and have no id that could come to mean another.
+spec fn are_named(vocabulary: Vocabulary, clauses: [Clause<LabelId>], labels: [Label]) -> Bool {
+  (every label: Label { labels.has(label) == is_named(vocabulary, clauses, label) })
+    and every clause in clauses {
+      every id in clause.labels { vocabulary.label_of(id) is not none }
+    }
+}
 
 pub fn Library.new() -> Library {
   Library { vocabulary: Vocabulary(), catalog: Catalog(), searches: Map() }
@@ -28,12 +48,12 @@ pub fn Library.new() -> Library {
 // it.
 pub spec fn Library.is_in_use(self, label: Label) -> Bool {
   (any _, tags in @catalog.files { tags.any(tag => tag.label == label) })
-    or (any _, saved in @searches { saved.names(@vocabulary, label) })
+    or (any _, saved in @searches { is_named(@vocabulary, saved.clauses, label) })
     or any scope, _ in @catalog.decisions.standing { scope.label == label }
 }
 
-spec fn SavedSearch.names(self, vocabulary: Vocabulary, label: Label) -> Bool {
-  any clause in @clauses {
+spec fn is_named(vocabulary: Vocabulary, clauses: [Clause<LabelId>], label: Label) -> Bool {
+  any clause in clauses {
     any id in clause.labels { vocabulary.label_of(id) == label }
   }
 }
@@ -56,6 +76,13 @@ pub fn Library.apply(edit self, change: Change) {
   }
 
   claim @vocabulary.keeps_ids_of(old @vocabulary, change.stamp.id)
+
+  // Nothing but a drop marks a label as dropped, and nothing takes that back.
+  claim every label: Label {
+    @vocabulary.drops.has(label)
+      == ((old @vocabulary).drops.has(label)
+        or (change.action is :revise(:drop(id)) and @vocabulary.label_of(id) == label))
+  }
 
   // Tags, decisions and searches leave the vocabulary alone, but for its counts of them.
   claim change.action is :revise(_) or @vocabulary.differs_only_in_usage(old @vocabulary)
@@ -162,9 +189,44 @@ fn Library.save_search(edit self, stamp: Stamp, name: Str, clauses: [Clause<Labe
     @vocabulary.replace_uses(saved.labels, [])
   }
 
-  labels = @vocabulary.labels(clauses.flat_map(clause => clause.labels))
+  labels = named_labels(@vocabulary, clauses)
   @vocabulary.replace_uses([], labels)
   @searches[key] = SavedSearch { name, clauses, stamp, labels }
+}
+
+fn named_labels(vocabulary: Vocabulary, clauses: [Clause<LabelId>]) -> List<Label> {
+  claim are_named(vocabulary, clauses, result)
+
+  var labels = List<Label>()
+  for at, clause in clauses {
+    invariant are_named(vocabulary, clauses[..at], labels)
+
+    labels += clause.labels.map(id => vocabulary.label(id))
+  }
+
+  labels
+}
+
+pub proof fn uses_are_counted(library: Library, label: Label) {
+  claim library.vocabulary.usage.count(label) >= 0
+  claim (library.vocabulary.usage.count(label) > 0) == library.is_in_use(label)
+}
+
+// A drop is in force exactly while nothing uses its label, whichever of them arrived first.
+pub proof fn drops_wait_for_uses(library: Library, label: Label) {
+  claim library.vocabulary.is_dropped(label)
+    == (library.vocabulary.drops.has(label) and not library.is_in_use(label))
+
+  uses_are_counted(library, label)
+}
+
+// No drop hides the label that a tag was made with, or anything that it has become.
+pub proof fn drops_strand_no_tag(library: Library, file: Text, tag: Tag, later: Label) {
+  require library.catalog.tags(file).has(tag), library.vocabulary.lineage.leads_to(tag.label, later)
+  claim not library.vocabulary.is_dropped(later)
+
+  uses_are_counted(library, tag.label)
+  descendants_have_parents(library.vocabulary.lineage, tag.label, later)
 }
 
 // A split assigns no tag that could have meant the divided label, whatever else it could mean.

@@ -88,7 +88,18 @@ pub fn Lineage.is_current(self, label: Label) -> Bool { @successors[label].is_em
 pub fn Lineage.is_original(self, label: Label) -> Bool {
   claim result == not any parent: Label { @is_parent(parent, label) }
 
-  @parents[label].is_empty()
+  parents = @parents[label]
+  prove if parents.first() is some(parent) { @is_parent(parent, label) }
+  parents.is_empty()
+}
+
+pub proof fn descendants_have_parents(lineage: Lineage, label: Label, later: Label) {
+  require lineage.leads_to(label, later)
+  claim label == later or any parent: Label { lineage.is_parent(parent, later) }
+
+  if label != later {
+    prove lineage.is_parent(last_parent(lineage.successors, label, later), later)
+  }
 }
 
 // Adds a label that succeeds each of the parents, and so retires them.

@@ -6,7 +6,7 @@ import unicode
 import ./catalog { Tag, in_review }
 import ./change { Action, ChangeId, Clause, LabelId, Revision, Tagging }
 import ./decisions { Scope }
-import ./library { Library }
+import ./library { Library, uses_are_counted }
 import ./lineage { Label }
 import ./vocabulary { Reference, Vocabulary }
 
@@ -165,6 +165,7 @@ fn drop(library: Library, reference: Reference) -> Revision {
   vocabulary = library.vocabulary
   label = find_current(vocabulary, reference)
   if not vocabulary.lineage.is_original(label) { fail Refusal.not_original(reference) }
+  proof uses_are_counted(library, label)
   if vocabulary.usage.count(label) > 0 { fail Refusal.in_use(reference) }
   :drop(vocabulary.id(label))
 }

@@ -26,7 +26,7 @@ pub fn Vocabulary.apply(edit self, stamp: Stamp, revision: Revision) {
 }
 
 fn Vocabulary.drop(edit self, label: Label) {
-  require @lineage.is_original(label)
+  require label < @lineage.count(), @lineage.is_original(label)
 
   @drops.add(label)
 }

@@ -28,6 +28,10 @@ pub type Vocabulary {
       }
     }
   }
+  // No label that came from a combination or a split is ever dropped.
+  claim every label in @drops {
+    label < @lineage.count() and not any parent: Label { @lineage.is_parent(parent, label) }
+  }
 
 // How a person points at a label.
 pub type Reference = name(Text) | id(LabelId)
@@ -56,6 +60,11 @@ pub spec fn Vocabulary.differs_only_in_usage(self, earlier: Vocabulary) -> Bool 
 }
 
 pub fn Vocabulary.replace_uses(edit self, ended: [Label], begun: [Label]) {
+  claim @differs_only_in_usage(old self)
+  claim every label: Label {
+    @usage.count(label) == (old @usage).count(label) - ended.count_of(label) + begun.count_of(label)
+  }
+
   @usage.replace(ended, begun)
 }
 
