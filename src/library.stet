@@ -225,7 +225,6 @@ pub proof fn drops_strand_no_tag(library: Library, file: Text, tag: Tag, later: 
   require library.catalog.tags(file).has(tag), library.vocabulary.lineage.leads_to(tag.label, later)
   claim not library.vocabulary.is_dropped(later)
 
-  uses_are_counted(library, tag.label)
   descendants_have_parents(library.vocabulary.lineage, tag.label, later)
 }
 
