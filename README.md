@@ -64,6 +64,17 @@ A search judges its conditions one by one, so a file may depend on review though
 
 `untag` judges each tag as it stood before that `untag`. So a second one is needed when the first removes a choice that was keeping a folder's decision from another of the file's tags. Say the folder is decided as Garden, and the file has a Home tag that was chosen as Garden, and a late Home tag that this choice keeps in review. `untag FILE Garden` removes only the first. The decision then reaches the late tag, so the file is under Garden until you untag it again.
 
+## Dropping a label
+
+`drop Kitchn` clears away a label that was made by mistake. It's refused if the label is retired, if it came from a combination or a split, or if it has files or a saved search names it. Removed tags and replaced searches don't count.
+
+A dropped label has no line in the vocabulary, and its names and its id are looked up as though it had never been made. So its name is free again. Its id is never reused.
+
+An office that hasn't heard of the drop may still act on the label:
+
+- If it tags a file with the label, saves a search that names it, or divides it and decides for a folder, nothing is lost. The label is back at every office for as long as anything uses it, and goes again when its last use ends. If a new label has taken its name, the two stay apart, and ids tell them apart.
+- If it only drops, renames, combines or divides the label, the label stays dropped. The labels that a combination or a split made stand, and a search's `now also` lines still name the dropped one.
+
 ## Settling a review by folder
 
 `backlog` shows where the work is, and `decide` settles a whole folder, even for tags that are still on their way. [This script](examples/folders.txt):
@@ -112,19 +123,20 @@ A FOLDER ends in `/`, and holds every file whose name begins with exactly that t
 
 ## How it works
 
-A node turns names into permanent ids when it accepts a request (`request`, `vocabulary`, `directory`). Renames, combinations and splits change only the vocabulary (`revisions`). Tags and searches keep those ids (`catalog`, `search`), and are translated when they're read (`lineage`). That's also when a folder's decisions are applied to its tags (`decisions`). Each node journals its changes, sends them to the others, and keeps asking peers for what it lacks (`journal`, `node`). The simulation is in `network`, and the command in `script`, `driver` and `report`. All are in src/.
+A node turns names into permanent ids when it accepts a request (`request`, `vocabulary`, `directory`). Renames, combinations and splits change only the vocabulary (`revisions`). Tags and searches keep those ids (`catalog`, `search`), and are translated when they're read (`lineage`). That's also when a folder's decisions are applied to its tags (`decisions`). A drop only marks its label, which is hidden whenever its count of uses is zero (`usage`). Each node journals its changes, sends them to the others, and keeps asking peers for what it lacks (`journal`, `node`). The simulation is in `network`, and the command in `script`, `driver` and `report`. All are in src/.
 
 ## What's proved, and what's tested
 
 These are proved, for calls that return. The numbers are those of the rules in NOTES.md.
 
-- **Names (1).** A name becomes the id of the current label that has it, or else of a label that once had it. It's refused if it could mean labels that haven't ended up together. (`choose` looks up its first name among the file's tags in review, `decide` among the divided labels, and `withdraw` among those that the folder has decisions for.) An id never comes to mean another label.
+- **Names (1).** A name becomes the id of the current label that has it, or else of a label that once had it, leaving out dropped labels. It's refused if it could mean labels that haven't ended up together. (`choose` looks up its first name among the file's tags in review, `decide` among the divided labels, and `withdraw` among those that the folder has decisions for.) An id never comes to mean another label.
 - **Requests (1, 2).** A request is accepted exactly when it's valid, as src/request_rules.stet spells out, and becomes the change that was asked for. A choice settles only tags that are in review, with one of their options, both judged as though there were no decisions.
 - **Renames (1).** Renaming a label, or creating one with any name, rewrites no tag, decision or saved search, and doesn't change which current labels an existing label leads to.
 - **Combinations and splits (2, 3, 4).** Whatever led to one of the old labels then leads to all of the new ones, and nothing else moves. That holds even if a rival change has already retired the old labels. Repeating a combination or a split moves nothing, and gets the labels that the first one made, however they've been renamed. A split leaves in review every tag that could have meant the divided label, and a combination takes over every tag that was assigned to one of its labels.
 - **Tags (2, 4).** A new tag has no choice. A removal or a choice touches only the tags that it lists, and no other change removes a tag or gives one a choice of its own.
 - **Decisions (10).** A decision reaches exactly the tags made with its label in its folder, unless a deeper folder has one for that label, or one of the file's tags with that label has a choice of its own. It then counts as their choice in labels' lists, in searches, in finding the tags in review, and in `untag`. The number of files that it reaches is right.
 - **Replacing and withdrawing (11).** A decision or a withdrawal ends just the decisions that stood at its node for that folder and label, and nothing else makes or ends one. Neither changes a tag or a file's own choice, and whatever decisions stand, every tag is assigned or in review.
+- **Dropping (4, 5, 12, 13).** A drop changes no label's names, ids or history, and no tag, decision or saved search. A label is left out of lookups exactly when it has been dropped and no tag, saved search or decision uses it, whichever arrived first. One that came from a combination or a split is never dropped. So neither a tag's label nor anything that it has become is ever hidden. Leaving out the vocabulary's line, and where reports print ids, are only tested.
 - **Untagging (8).** A removal lists exactly the file's tags whose every route, as NOTES.md defines it, passes through a label that the name means. If the name is clear, it's refused only when there are none.
 - **Translation (2, 4).** Translating a tag finds exactly the current labels that it could mean, and there's always at least one. The file is assigned if there's just one, and otherwise the tag is in review.
 - **Counting (3).** A label's list has each of its files exactly once, and no other file.
@@ -142,11 +154,11 @@ The proofs stop at these, which are only tested:
 - Which reason a refusal gives, which id and spelling a label shows if several offices made it, and which label an old name picks among retired ones that ended up together.
 - Parsing a script, which is where blank and other unusable names and folders are refused, handing each command to its node, and printing the reports, which includes totaling the backlog.
 
-The claims take Unicode's rules for matching names from the same library as the code. That changes are applied without gaps and after the labels that they name, and that no label's id is given out twice, is checked at run time.
+The claims take Unicode's rules for matching names from the same library as the code. That changes are applied without gaps and after the labels that they name, that no label's id is given out twice, and that a drop that arrives is of a label that `create` made, is checked at run time.
 
-The main test runs random rebrandings on a faulty network, with names in several spellings, and combinations and splits of up to four labels. It compares the answer to every request, and the nodes' reports, with a plain model that ignores arrival order and looks up names for itself. Another test checks that those runs reach every refusal, rival and repeated changes, widened searches, and decisions that are nested or kept from a file by its own choice. A third goes on reorganizing a random library, and expects `untag` to take off just the tags that were under a label before. A fourth expects a decision to move no tag but its own, and withdrawing a new one to put them all back.
+The main test runs random rebrandings on a faulty network, with names in several spellings, and combinations and splits of up to four labels. It compares the answer to every request, and the nodes' reports, with a plain model that ignores arrival order and looks up names for itself. Another test checks that those runs reach every refusal, rival and repeated changes, widened searches, drops that cross other changes, and decisions that are nested or kept from a file by its own choice. A third goes on reorganizing a random library, and expects `untag` to take off just the tags that were under a label before. A fourth expects a decision to move no tag but its own, and withdrawing a new one to put them all back. A fifth expects a drop to take just its own line out of the vocabulary.
 
-The largest test has 21 nodes, 2,000 labels and 100,000 tags. It takes about 6 seconds and 950 MB. One with 150,000 tags and 5,000 decisions prints every report in about a second. Another test runs the options at all of their limits, where a sync of three nodes takes a second or two.
+The largest test has 21 nodes, 2,000 labels and 100,000 tags. It takes about 6 seconds and 950 MB. One with 150,000 tags and 5,000 decisions prints every report in about a second, and one that drops 40,000 labels among 100,000 files takes less. Another test runs the options at all of their limits, where a sync of three nodes takes a second or two.
 
 ## Which runs grow slow
 
@@ -156,4 +168,4 @@ Every node keeps every change in memory, and there are no snapshots and no index
 - Many searches over many files, since each search visits every file. 2,000 saved searches over 100,000 files take about 10 seconds. A search takes about four times as long once there are decisions, since it looks up each file's folders.
 - Many `untag` or `choose` commands for a file with many tags, since each looks at them all. Removing 8,000 tags from one file, one at a time, takes 2 seconds.
 - Many tags on labels with long histories, since a tag is translated each time it's read. The largest test is such a run. `untag` goes through a tag's whole history even if a choice has settled it.
-- Many commands that use an old name that many labels have had, since each of those labels is translated. 1,000 tags by a name that 1,000 retired labels have had take about 7 seconds.
+- Many commands that use an old name that many labels have had, since each of those labels is translated. 1,000 tags by a name that 1,000 retired labels have had take about 7 seconds. Dropped labels cost much less, but creating and dropping one name 10,000 times takes nearly a second.
