@@ -130,7 +130,8 @@ fn Model.title(self, label: Text) -> Text {
     @ever_called(:name(naming.name()))
   }
 
-  if namesakes == [label] { quote(naming.name()) } else { "{quote(naming.name())} ({naming.id()})" }
+  alone: List<Text> = if @dropped.has(label) { [] } else { [label] }
+  if namesakes == alone { quote(naming.name()) } else { "{quote(naming.name())} ({naming.id()})" }
 }
 
 fn Model.in_order(self, labels: [Text]) -> List<Text> {
