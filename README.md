@@ -127,34 +127,35 @@ A node turns names into permanent ids when it accepts a request (`request`, `voc
 
 ## What's proved, and what's tested
 
-These are proved, for calls that return. The numbers are those of the rules in NOTES.md.
+These are proved, provided that the program neither hangs nor panics. The numbers are those of the rules in NOTES.md.
 
 - **Names (1).** A name becomes the id of the current label that has it, or else of a label that once had it, leaving out dropped labels. It's refused if it could mean labels that haven't ended up together. (`choose` looks up its first name among the file's tags in review, `decide` among the divided labels, and `withdraw` among those that the folder has decisions for.) An id never comes to mean another label.
 - **Requests (1, 2).** A request is accepted exactly when it's valid, as src/request_rules.stet spells out, and becomes the change that was asked for. A choice settles only tags that are in review, with one of their options, both judged as though there were no decisions.
 - **Renames (1).** Renaming a label, or creating one with any name, rewrites no tag, decision or saved search, and doesn't change which current labels an existing label leads to.
-- **Combinations and splits (2, 3, 4).** Whatever led to one of the old labels then leads to all of the new ones, and nothing else moves. That holds even if a rival change has already retired the old labels. Repeating a combination or a split moves nothing, and gets the labels that the first one made, however they've been renamed. A split leaves in review every tag that could have meant the divided label, and a combination takes over every tag that was assigned to one of its labels.
-- **Tags (2, 4).** A new tag has no choice. A removal or a choice touches only the tags that it lists, and no other change removes a tag or gives one a choice of its own.
+- **Combinations and splits (2, 3, 4).** Whatever led to one of the old labels then leads to all of the new ones, and nothing else moves. That holds even if a rival change has already retired the old labels. Repeating a combination or a split moves nothing, and gets the labels that the first one made, however they've been renamed. Dividing a current label leaves in review every tag that was under it or had it as an option. A combination takes over every tag that was under one of its labels.
+- **Tags (2, 4).** A new tag has no choice. `untag` and `choose` touch only the tags that their node picked out when it accepted them. No other change removes a tag or gives one a choice of its own.
 - **Decisions (10).** A decision reaches exactly the tags made with its label in its folder, unless a deeper folder has one for that label, or one of the file's tags with that label has a choice of its own. It then counts as their choice in labels' lists, in searches, in finding the tags in review, and in `untag`. The number of files that it reaches is right.
-- **Replacing and withdrawing (11).** A decision or a withdrawal ends just the decisions that stood at its node for that folder and label, and nothing else makes or ends one. Neither changes a tag or a file's own choice, and whatever decisions stand, every tag is assigned or in review.
+- **Replacing and withdrawing (11).** A decision or a withdrawal ends just the decisions that stood at its node for that folder and label, and nothing else makes or ends one. Neither changes a tag or a file's own choice, and whatever decisions stand, every tag is under a label or in review.
 - **Dropping (4, 5, 12, 13).** A drop changes no label's names, ids or history, and no tag, decision or saved search. A label is left out of lookups exactly when it has been dropped and no tag, saved search or decision uses it, whichever arrived first. One that came from a combination or a split is never dropped. So neither a tag's label nor anything that it has become is ever hidden. Leaving out the vocabulary's line, and where reports print ids, are only tested.
-- **Untagging (8).** A removal lists exactly the file's tags whose every route, as NOTES.md defines it, passes through a label that the name means. If the name is clear, it's refused only when there are none.
-- **Translation (2, 4).** Translating a tag finds exactly the current labels that it could mean, and there's always at least one. The file is assigned if there's just one, and otherwise the tag is in review.
+- **Untagging (8).** `untag` picks out exactly the file's tags whose every route, as NOTES.md defines it, passes through a label that the name means. If the name is clear, it's refused only when there are none.
+- **Translation (2, 4).** Translating a tag finds exactly the current labels that it could mean, and there's always at least one. If there's just one, the file is under it. Otherwise the tag is in review.
 - **Counting (3).** A label's list has each of its files exactly once, and no other file.
-- **Searches (5).** A saved search is replaced only by one with its name that wins over it, by the rule in NOTES.md. It looks for just what its labels have become, and lists no file twice. A file that's called a match, or left out, stays so whichever of the review list's options are chosen. A file depends on review only if one of its tags has options both inside and outside one of the search's conditions.
-- **Widened searches (9).** The labels that are worked out for the two `now also` lines are exactly those that the search's conditions have brought in, by the rule in NOTES.md. A condition that names only current labels has none. One that can find the files of a label that's neither an ancestor nor a descendant of those that it names always has some. Printing the lines is only tested.
-- **Nodes (6).** A node's library is always what comes of applying each change in its journal once, an accepted request is recorded once, and a journal never holds a change twice. No message removes a change, and nothing that the network does, even a crash, takes away a node's own. News is taken in full once the node has what it builds on, and one answer that arrives before the asker crashes brings it every change that the peer had. When `sync` ends, the running nodes that can reach each other have the same changes, on disk. A node that's down hears nothing while time passes.
+- **Searches (5).** A saved search is replaced only by one with its name that wins over it, by the rule in NOTES.md. It looks for just what its labels have become, and lists no file twice. A file is called a match, or left out, only if that's right for every option that its tags have now. It depends on review only if one of its tags has options both inside and outside one of the search's conditions. Rule 5 also asks that the answer survive a choice, which isn't proved and can fail. If an office chooses for a file without having seen its other tag with the same label, that tag loses its folder's decision, and a match can go back to depending on review.
+- **Widened searches (9).** The labels that are worked out for the two `now also` lines are exactly those that the search's conditions have brought in, by the rule in NOTES.md. A condition that names only current labels brings in none. If a condition can find an unrelated label's files, it always reports a label as brought in. Unrelated means neither an ancestor nor a descendant of any label that the condition names. Printing the lines is only tested.
+- **Nodes (6).** A node's library is always what comes of applying each change in its journal once, an accepted request is recorded once, and a journal never holds a change twice. No message removes a change, and nothing that the network does, even a crash, takes away a node's own. A node takes all the changes in a message, if it already has those that they build on. When it asks a peer for news, one answer brings every change that the peer had, unless the asker has crashed in between. When `sync` ends, the running nodes that can reach each other have the same changes, on disk. A node that's down hears nothing while time passes.
 
 The proofs stop at these, which are only tested:
 
 - Rule 7, that nodes with the same changes show the same in whatever order those came. The proofs say what each change does, and not that two orders agree.
 - That `sync` ends, and that nothing panics.
-- That a removal or a choice reaches each node after the tags that it lists, and a decision or a withdrawal after the decisions that it lists, and that an edit beats all those that its author had seen.
+- That `untag` and `choose` reach each node after the tags that they act on, and `decide` and `withdraw` after the decisions that they end.
+- That a rename or a saved search wins over all those that its author had seen.
 - That every tag has a route, since a label that's chosen or decided descends from the tag's own on every node.
 - That the network really has the faults that were asked for.
 - Which reason a refusal gives, which id and spelling a label shows if several offices made it, and which label an old name picks among retired ones that ended up together.
 - Parsing a script, which is where blank and other unusable names and folders are refused, handing each command to its node, and printing the reports, which includes totaling the backlog.
 
-The claims take Unicode's rules for matching names from the same library as the code. That changes are applied without gaps and after the labels that they name, that no label's id is given out twice, and that a drop that arrives is of a label that `create` made, is checked at run time.
+The claims take Unicode's rules for matching names from the same library as the code. Some rules are checked each time a change is applied. The program stops if the change skips one of its author's earlier ones, names an unknown label, reuses a label's id, or drops a label that `create` didn't make.
 
 The main test runs random rebrandings on a faulty network, with names in several spellings, and combinations and splits of up to four labels. It compares the answer to every request, and the nodes' reports, with a plain model that ignores arrival order and looks up names for itself. Another test checks that those runs reach every refusal, rival and repeated changes, widened searches, drops that cross other changes, and decisions that are nested or kept from a file by its own choice. A third goes on reorganizing a random library, and expects `untag` to take off just the tags that were under a label before. A fourth expects a decision to move no tag but its own, and withdrawing a new one to put them all back. A fifth expects a drop to take just its own line out of the vocabulary.
 
