@@ -68,3 +68,53 @@ Each of these follows the written rules, but could hurt a user. I ran them all.
 7. **A mistaken choice can't be chosen again.** The second `choose` is refused, so the file has to be untagged and tagged afresh.
 8. **Turkish capitals don't match.** After `create Işık`, `tag a.jpg IŞIK` is refused, as Unicode's default rules have it.
 9. **The worst faults are slow with many nodes.** With every option at its limit, one `sync` took 10 seconds for 10 nodes and 67 for 21. README.md gives the time for three only.
+
+## 2027-01-08, second review, at 224b812
+
+One new bug, which is a slow run. I found no new answer that breaks a written rule. The code hasn't changed since the review above, so its two bugs stand. I tried:
+
+- Acting on what the reports print. From 2,000 random libraries, I copied about 24,000 names, ids and search headings back into `choose`, `decide`, `withdraw`, `untag`, `drop` and `search`. The only surprises were item 3 below, and the second `untag` that README.md describes.
+- The same 2,000 scripts with another seed and heavier faults, and after a restart. The reports never changed.
+- Crashes between seeing a change and acting on it, and a chosen or decided label that's divided again.
+- A byte order mark, invisible and full-width characters, backslashes and apostrophes, bad options, a script through a link or a pipe, and the program piped into itself.
+- Saved searches after a reorganization, a name that's reused 1,000 times, and many nodes with many crashes or a long `wait`.
+
+### Bug 3: one split makes unrelated saved searches take minutes
+
+    awk 'BEGIN {
+      print "nodes hq\nhq: create Home"
+      for (i = 0; i < 100000; i++) print "hq: tag f" i " Home"
+      for (i = 0; i < 2000; i++) print "hq: create L" i "\nhq: save s" i " as L" i
+      for (i = 0; i < 20; i++) parts = parts " P" i
+      print "hq: split Home into" parts "\nhq: searches"
+    }' | tmp/main
+
+**Right answer:** 2,000 empty results, in seconds. README.md says that "2,000 saved searches over 100,000 files take about 10 seconds", and that's the speed that NOTES.md calls enough. Files in review are normal during a rebranding, one split isn't a long history, and no search here names Home or a part of it.
+
+**What it did:** it printed the right results after 124 seconds. The same output takes 8 seconds without the split, and 13 with a split into two.
+
+### For the owner to decide
+
+Each of these follows the written rules, but could hurt a user. I ran them all.
+
+1. **A crash can silently send a tag to the wrong label.** With `--seed 4` and the default faults, tokyo's search below shows the new Spark. A random crash then makes tokyo forget that label, and new.png is filed under Bolt for good. Ten of the first 100 seeds do this. Should a node put news on disk before it shows it?
+
+       nodes paris tokyo
+       paris: create Spark
+       sync
+       paris: rename Spark to Bolt
+       paris: create Spark
+       wait 5
+       tokyo: search Spark
+       wait 1
+       tokyo: tag new.png Spark
+       sync
+       tokyo: vocabulary
+
+2. **A crash can make a saved search lose to the one that it replaced.** Paris tags a file and runs `save s as A`. Tokyo prints that search, crashes before the next round, restarts and runs `save s as B`. After a sync, `s` is A again. README.md says that a search "wins over all those that its author had seen", which holds only for what the node still remembers.
+3. **`decide` can't clear some lines of the backlog.** Choose cook/pan.jpg's Home as Kitchen, and divide Kitchen into Pots and Cups. The backlog lists cook/ under `tagged Home, choose Cups or Pots`. Both `decide cook/ Home as Pots` and `decide cook/ Kitchen as Pots` are accepted in silence, and settle nothing. Every file that was once chosen by hand has to be chosen by hand again.
+4. **An office that agrees can put a settled folder back in review.** Paris and an offline tokyo both decide cook/ Home as Kitchen. Paris divides Kitchen into Pots and Cups, and decides for Pots. When tokyo comes back, the folder's files leave Pots and ask `Cups or Pots` again. The same happens with `choose`.
+5. **Two people who correct one mistake can leave the file with no tag.** cook/ is decided as Kitchen. Tokyo chooses Garden for one of its files, while paris untags that file's Kitchen. The file ends up under no label and off the review list, though nobody objected to Garden, and tokyo isn't told.
+6. **Shell quoting silently changes ordinary names.** `split Clothes into Men's Women's Kids` makes two labels, `Mens Womens` and Kids, and a split can't be taken back. `tag shoots\2026\a.jpg Home` tags shoots2026a.jpg.
+7. **Names that look the same can be different.** `café/a` is two files if its accent is encoded in two ways, and a decision for the folder reaches only one. `A B` with a no-break space is a different label from `A B`, as `Ｂolt` is from `Bolt`.
+8. **Some other runs are slow, and README.md gives no time for them.** 100 saved searches over 100,000 tags, after 999 combinations in a row, took 131 seconds. Syncing 100,000 tags among 21 nodes took 2 seconds with the default faults, 18 with `--crashes 90` and 160 with `--crashes 99`. `wait 1000000` took 46 seconds for 100 nodes that were already in sync.
