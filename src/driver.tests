@@ -169,6 +169,27 @@ test "news arrives during a wait, and not before" {
   expect run(script, Faults {}, 1).text == "line 3 refused: no label is known as A\n"
 }
 
+test "a random crash doesn't take back a label that a node has shown" {
+  script = parse("""
+    nodes x y
+    x: create Spark
+    sync
+    x: rename Spark to Bolt
+    x: create Spark
+    wait 5
+    y: search Spark
+    wait 1
+    y: tag f Spark
+    sync
+    y: search Spark
+    """)
+  faults = Faults { max_delay: 3, loss: 10, repeats: 10, crashes: 5 }
+  for seed in 1..=100 {
+    text = run(script, faults, seed).text
+    if text.starts_with("y: search\n  Spark") { expect text.contains("Spark: 1 file") }
+  }
+}
+
 test "labels that were given one name separately stay apart, and are told apart by id" {
   script = parse("""
     nodes x y

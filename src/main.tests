@@ -78,8 +78,10 @@ test "nothing runs if the script or an option is wrong" with scenarios {
   })
 }
 
-fn expect_result(input: Str, expected: CommandResult) {
-  with_tool(() => { expect run_command("", input: input) == expected })
+const no_faults = "--delay 1 --loss 0 --repeats 0 --crashes 0"
+
+fn expect_result(input: Str, expected: CommandResult, options: Str = "") {
+  with_tool(() => { expect run_command(options, input: input) == expected })
 }
 
 test "untagging by a retired label works as at an office that hasn't heard" with scenarios {
@@ -826,4 +828,72 @@ test "a script is wrong if it drops two labels on one line" with scenarios {
     exit_code: 2,
     stderr: "labels: line 4: expected NODE: drop LABEL\n",
   })
+}
+
+test "after a crash, a name still means the label that the node has shown" with scenarios {
+  input = """
+    nodes paris tokyo
+    paris: create Spark
+    sync
+    paris: rename Spark to Bolt
+    paris: create Spark
+    wait 1
+    tokyo: search Spark
+    crash tokyo
+    restart tokyo
+    tokyo: tag new.png Spark
+    sync
+    paris: vocabulary
+    """
+  stdout = """
+    tokyo: search
+      Spark: 0 files
+    paris: vocabulary
+      Bolt (@paris.1, formerly Spark): 0 files
+      Spark (@paris.3): 1 file
+        new.png
+
+    """
+  expect_result(input, CommandResult { stdout }, options: no_faults)
+}
+
+test "a crash forgets neither a search that was printed nor the reason for a refusal"
+    with scenarios {
+  input = """
+    nodes paris tokyo
+    paris: create A
+    paris: create B
+    sync
+    paris: tag f.jpg A
+    paris: save s as A
+    wait 1
+    tokyo: searches
+    crash tokyo
+    restart tokyo
+    tokyo: save s as B
+    sync
+    paris: searches
+    wait 1
+    paris: create C
+    wait 1
+    tokyo: create C
+    crash tokyo
+    restart tokyo
+    tokyo: tag g.jpg C
+    sync
+    paris: search C
+    """
+  stdout = """
+    tokyo: searches
+      s = A: 1 file
+        f.jpg
+    paris: searches
+      s = B: 0 files
+    line 17 refused: a label is already called C
+    paris: search
+      C: 1 file
+        g.jpg
+
+    """
+  expect_result(input, CommandResult { exit_code: 1, stdout }, options: no_faults)
 }
