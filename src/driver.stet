@@ -1,6 +1,6 @@
 // Runs a script on a simulated network.
 import ./library { Library }
-import ./network { Faults, Network }
+import ./network { Faults, Network, keeps_disks }
 import ./report
 import ./request { resolve_clauses }
 import ./script { Command, Event, Script, View }
@@ -31,6 +31,17 @@ pub fn run(script: Script, faults: Faults, seed: Int) -> Transcript {
 
 // Returns what the command prints.
 fn perform(edit network: Network, command: Command) -> Text {
+  // An office never forgets what it has shown. However it answers a command, all that it knows is
+  // then on its disk, and no command takes anything off a disk.
+  claim if command is :request(node, _) | :view(node, _) and network.hosts[node].is_running {
+    network.hosts[node].node.is_flushed()
+      and (old network).hosts[node].node.journal.changes.is_prefix_of(
+        network.hosts[node].node.journal.changes
+      )
+  }
+
+  claim keeps_disks((old network).hosts, network.hosts)
+
   match command {
     :request(node, asked) => {
       check_running(network, node)

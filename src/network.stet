@@ -32,6 +32,12 @@ pub type Network {
 }
   // No delay, repeat or crash takes from a node a change that it has accepted.
   claim every method { keeps_own_changes(old @hosts, @hosts) }
+  // Nor anything else that it has on disk.
+  claim every method { keeps_disks(old @hosts, @hosts) }
+
+pub spec fn keeps_disks(before: [Host], after: [Host]) -> Bool {
+  after.size == before.size and every at, host in before { after[at].node.keeps_disk_of(host.node) }
+}
 
 spec fn keeps_own_changes(before: [Host], after: [Host]) -> Bool {
   after.size == before.size

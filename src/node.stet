@@ -126,6 +126,11 @@ pub spec fn Node.is_flushed(self) -> Bool { @flushed == @journal.changes.size }
 
 pub fn Node.flush(edit self) { @flushed = @journal.changes.size }
 
+pub spec fn Node.keeps_disk_of(self, earlier: Node) -> Bool {
+  earlier.flushed <= @flushed
+    and earlier.journal.changes[..earlier.flushed].is_prefix_of(@journal.changes)
+}
+
 pub spec fn Node.keeps_own_changes_of(self, earlier: Node) -> Bool {
   @name == earlier.name and every change in earlier.journal.changes {
     if change.stamp.id.node == @name { @journal.changes.has(change) }
