@@ -18,6 +18,7 @@
 11. Withdrawing a decision loses no tag: each is placed by the choices and decisions that still stand, or goes back to review.
 12. Dropping a label changes no other label's name or files.
 13. A dropped label's id never comes to mean another label.
+14. My office never forgets what it has shown me.
 
 ## Other rules
 - Names of labels and searches ignore case, spaces at either end, and how an accent was typed. Names of files and nodes don't. No name is blank or holds a control character, and a label's can't begin with @.
@@ -52,7 +53,7 @@
 - A condition is a run of labels joined by `or`. It covers the labels that it names and all that descend from them. It has brought in a label that was combined with one that it covers, unless it covers that label too, or names one of that label's descendants.
 - Directly under a search's heading, `(now also takes in LABELS)` lists what its first condition and its `with` conditions have brought in, and then `(now also leaves out LABELS)` what its `without` conditions have. A line with no labels is left out. Each line gives a label once, by its latest name, ordered and joined as in the heading, and with its id where the review list would print one.
 - A search judges its conditions one by one, so a file may depend on review though no choice would make it match.
-- A node's own changes go to disk at once, and others' at each round or sync. So a crash can make it forget recent news until it asks again.
+- A node's own changes go to disk at once, and others' at each round or sync, and whenever it prints a report or accepts or refuses a command. So a crash can make it forget only later news, until it asks again. `network` is the simulator's report and no node's, so it puts nothing on disk.
 - A round is twice `--delay`. A node that crashes at random restarts at once. One that the script crashes refuses commands until it's restarted.
 - So that a simulation ends, fault chances stop at 99%, a delay at 1,000 ticks and one `wait` at 1,000,000.
 - Today's sizes and speed, which README.md gives, are enough.

@@ -44,11 +44,11 @@ fn perform(edit network: Network, command: Command) -> Text {
 
   match command {
     :request(node, asked) => {
-      check_running(network, node)
+      prepare_to_answer(edit network, node)
       network.commit(node, asked.action(network.hosts[node].node.library))
     }
     :view(node, view) => {
-      check_running(network, node)
+      prepare_to_answer(edit network, node)
       return render(network.hosts[node].node.name, network.hosts[node].node.library, view)
     }
     :event(event, nodes) => cause(edit network, event, nodes)
@@ -60,9 +60,11 @@ fn perform(edit network: Network, command: Command) -> Text {
   ""
 }
 
-fn check_running(network: Network, node: Size) {
+// A person will act on what the node tells them, so no crash may take that back.
+fn prepare_to_answer(edit network: Network, node: Size) {
   host = network.hosts[node]
   if not host.is_running { fail NodeIsDown { name: host.node.name } }
+  network.flush(node)
 }
 
 fn cause(edit network: Network, event: Event, nodes: [Size]) {

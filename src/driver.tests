@@ -177,7 +177,7 @@ test "a random crash doesn't take back a label that a node has shown" {
     x: rename Spark to Bolt
     x: create Spark
     wait 5
-    y: search Spark
+    y: vocabulary
     wait 1
     y: tag f Spark
     sync
@@ -186,7 +186,7 @@ test "a random crash doesn't take back a label that a node has shown" {
   faults = Faults { max_delay: 3, loss: 10, repeats: 10, crashes: 5 }
   for seed in 1..=100 {
     text = run(script, faults, seed).text
-    if text.starts_with("y: search\n  Spark") { expect text.contains("Spark: 1 file") }
+    if text.contains("Spark (@x.3)") { expect text.contains("Spark: 1 file") }
   }
 }
 

@@ -80,6 +80,8 @@ pub fn Network.disconnect(edit self, hosts: [Size]) {
 
 pub fn Network.reconnect(edit self, host: Size) { @hosts[host].island = mainland }
 
+pub fn Network.flush(edit self, host: Size) { @hosts[host].node.flush() }
+
 pub fn Network.crash(edit self, host: Size) {
   edit crashed = @hosts[host]
   if not crashed.is_running { return }
