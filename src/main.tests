@@ -897,3 +897,34 @@ test "a crash forgets neither a search that was printed nor the reason for a ref
     """
   expect_result(input, CommandResult { exit_code: 1, stdout }, options: no_faults)
 }
+
+test "a repeated drop doesn't drop the label that once had the name" with scenarios {
+  input = """
+    nodes paris tokyo
+    paris: create Spark
+    paris: rename Spark to Bolt
+    paris: create Spark
+    paris: drop spark
+    sync
+    tokyo: drop Spark
+    tokyo: vocabulary
+    tokyo: tag a.jpg Bolt
+    tokyo: drop Spark
+    tokyo: split Bolt into 'Big Bolt' Nut
+    tokyo: drop Spark
+    tokyo: rename 'Big Bolt' to Screw
+    tokyo: drop 'big bolt'
+    tokyo: drop Screw
+    """
+  stdout = """
+    line 7 refused: Spark is an old name
+    tokyo: vocabulary
+      Bolt (@paris.1, formerly Spark): 0 files
+    line 10 refused: Spark is an old name
+    line 12 refused: Spark has been combined or divided
+    line 14 refused: 'big bolt' is an old name
+    line 15 refused: Screw came from a combination or a split
+
+    """
+  expect_result(input, CommandResult { exit_code: 1, stdout })
+}
