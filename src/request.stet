@@ -71,6 +71,15 @@ pub fn Request.action(self, library: Library) -> Action {
     }
   }
 
+  // A drop can't be undone, so it hits only a label that the vocabulary lists by what was typed.
+  claim if succeeds and result is :revise(:drop(id)) {
+    library.vocabulary.label_of(id) is some(label) and match self {
+      :drop(:name(name)) => library.vocabulary.holds(label, name)
+      :drop(:id(typed)) => library.vocabulary.label_of(typed) == label
+      else => false
+    }
+  }
+
   vocabulary = library.vocabulary
   match self {
     :create(name) => {

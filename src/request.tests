@@ -190,6 +190,9 @@ test "a drop takes its own line out of the vocabulary, and changes no other" (se
     lines = report.vocabulary_lines(before)
     others = lines.filter(line => not line.contains("({id})") and not line.contains("({id},"))
     expect report.vocabulary_lines(library) == others and others.size == lines.size - 1
+
+    // Typing it again finds nothing else to drop.
+    expect request.action(library) fails _
   }
 }
 
