@@ -30,7 +30,7 @@
 - If all the parts of a divided label are combined again, its files go there and leave the review list.
 - Of rival renames, or rival searches saved under one name, the one whose node had seen more changes wins, and then the node whose name sorts last. A losing rename still counts as an old name.
 - A rename that crosses a combination or a split renames only the retired label.
-- `drop` looks up its label as `rename` does. It's then refused if `create` didn't make the label, or else if the node knows it to be in use.
+- `drop` looks up its label as `rename` does. It's then refused if that was by an old name, or else if `create` didn't make the label, or else if the node knows it to be in use.
 - A label is in use while a tag made with it, a saved search that names it or a decision for its tags stands. Removed tags, replaced searches and withdrawn decisions don't count.
 - A dropped label has no line in the vocabulary. Names and ids are looked up, and reports decide where to print ids, as though it had never been made.
 - A drop is in force only while its label isn't in use. If it crosses a use, the label is like any other at every office until its last use ends, even if a new label has taken its name.

@@ -66,7 +66,7 @@ A search judges its conditions one by one, so a file may depend on review though
 
 ## Dropping a label
 
-`drop Kitchn` clears away a label that was made by mistake. It's refused if the label is retired, if it came from a combination or a split, or if it has files or a saved search names it. Removed tags and replaced searches don't count.
+`drop Kitchn` clears away a label that was made by mistake. It takes only the label's current name or its id, so a repeated `drop` can't hit a label that once had the name. It's also refused if the label is retired, if it came from a combination or a split, or if it has files or a saved search names it. Removed tags and replaced searches don't count.
 
 A dropped label has no line in the vocabulary, and its names and its id are looked up as though it had never been made. So its name is free again. Its id is never reused.
 

@@ -203,6 +203,7 @@ test "random rebrandings reach every refusal, and wide, repeated and rival chang
     "isn't one of that tag's options",
     "no divided label",
     "has no decision",
+    "is an old name",
     "came from a combination or a split",
     "is still in use",
   ] {

@@ -791,13 +791,14 @@ test "a dropped label's name is free again, and its id isn't" with scenarios {
 }
 
 test "two offices may drop a label, and a rename that crosses them doesn't keep it" with scenarios {
+  (name, refusal) = each(("Trial", ""), ("Pilot", "line 6 refused: Pilot is an old name\n"))
   input = """
     nodes paris tokyo lima
     paris: create Pilot
     paris: rename Pilot to Trial
     sync
     offline tokyo lima
-    paris: drop Pilot
+    paris: drop {name}
     tokyo: drop Trial
     lima: rename Trial to Beta
     online tokyo lima
@@ -807,7 +808,7 @@ test "two offices may drop a label, and a rename that crosses them doesn't keep 
     lima: search Beta
     """
   stdout = """
-    paris: vocabulary
+    {refusal}paris: vocabulary
       (none)
     lima: vocabulary
       (none)

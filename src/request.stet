@@ -34,6 +34,7 @@ pub type Refusal =
   | not_an_option(Reference)
   | not_divided(Reference)
   | not_decided(Reference)
+  | old_name(Reference)
   | not_original(Reference)
   | in_use(Reference)
 
@@ -50,6 +51,7 @@ pub Refusal is Shown {
       :not_an_option(label) => "{label} isn't one of that tag's options"
       :not_divided(label) => "no divided label is known as {label}"
       :not_decided(label) => "the folder has no decision for {label}"
+      :old_name(label) => "{label} is an old name"
       :not_original(label) => "{label} came from a combination or a split"
       :in_use(label) => "{label} is still in use"
     }
@@ -173,6 +175,11 @@ fn drop(library: Library, reference: Reference) -> Revision {
 
   vocabulary = library.vocabulary
   label = find_current(vocabulary, reference)
+  if reference is :name(name)
+      and unicode.name_key(name) != unicode.name_key(vocabulary.name(label)) {
+    fail Refusal.old_name(reference)
+  }
+
   if not vocabulary.lineage.is_original(label) { fail Refusal.not_original(reference) }
   proof uses_are_counted(library, label)
   if vocabulary.usage.count(label) > 0 { fail Refusal.in_use(reference) }

@@ -57,6 +57,7 @@ test "each refusal" {
   ]) fails :not_divided(_)
   expect after([:decide("s/", home, garden), :withdraw("s/t/", home)]) fails :not_decided(_)
   expect after([:drop(home)]) fails :retired(_)
+  expect after([:rename(sport, "Play"), :drop(sport)]) fails :old_name(_)
   expect after([:tag("a", garden), :drop(garden)]) fails :not_original(_)
   expect after([:tag("a", sport), :drop(sport)]) fails :in_use(_)
   expect after([:drop(sport), :drop(sport)]) fails :unknown(_)

@@ -54,6 +54,10 @@ fn Model.action(self, request: Request) -> Action {
     }
     :drop(reference) => {
       label = @look_up_current(reference)
+      if reference is :name(name) and not @now_called(name).has(label) {
+        fail Refusal.old_name(reference)
+      }
+
       if not @was_created(label) { fail Refusal.not_original(reference) }
       if @labels_in_use().has(label) { fail Refusal.in_use(reference) }
       :revise(:drop(@id(label)))

@@ -126,6 +126,7 @@ spec fn can_split(vocabulary: Vocabulary, reference: Reference, names: [Text]) -
 spec fn can_drop(library: Library, reference: Reference) -> Bool {
   any label: Label {
     means_current(library.vocabulary, reference, label)
+      and (if reference is :name(name) { library.vocabulary.holds(label, name) })
       and not library.is_in_use(label)
       and not any parent: Label { library.vocabulary.lineage.is_parent(parent, label) }
   }
