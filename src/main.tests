@@ -929,3 +929,86 @@ test "a repeated drop doesn't drop the label that once had the name" with scenar
     """
   expect_result(input, CommandResult { exit_code: 1, stdout })
 }
+
+test "a label whose drop crossed a tag stays after an untag, until it's dropped again"
+    with scenarios {
+  input = """
+    nodes paris tokyo
+    paris: create Spark
+    paris: rename Spark to Bolt
+    paris: create Spark
+    sync
+    offline tokyo
+    paris: drop Spark
+    tokyo: tag old.png Spark
+    online tokyo
+    sync
+    tokyo: untag old.png Spark
+    tokyo: tag new.png Spark
+    sync
+    paris: vocabulary
+    paris: untag new.png Spark
+    paris: drop Spark
+    sync
+    tokyo: vocabulary
+    """
+  stdout = """
+    paris: vocabulary
+      Bolt (@paris.1, formerly Spark): 0 files
+      Spark (@paris.3): 1 file
+        new.png
+    tokyo: vocabulary
+      Bolt (@paris.1, formerly Spark): 0 files
+
+    """
+  expect_result(input, CommandResult { stdout })
+}
+
+test "a drop is cancelled by any use that it hadn't seen, even one that has ended" with scenarios {
+  input = """
+    nodes paris tokyo
+    paris: create Promo
+    paris: create Sale
+    paris: create Pilot
+    paris: create Home
+    tokyo: create Trial
+    tokyo: tag t.jpg Trial
+    tokyo: untag t.jpg Trial
+    sync
+    offline tokyo
+    paris: drop Promo
+    paris: drop Sale
+    paris: drop Pilot
+    paris: drop Trial
+    tokyo: drop Trial
+    tokyo: tag a.jpg Promo
+    tokyo: untag a.jpg Promo
+    tokyo: save s as Sale
+    tokyo: save s as Home
+    tokyo: split Pilot into East West
+    tokyo: decide x/ Pilot as East
+    tokyo: withdraw x/ Pilot
+    online tokyo
+    sync
+    paris: vocabulary
+    tokyo: vocabulary
+    """
+  stdout = """
+    paris: vocabulary
+      East (@tokyo.9.1): 0 files
+      Home (@paris.4): 0 files
+      Promo (@paris.1): 0 files
+      Sale (@paris.2): 0 files
+      West (@tokyo.9.2): 0 files
+      Pilot (@paris.3): retired, now East or West
+    tokyo: vocabulary
+      East (@tokyo.9.1): 0 files
+      Home (@paris.4): 0 files
+      Promo (@paris.1): 0 files
+      Sale (@paris.2): 0 files
+      West (@tokyo.9.2): 0 files
+      Pilot (@paris.3): retired, now East or West
+
+    """
+  expect_result(input, CommandResult { stdout })
+}
