@@ -1,6 +1,7 @@
 // Random rebrandings on a faulty network, with each node compared against the model.
 import random
 import unicode { name_key }
+import ./journal { Version }
 import ./model { Model }
 import ./network { Faults, Network }
 import ./node { Node }
@@ -11,6 +12,7 @@ import ./request { Refusal, Request }
 import ./request_model { expected_answer, real_answer }
 import ./script
 import ./search
+import ./vocabulary { Reference }
 
 fn expect_matches_model(node: Node) {
   model = Model(node.journal.changes)
@@ -96,16 +98,17 @@ type Rebranding {
   rng: random.Rng,
   network: Network,
   accepted: List<Change> = [],
+  seen_by: Map<ChangeId, Version> = Map(),  // What each change's office had when it made it.
   refusals: List<Refusal> = [],
 }
 
-fn Rebranding.run(seed: Int) -> Rebranding {
+fn Rebranding.new(seed: Int) -> Rebranding {
   faults = Faults { max_delay: 4, loss: 30, repeats: 30, crashes: 20 }
-  var run = Rebranding {
-    rng: random.stream(seed, 1),
-    network: Network(["x", "y", "z"], faults, seed),
-  }
+  Rebranding { rng: random.stream(seed, 1), network: Network(["x", "y", "z"], faults, seed) }
+}
 
+fn Rebranding.run(seed: Int) -> Rebranding {
+  var run = Rebranding(seed)
   for _ in 0..428 { run.step() }
   for host in 0..3 { run.repair(host) }
   run.network.sync()
@@ -149,8 +152,10 @@ fn Rebranding.ask(edit self, office: Size, asked: Request) {
     return
   }
 
+  seen = node.journal.version
   @network.commit(office, action)
   @accepted.extend(@network.hosts[office].node.journal.changes.last_items(1))
+  @seen_by[@accepted[@accepted.size - 1].stamp.id] = seen
 
   // An edit beats all that its author has seen.
   journal = @network.hosts[office].node.journal.changes
@@ -159,12 +164,54 @@ fn Rebranding.ask(edit self, office: Size, asked: Request) {
 
 test "nodes match the model, keep every change and end up printing the same" (seed: Int) {
   set_time_limit(120s)
-  Rebranding { network, accepted, .. } = Rebranding.run(seed)
+  Rebranding { network, accepted, seen_by, .. } = Rebranding.run(seed)
   for host in network.hosts {
     expect host.node.journal.changes.sorted_by(change => change.stamp)
       == accepted.sorted_by(change => change.stamp)
     expect host.node.library.printout() == network.hosts[0].node.library.printout()
     expect_matches_model(host.node)
+    expect_drops_saw_every_use(host.node, seen_by)
+  }
+}
+
+// This goes by what each office really had, and not by what its drop says.
+fn expect_drops_saw_every_use(node: Node, seen_by: Map<ChangeId, Version>) {
+  model = Model(node.journal.changes)
+  lines = report.vocabulary_lines(node.library)
+  for label, naming in model.labels {
+    is_dropped = node.journal.changes.any(change => {
+      change.action is :revise(:drop(id))
+        and model.pedigree(id) == label
+        and model.uses(label).all(use => seen_by[change.stamp.id].has(use))
+    })
+
+    expect is_dropped
+      != lines.any(line => line.contains("({naming.id()}):") or line.contains("({naming.id()},"))
+  }
+}
+
+// With so few requests to draw from, drops often cross uses, and those often end.
+test "a label is gone just when a drop's office had seen every use of it" (seed: Int) {
+  (a, b) = (Reference.name("A"), Reference.name("B"))
+  requests: List<Request> = [
+    :drop(a),
+    :tag("a.jpg", a),
+    :untag("a.jpg", a),
+    :save_search("s", [Clause { labels: [b] }, Clause { labels: [a, a], is_excluded: true }]),
+    :save_search("s", [Clause { labels: [b] }]),
+    :decide("a/", a, :name("P")),
+    :withdraw("a/", a),
+  ]
+  var run = Rebranding(seed)
+  for name in ["A", "B"] { run.ask(0, :create(name)) }
+  run.network.sync()
+  if run.rng.chance(0.3) { run.ask(2, :split(a, ["P", "Q"])) }
+  for _ in 0..60 {
+    office = run.rng.below(3)
+    asked = requests[run.rng.below(requests.size)]
+    run.ask(office, asked)
+    if run.rng.chance(0.2) { run.network.wait(run.rng.below(30)) }
+    for host in run.network.hosts { expect_drops_saw_every_use(host.node, run.seen_by) }
   }
 }
 

@@ -141,6 +141,16 @@ pub fn Model.labels_in_use(self) -> Set<Text> {
   Set.of((tags.values() + named).map(id => @pedigree(id)) + @decisions().map(each => each.label))
 }
 
+// Every tag, saved search and decision that was ever made with the label.
+pub fn Model.uses(self, label: Text) -> List<ChangeId> {
+  @changes.filter(change => match change.action {
+    :retag(_, :tag(id)) => @pedigree(id) == label
+    :decide(_, tagged, _, chosen) => @pedigree(tagged) == label or @pedigree(chosen) == label
+    :save_search(_, clauses) => clauses.any(clause => clause.labels.any(id => @pedigree(id) == label))
+    else => false
+  }).map(change => change.stamp.id)
+}
+
 // A tag with the label that it was made with, the choices that stand, what it could mean, how it
 // could have got there, and the decisions that reach it.
 pub data LiveTag {
