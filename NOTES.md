@@ -1,7 +1,6 @@
 # Notes
 
 ## Open questions
-- **Should a label that was dropped at one office while another used it be back for good?** The ticket doesn't cover this, and dropping it regardless would lose the other office's tag, against rule 4. So the drop waits: the label stays while it's in use, and goes as soon as it isn't. That may be months later, when someone takes off its last tag.
 - **Should a combination or a split that crosses a drop keep the dropped label's line?** It doesn't, since no rule needs that. So by rule 9 a search may say `(now also takes in Kitchn)`, though Kitchn isn't in the vocabulary.
 
 ## Rules that always hold
@@ -19,6 +18,7 @@
 12. Dropping a label changes no other label's name or files.
 13. A dropped label's id never comes to mean another label.
 14. My office never forgets what it has shown me.
+15. A label leaves the vocabulary only by a drop whose office had seen every use of it.
 
 ## Other rules
 - Names of labels and searches ignore case, spaces at either end, and how an accent was typed. Names of files and nodes don't. No name is blank or holds a control character, and a label's can't begin with @.
@@ -33,7 +33,7 @@
 - `drop` looks up its label as `rename` does. It's then refused if that was by an old name, or else if `create` didn't make the label, or else if the node knows it to be in use.
 - A label is in use while a tag made with it, a saved search that names it or a decision for its tags stands. Removed tags, replaced searches and withdrawn decisions don't count.
 - A dropped label has no line in the vocabulary. Names and ids are looked up, and reports decide where to print ids, as though it had never been made.
-- A drop is in force only while its label isn't in use. If it crosses a use, the label is like any other at every office until its last use ends, even if a new label has taken its name.
+- A drop is cancelled for good by any tag, saved search or decision with its label that its node hadn't seen, even one that has since been removed, replaced or withdrawn, or a search that lost to a rival. The label is then like any other at every office until someone drops it again, even if a new label has taken its name.
 - Two offices may drop the same label. A rename, a combination or a split that crosses a drop doesn't keep the label. The labels that it makes stand, and a search still names a dropped label that a combination has brought in, with its id if another label has had that name.
 - A tag's routes are the chains of combinations and splits from the label that it was made with to a current label, both ends included. If choices stand for the tag, only the routes through a chosen label count. A choice or a decision that was replaced or withdrawn is forgotten.
 - `untag` removes the file's tags whose every route passes through a label that the name means, even if they're in review, and is refused if there are none. It judges each tag as it stood before that `untag`. It spares tags that the node hadn't seen, and beats a choice made at the same time.

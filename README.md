@@ -72,7 +72,7 @@ A dropped label has no line in the vocabulary, and its names and its id are look
 
 An office that hasn't heard of the drop may still act on the label:
 
-- If it tags a file with the label, saves a search that names it, or divides it and decides for a folder, nothing is lost. The label is back at every office for as long as anything uses it, and goes again when its last use ends. If a new label has taken its name, the two stay apart, and ids tell them apart.
+- If it tags a file with the label, saves a search that names it, or divides it and decides for a folder, the drop is cancelled for good, even if that use has since been removed, replaced or withdrawn. The label is back at every office until someone drops it again. If a new label has taken its name, the two stay apart, and ids tell them apart.
 - If it only drops, renames, combines or divides the label, the label stays dropped. The labels that a combination or a split made stand, and a search's `now also` lines still name the dropped one.
 
 ## Settling a review by folder
@@ -123,7 +123,7 @@ A FOLDER ends in `/`, and holds every file whose name begins with exactly that t
 
 ## How it works
 
-A node turns names into permanent ids when it accepts a request (`request`, `vocabulary`, `directory`). Renames, combinations and splits change only the vocabulary (`revisions`). Tags and searches keep those ids (`catalog`, `search`), and are translated when they're read (`lineage`). That's also when a folder's decisions are applied to its tags (`decisions`). A drop only marks its label, which is hidden whenever its count of uses is zero (`usage`). Each node journals its changes, sends them to the others, and keeps asking peers for what it lacks (`journal`, `node`). The simulation is in `network`, and the command in `script`, `driver` and `report`. All are in src/.
+A node turns names into permanent ids when it accepts a request (`request`, `vocabulary`, `directory`). Renames, combinations and splits change only the vocabulary (`revisions`). Tags and searches keep those ids (`catalog`, `search`), and are translated when they're read (`lineage`). That's also when a folder's decisions are applied to its tags (`decisions`). A drop says how many uses of its label its node had ever seen (`usage`). It hides the label only if there have been no others, and any use that arrives later brings the label back. Each node journals its changes, sends them to the others, and keeps asking peers for what it lacks (`journal`, `node`). The simulation is in `network`, and the command in `script`, `driver` and `report`. All are in src/.
 
 ## What's proved, and what's tested
 
@@ -136,7 +136,7 @@ These are proved, provided that the program neither hangs nor panics. The number
 - **Tags (2, 4).** A new tag has no choice. `untag` and `choose` touch only the tags that their node picked out when it accepted them. No other change removes a tag or gives one a choice of its own.
 - **Decisions (10).** A decision reaches exactly the tags made with its label in its folder, unless a deeper folder has one for that label, or one of the file's tags with that label has a choice of its own. It then counts as their choice in labels' lists, in searches, in finding the tags in review, and in `untag`. The number of files that it reaches is right.
 - **Replacing and withdrawing (11).** A decision or a withdrawal ends just the decisions that stood at its node for that folder and label, and nothing else makes or ends one. Neither changes a tag or a file's own choice, and whatever decisions stand, every tag is under a label or in review.
-- **Dropping (4, 5, 12, 13).** A drop changes no label's names, ids or history, and no tag, decision or saved search. A label is left out of lookups exactly when it has been dropped and no tag, saved search or decision uses it, whichever arrived first. One that came from a combination or a split is never dropped. So neither a tag's label nor anything that it has become is ever hidden. Leaving out the vocabulary's line, and where reports print ids, are only tested.
+- **Dropping (4, 5, 12, 13, 15).** A drop hits only the label that has the typed name today, or the typed id. It changes no label's names, ids or history, and no tag, decision or saved search. It carries the number of tags, saved searches and decisions that its node had ever seen made with the label. A label is left out of lookups from when a drop arrives whose number equals the node's own, until another use arrives, and at no other time. One that came from a combination or a split is never dropped. Each time a drop takes effect, the program checks that its label has no standing use. So neither a tag's label nor anything that it has become is ever hidden. Leaving out the vocabulary's line, and where reports print ids, are only tested.
 - **Untagging (8).** `untag` picks out exactly the file's tags whose every route, as NOTES.md defines it, passes through a label that the name means. If the name is clear, it's refused only when there are none.
 - **Translation (2, 4).** Translating a tag finds exactly the current labels that it could mean, and there's always at least one. If there's just one, the file is under it. Otherwise the tag is in review.
 - **Counting (3).** A label's list has each of its files exactly once, and no other file.
@@ -150,13 +150,14 @@ The proofs stop at these, which are only tested:
 - Rule 7, that nodes with the same changes show the same in whatever order those came. The proofs say what each change does, and not that two orders agree.
 - That `sync` ends, and that nothing panics.
 - That `untag` and `choose` reach each node after the tags that they act on, and `decide` and `withdraw` after the decisions that they end.
+- That a drop reaches each node after all that its author had seen. That's why equal numbers mean that it had seen every use (15), and had seen each one end.
 - That a rename or a saved search wins over all those that its author had seen.
 - That every tag has a route, since a label that's chosen or decided descends from the tag's own on every node.
 - That the network really has the faults that were asked for.
 - Which reason a refusal gives, which id and spelling a label shows if several offices made it, and which label an old name picks among retired ones that ended up together.
 - Parsing a script, which is where blank and other unusable names and folders are refused, handing each command to its node, and printing the reports, which includes totaling the backlog.
 
-The claims take Unicode's rules for matching names from the same library as the code. Some rules are checked each time a change is applied. The program stops if the change skips one of its author's earlier ones, names an unknown label, reuses a label's id, or drops a label that `create` didn't make.
+The claims take Unicode's rules for matching names from the same library as the code. Some rules are checked each time a change is applied. The program stops if the change skips one of its author's earlier ones, names an unknown label, reuses a label's id, or drops a label that `create` didn't make or whose uses it had seen still standing.
 
 The main test runs random rebrandings on a faulty network, with names in several spellings, and combinations and splits of up to four labels. It compares the answer to every request, and the nodes' reports, with a plain model that ignores arrival order and looks up names for itself. Another test checks that those runs reach every refusal, rival and repeated changes, widened searches, drops that cross other changes, and decisions that are nested or kept from a file by its own choice. A third goes on reorganizing a random library, and expects `untag` to take off just the tags that were under a label before. A fourth expects a decision to move no tag but its own, and withdrawing a new one to put them all back. A fifth expects a drop to take just its own line out of the vocabulary.
 

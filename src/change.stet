@@ -33,7 +33,8 @@ pub type Revision =
   | rename(label: LabelId, name: Text)
   | combine(labels: List<LabelId>, name: Text)
   | split(label: LabelId, names: List<Text>)
-  | drop(label: LabelId)
+  // How many tags, saved searches and decisions its author had ever seen made with the label.
+  | drop(label: LabelId, uses_seen: Int)
 
 // A change to one file's tags. A tag or a choice is known by the change that made it. Removals and
 // choices list the ones that their author saw, so they can't affect one that's still on its way.

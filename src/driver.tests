@@ -406,21 +406,22 @@ test "a saved search that crosses a drop keeps the label, which can then be used
   )
 }
 
-test "a drop comes into force when the last use that crossed it ends" {
+test "a label outlasts the uses that crossed its drop, until it's dropped again" {
   (use, end) = each(("y: tag a A", "y: untag a A"), ("y: save s as A or A", "y: save s as B"))
-  expect_outcome(["x: drop A", use, use, each("", "sync"), end], "vocabulary", [
-    "B (@x.2): 0 files", "C (@x.3): 0 files",
-  ])
+  commands: List<Str> = ["x: drop A", use, use, each("", "sync"), end]
+  others: List<Text> = ["B (@x.2): 0 files", "C (@x.3): 0 files"]
+  expect_outcome(commands, "vocabulary", ["A (@x.1): 0 files"] + others)
+  expect_outcome(commands + ["y: drop A"], "vocabulary", others)
 }
 
-test "a tag that two offices remove is one use fewer, and a search that loses is no use" {
+test "a tag that two offices remove is one use fewer, and a search that loses cancels a drop" {
   expect_outcome(
     [
       "x: drop A", "x: drop B", "y: save s as B", "z: save s as C", "y: tag a A", "y: tag b A",
       "sync", "y: untag a A", "z: untag a A",
     ],
     "vocabulary",
-    ["A (@x.1): 1 file", "  b", "C (@x.3): 0 files"],
+    ["A (@x.1): 1 file", "  b", "B (@x.2): 0 files", "C (@x.3): 0 files"],
   )
 }
 
@@ -462,8 +463,14 @@ test "a tag that crosses a drop and a split goes to review, and can be chosen" {
   )
 }
 
-test "a decision that crosses a drop keeps the label until it's withdrawn" {
-  commands: List<Str> = ["x: drop A", "y: split A into P Q", "y: decide s/ A as P", "sync"]
+test "a decision that crosses a drop keeps the label, even once it's withdrawn" {
+  commands: List<Str> = [
+    "x: drop A",
+    "y: split A into P Q",
+    "y: decide s/ A as P",
+    "sync",
+    each("", "z: withdraw s/ A"),
+  ]
   current: List<Text> = [
     "B (@x.2): 0 files",
     "C (@x.3): 0 files",
@@ -471,5 +478,4 @@ test "a decision that crosses a drop keeps the label until it's withdrawn" {
     "Q (@y.1.2): 0 files",
   ]
   expect_outcome(commands, "vocabulary", current + ["A (@x.1): retired, now P or Q"])
-  expect_outcome(commands + ["z: withdraw s/ A"], "vocabulary", current)
 }

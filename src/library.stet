@@ -1,7 +1,7 @@
 // One node's copy of the asset library. It's built from changes alone, so a replay restores it.
 import unicode
 import ./catalog { Catalog, Choice, Tag, is_retagged }
-import ./change { Change, ChangeId, Clause, LabelId, Revision, Stamp, Tagging }
+import ./change { Action, Change, ChangeId, Clause, LabelId, Revision, Stamp, Tagging }
 import ./decisions { Scope }
 import ./lineage { Label, descendants_have_parents }
 import ./vocabulary { Vocabulary, split_replaces_current }
@@ -27,6 +27,7 @@ pub type Library {
         + mention_count(@searches, label)
   }
   claim every _, saved in @searches { are_named(@vocabulary, saved.clauses, saved.labels) }
+  claim every label in @vocabulary.drops { @vocabulary.usage.count(label) == 0 }
 
 spec fn mention_count(searches: Map<Text, SavedSearch>, label: Label) -> Int {
   searches.values().sum(saved => saved.labels.count_of(label))
@@ -58,6 +59,15 @@ spec fn is_named(vocabulary: Vocabulary, clauses: [Clause<LabelId>], label: Labe
   }
 }
 
+// Whether the action makes a tag, a saved search or a decision with the label.
+spec fn is_use(vocabulary: Vocabulary, action: Action, label: Label) -> Bool {
+  match action {
+    :retag(_, :tag(id)) | :decide(_, id, _, _) => vocabulary.label_of(id) == label
+    :save_search(_, clauses) => is_named(vocabulary, clauses, label)
+    else => false
+  }
+}
+
 // Each change has to be applied once, after all those that its author had seen. Any such order
 // gives the same labels, tags, decisions and searches.
 pub fn Library.apply(edit self, change: Change) {
@@ -77,14 +87,25 @@ pub fn Library.apply(edit self, change: Change) {
 
   claim @vocabulary.keeps_ids_of(old @vocabulary, change.stamp.id)
 
-  // Nothing but a drop marks a label as dropped, and nothing takes that back.
+  // Each use is counted once and for good, even a search that loses as it arrives.
   claim every label: Label {
-    @vocabulary.drops.has(label)
-      == ((old @vocabulary).drops.has(label)
-        or (change.action is :revise(:drop(id)) and @vocabulary.label_of(id) == label))
+    @vocabulary.usage_ever.count(label)
+      == (old @vocabulary).usage_ever.count(label) + Int(is_use(@vocabulary, change.action, label))
   }
 
-  // Tags, decisions and searches leave the vocabulary alone, but for its counts of them.
+  // A label goes only by a drop that has seen every use of it. Any use brings it back.
+  claim every label: Label {
+    @vocabulary.is_dropped(label)
+      == if (old @vocabulary).is_dropped(label) {
+        not is_use(@vocabulary, change.action, label)
+      } else {
+        change.action is :revise(:drop(id, uses_seen))
+          and @vocabulary.label_of(id) == label
+          and uses_seen == @vocabulary.usage_ever.count(label)
+      }
+  }
+
+  // Tags, decisions and searches do nothing else to the vocabulary.
   claim change.action is :revise(_) or @vocabulary.differs_only_in_usage(old @vocabulary)
 
   // A tag, a removal or a choice does what it says to its own file, and nothing to any other.
@@ -158,6 +179,7 @@ pub fn Library.apply(edit self, change: Change) {
     :decide(folder, tagged, replaces, chosen) => {
       scope = Scope { folder, label: @vocabulary.label(tagged) }
       choice = Choice { id: stamp.id, label: @vocabulary.label(chosen) }
+      @vocabulary.record_uses([scope.label])
       @replace_decisions(scope, replaces, [choice])
     }
     :withdraw(folder, tagged, removed) =>
@@ -168,8 +190,10 @@ pub fn Library.apply(edit self, change: Change) {
 
 fn Library.retag(edit self, id: ChangeId, file: Str, tagging: Tagging) {
   ended = @catalog.apply(@vocabulary, id, file, tagging)
-  if tagging is :tag(label) {
-    @vocabulary.replace_uses([], [@vocabulary.label(label)])
+  if tagging is :tag(tagged) {
+    label = @vocabulary.label(tagged)
+    @vocabulary.record_uses([label])
+    @vocabulary.replace_uses([], [label])
   } else {
     @vocabulary.replace_uses(ended, [])
   }
@@ -177,19 +201,26 @@ fn Library.retag(edit self, id: ChangeId, file: Str, tagging: Tagging) {
 
 // A scope counts as one use of its label, however many rival decisions it has.
 fn Library.replace_decisions(edit self, scope: Scope, removed: [ChangeId], added: [Choice]) {
+  proved require added.size == 0 or not @vocabulary.is_dropped(scope.label)
+
   if @catalog.decisions.standing.has(scope) { @vocabulary.replace_uses([scope.label], []) }
   @catalog.replace_decisions(scope, removed, added)
   if @catalog.decisions.standing.has(scope) { @vocabulary.replace_uses([], [scope.label]) }
 }
 
 fn Library.save_search(edit self, stamp: Stamp, name: Str, clauses: [Clause<LabelId>]) {
+  // Even a search that loses counts, since another node may have heard of it before the winner.
+  labels = named_labels(@vocabulary, clauses)
+  distinct = Set.of(labels).keys()
+  prove every label: Label { distinct.count_of(label) == Int(labels.has(label)) }
+  @vocabulary.record_uses(distinct)
+
   key = unicode.name_key(name)
   if @searches.get(key) is some(saved) {
     if saved.stamp > stamp { return }
     @vocabulary.replace_uses(saved.labels, [])
   }
 
-  labels = named_labels(@vocabulary, clauses)
   @vocabulary.replace_uses([], labels)
   @searches[key] = SavedSearch { name, clauses, stamp, labels }
 }
@@ -212,10 +243,8 @@ pub proof fn uses_are_counted(library: Library, label: Label) {
   claim (library.vocabulary.usage.count(label) > 0) == library.is_in_use(label)
 }
 
-// A drop is in force exactly while nothing uses its label, whichever of them arrived first.
-pub proof fn drops_wait_for_uses(library: Library, label: Label) {
-  claim library.vocabulary.is_dropped(label)
-    == (library.vocabulary.drops.has(label) and not library.is_in_use(label))
+pub proof fn dropped_labels_are_unused(library: Library, label: Label) {
+  claim not (library.vocabulary.is_dropped(label) and library.is_in_use(label))
 
   uses_are_counted(library, label)
 }

@@ -180,7 +180,7 @@ fn expect_drops_saw_every_use(node: Node, seen_by: Map<ChangeId, Version>) {
   lines = report.vocabulary_lines(node.library)
   for label, naming in model.labels {
     is_dropped = node.journal.changes.any(change => {
-      change.action is :revise(:drop(id))
+      change.action is :revise(:drop(id, _))
         and model.pedigree(id) == label
         and model.uses(label).all(use => seen_by[change.stamp.id].has(use))
     })
@@ -276,12 +276,19 @@ test "random rebrandings reach every refusal, and wide, repeated and rival chang
   expect models.any(model => model.has_nested_decisions())
   expect models.any(model => model.has_late_exception())
 
-  // Drops are in force and held off, of both current labels and retired ones.
+  // Drops are in force and cancelled, of both current labels and retired ones.
   drops = models.flat_map(
     model => model.drops.map(label => (model.dropped.has(label), model.is_current(label)))
   )
   expect Set.of(drops).size == 4
   expect models.any(model => Set.of(model.drops).size < model.drops.size)
+
+  // A cancelled drop outlasts its label's last use.
+  expect models.any(
+    model => model.drops.any(
+      label => not model.dropped.has(label) and not model.labels_in_use().has(label)
+    )
+  )
 
   lines = models.flat_map(model => report_model.printout(model))
   for words in ["now also takes in", "now also leaves out"] {

@@ -36,13 +36,18 @@ pub fn Model.new(changes: [Change]) -> Model {
       :revise(:split(label, names)) => for at, name in names {
         model.add(LabelId { ..id, part: at + 1 }, name, [label], names)
       }
-      :revise(:drop(label)) => model.drops.push(model.pedigree(label))
+      :revise(:drop(label, _)) => model.drops.push(model.pedigree(label))
       :save_search(name, clauses) => model.searches[name_key(name)] = (name, clauses)
       :retag(_, _) | :decide(_, _, _, _) | :withdraw(_, _, _) => {}
     }
   }
 
-  model.dropped = Set.of(model.drops).difference(model.labels_in_use())
+  for change in ordered {
+    :revise(:drop(id, uses_seen)) = change.action else continue
+    label = model.pedigree(id)
+    if model.uses(label).size == uses_seen { model.dropped.add(label) }
+  }
+
   model
 }
 
@@ -143,12 +148,15 @@ pub fn Model.labels_in_use(self) -> Set<Text> {
 
 // Every tag, saved search and decision that was ever made with the label.
 pub fn Model.uses(self, label: Text) -> List<ChangeId> {
-  @changes.filter(change => match change.action {
-    :retag(_, :tag(id)) => @pedigree(id) == label
-    :decide(_, tagged, _, chosen) => @pedigree(tagged) == label or @pedigree(chosen) == label
-    :save_search(_, clauses) => clauses.any(clause => clause.labels.any(id => @pedigree(id) == label))
-    else => false
-  }).map(change => change.stamp.id)
+  @changes
+    .filter(change => match change.action {
+      :retag(_, :tag(id)) => @pedigree(id) == label
+      :decide(_, tagged, _, chosen) => @pedigree(tagged) == label or @pedigree(chosen) == label
+      :save_search(_, clauses) =>
+        clauses.any(clause => clause.labels.any(id => @pedigree(id) == label))
+      else => false
+    })
+    .map(change => change.stamp.id)
 }
 
 // A tag with the label that it was made with, the choices that stand, what it could mean, how it

@@ -74,7 +74,7 @@ pub fn Request.action(self, library: Library) -> Action {
   }
 
   // A drop can't be undone, so it hits only a label that the vocabulary lists by what was typed.
-  claim if succeeds and result is :revise(:drop(id)) {
+  claim if succeeds and result is :revise(:drop(id, _)) {
     library.vocabulary.label_of(id) is some(label) and match self {
       :drop(:name(name)) => library.vocabulary.holds(label, name)
       :drop(:id(typed)) => library.vocabulary.label_of(typed) == label
@@ -169,9 +169,7 @@ fn split(vocabulary: Vocabulary, reference: Reference, names: [Text]) -> Revisio
 
 fn drop(library: Library, reference: Reference) -> Revision {
   claim succeeds == can_drop(library, reference)
-  claim if succeeds {
-    result is :drop(id) and means(library.vocabulary, reference, id)
-  }
+  claim if succeeds { is_drop(library.vocabulary, reference, result) }
 
   vocabulary = library.vocabulary
   label = find_current(vocabulary, reference)
@@ -183,7 +181,7 @@ fn drop(library: Library, reference: Reference) -> Revision {
   if not vocabulary.lineage.is_original(label) { fail Refusal.not_original(reference) }
   proof uses_are_counted(library, label)
   if vocabulary.usage.count(label) > 0 { fail Refusal.in_use(reference) }
-  :drop(vocabulary.id(label))
+  :drop(vocabulary.id(label), vocabulary.usage_ever.count(label))
 }
 
 fn untag(library: Library, file: Str, reference: Reference) -> Tagging {

@@ -187,7 +187,7 @@ test "a drop takes its own line out of the vocabulary, and changes no other" (se
     request = random_request(edit rng, library)
     before = copy library
     library.carry_out(seen, request) catch _ { continue }
-    :revise(:drop(id)) = request.action(before) else continue
+    :revise(:drop(id, _)) = request.action(before) else continue
     lines = report.vocabulary_lines(before)
     others = lines.filter(line => not line.contains("({id})") and not line.contains("({id},"))
     expect report.vocabulary_lines(library) == others and others.size == lines.size - 1

@@ -60,7 +60,7 @@ fn Model.action(self, request: Request) -> Action {
 
       if not @was_created(label) { fail Refusal.not_original(reference) }
       if @labels_in_use().has(label) { fail Refusal.in_use(reference) }
-      :revise(:drop(@id(label)))
+      :revise(:drop(@id(label), @uses(label).size))
     }
     :tag(file, reference) => :retag(file, :tag(@id(@look_up(reference))))
     :untag(file, reference) => @untag(file, reference)

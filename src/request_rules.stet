@@ -29,7 +29,7 @@ pub spec fn Request.is_carried_out_by(self, action: Action, library: Library) ->
       and each_means(vocabulary, labels, ids)
     :split(label, names) =>
       action is :revise(:split(id, given)) and given == names and means(vocabulary, label, id)
-    :drop(label) => action is :revise(:drop(id)) and means(vocabulary, label, id)
+    :drop(label) => action is :revise(revision) and is_drop(vocabulary, label, revision)
     :tag(file, label) =>
       action is :retag(named, :tag(id)) and named == file and means(vocabulary, label, id)
     :untag(file, label) => action is :retag(named, tagging)
@@ -130,6 +130,13 @@ spec fn can_drop(library: Library, reference: Reference) -> Bool {
       and not library.is_in_use(label)
       and not any parent: Label { library.vocabulary.lineage.is_parent(parent, label) }
   }
+}
+
+spec fn is_drop(vocabulary: Vocabulary, reference: Reference, revision: Revision) -> Bool {
+  revision is :drop(id, uses_seen)
+    and means(vocabulary, reference, id)
+    and vocabulary.label_of(id) is some(label)
+    and uses_seen == vocabulary.usage_ever.count(label)
 }
 
 // Whether each of the tag's routes passes through a label that the reference means.

@@ -14,21 +14,25 @@ pub fn Vocabulary.apply(edit self, stamp: Stamp, revision: Revision) {
   claim if revision is :rename(_, _) | :create(_) { @lineage.keeps_heirs_of(old @lineage) }
 
   // No other revision drops a label, or brings one back.
-  claim identical(@usage, old @usage) and (revision is :drop(_) or identical(@drops, old @drops))
+  claim revision is :drop(_, _) or identical(@drops, old @drops)
+  claim identical(@usage, old @usage) and identical(@usage_ever, old @usage_ever)
 
   match revision {
     :create(name) => @make(stamp.id, [], [name])
     :rename(id, name) => @directory.rename(stamp, @label(id), name)
     :combine(ids, name) => @reorganize(stamp.id, @labels(ids), [name])
     :split(id, names) => @reorganize(stamp.id, [@label(id)], names)
-    :drop(id) => @drop(@label(id))
+    :drop(id, uses_seen) => @drop(@label(id), uses_seen)
   }
 }
 
-fn Vocabulary.drop(edit self, label: Label) {
+// Every change that the drop's author had seen is already here. So if the numbers of uses are
+// equal, it had seen them all, and had seen them end.
+fn Vocabulary.drop(edit self, label: Label, uses_seen: Int) {
   require label < @lineage.count(), @lineage.is_original(label)
+  require uses_seen != @usage_ever.count(label) or @usage.count(label) == 0
 
-  @drops.add(label)
+  if uses_seen == @usage_ever.count(label) { @drops.add(label) }
 }
 
 // Replaces the parents with a label for each name: one for a combination, and several for a split.
@@ -118,14 +122,18 @@ pub spec fn Vocabulary.is_revised(
     :combine(ids, name) => @has_reorganized(earlier, stamp.id, earlier.labels_of(ids), [name])
     :split(id, names) =>
       earlier.label_of(id) is some(label) and @has_reorganized(earlier, stamp.id, [label], names)
-    :drop(id) => earlier.label_of(id) is some(label) and @has_dropped(earlier, label)
+    :drop(id, uses_seen) =>
+      earlier.label_of(id) is some(label) and @has_dropped(earlier, label, uses_seen)
   }
 }
 
-// Every label keeps its ids, its names and its place in the lineage.
-spec fn Vocabulary.has_dropped(self, earlier: Vocabulary, label: Label) -> Bool {
+// Every label keeps its ids, its names and its place in the lineage. A drop that has missed a use
+// does nothing.
+spec fn Vocabulary.has_dropped(self, earlier: Vocabulary, label: Label, uses_seen: Int) -> Bool {
   identical(self, Vocabulary { ..earlier, drops: @drops }) and every other: Label {
-    @drops.has(other) == (other == label or earlier.drops.has(other))
+    @drops.has(other)
+      == (earlier.drops.has(other)
+        or (other == label and uses_seen == earlier.usage_ever.count(label)))
   }
 }
 

@@ -16,8 +16,9 @@ pub type Vocabulary {
   pub readonly lineage: Lineage,
   directory: Directory,
   by_plan: Map<Plan, Map<Text, Label>>,  // The labels that each plan made, by name_key.
-  pub readonly usage: Usage,
-  pub readonly drops: Set<Label>,  // Those that any office has dropped, even if they're in use.
+  pub readonly usage: Usage,             // The uses that stand.
+  pub readonly usage_ever: Usage,        // The changes that have ever used each label.
+  pub readonly drops: Set<Label>,
 }
   claim @directory.entries.size == @lineage.count()
   // A plan leads only to labels that were made from just its parents, under those names.
@@ -51,21 +52,34 @@ pub fn Vocabulary.new() -> Vocabulary {
     directory: Directory(),
     by_plan: Map(),
     usage: Usage(),
+    usage_ever: Usage(),
     drops: Set(),
   }
 }
 
 pub spec fn Vocabulary.differs_only_in_usage(self, earlier: Vocabulary) -> Bool {
-  identical(self, Vocabulary { ..earlier, usage: @usage })
+  identical(self, Vocabulary { ..earlier, usage: @usage, usage_ever: @usage_ever, drops: @drops })
 }
 
 pub fn Vocabulary.replace_uses(edit self, ended: [Label], begun: [Label]) {
-  claim @differs_only_in_usage(old self)
+  claim identical(self, Vocabulary { ..old self, usage: @usage })
   claim every label: Label {
     @usage.count(label) == (old @usage).count(label) - ended.count_of(label) + begun.count_of(label)
   }
 
   @usage.replace(ended, begun)
+}
+
+// Counts a new use of each label, and cancels its drop, which came first and so can't have seen it.
+pub fn Vocabulary.record_uses(edit self, labels: [Label]) {
+  claim @differs_only_in_usage(old self) and identical(@usage, old @usage)
+  claim every label: Label {
+    @usage_ever.count(label) == (old @usage_ever).count(label) + labels.count_of(label)
+      and @drops.has(label) == ((old @drops).has(label) and not labels.has(label))
+  }
+
+  @usage_ever.replace([], labels)
+  for label in labels { @drops.swap_remove(label) }
 }
 
 pub spec fn Vocabulary.label_of(self, id: LabelId) -> Label? { @directory.by_id.get(id) }
@@ -95,10 +109,8 @@ pub fn Vocabulary.name(self, label: Label) -> Str { @directory.entries[label].na
 pub fn Vocabulary.former_names(self, label: Label) -> List<Text> { @directory.former_names(label) }
 
 // A dropped label keeps its id and its place in the lineage, since an office that hasn't heard may
-// still use it. For as long as such a use stands, the drop isn't in force.
-pub fn Vocabulary.is_dropped(self, label: Label) -> Bool {
-  @drops.has(label) and @usage.count(label) == 0
-}
+// still use it, and so bring it back.
+pub fn Vocabulary.is_dropped(self, label: Label) -> Bool { @drops.has(label) }
 
 // Whether the label has this id, or has ever had this name. A dropped one answers to nothing.
 pub spec fn Vocabulary.answers_to(self, label: Label, reference: Reference) -> Bool {

@@ -1,6 +1,7 @@
 #!/bin/sh
 # Headquarters drops 40,000 labels in a library of 100,000 files, while an offline office tags files
-# with a quarter of them and saves searches for another. Then the office ends all but 5,000 uses.
+# with a quarter of them and saves searches for another. Then the office ends all but 5,000 uses,
+# and those labels stay until headquarters drops them again.
 set -eu
 
 awk 'BEGIN {
@@ -14,9 +15,13 @@ awk 'BEGIN {
   for (i = 0; i < 40000; i += 8) print "office: untag f" i " L" i
   for (i = 0; i < 40000; i += 4) print "office: save s" i " as Home"
   print "sync\nhq: vocabulary"
+  for (i = 0; i < 40000; i++) if (i % 8 == 0 || i % 4 == 1) print "hq: drop L" i
+  print "sync\noffice: vocabulary"
 }' > script
 
-timeout 60 "$PROGRAM" script --loss 30 --repeats 30 --crashes 10 > out
+timeout 60 "$PROGRAM" script --loss 30 --repeats 30 --crashes 10 > both
+test "$(sed '/^office:/,$d' both | grep -c '^  L')" = 20000
+sed -n '/^office:/,$p' both > out
 grep -qx '  Home (@hq.1): 100,000 files' out
 grep -qx '  L4 (@hq.6): 1 file' out
 test "$(grep -c '^  L' out)" = 5000
