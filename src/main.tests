@@ -1012,3 +1012,77 @@ test "a drop is cancelled by any use that it hadn't seen, even one that has ende
     """
   expect_result(input, CommandResult { stdout })
 }
+
+test "a choice that the review list offered leaves the decision on the file's other tag"
+    with scenarios {
+  input = """
+    nodes paris tokyo
+    paris: create Home
+    paris: tag cook/pan.jpg Home
+    paris: split Home into Kitchen Garden
+    paris: save indoors as Kitchen without Garden
+    paris: save outdoors as Garden
+    paris: decide cook/ Home as Kitchen
+    paris: split Kitchen into Pots Cups
+    sync
+    offline tokyo
+    paris: tag cook/pan.jpg Home
+    paris: searches
+    tokyo: choose cook/pan.jpg Home as Pots
+    online tokyo
+    sync
+    paris: searches
+    paris: review
+    """
+  stdout = """
+    paris: searches
+      indoors = Cups or Pots without Garden: 1 file
+        cook/pan.jpg
+      outdoors = Garden: 0 files
+    paris: searches
+      indoors = Cups or Pots without Garden: 1 file
+        cook/pan.jpg
+      outdoors = Garden: 0 files
+    paris: review
+      cook/pan.jpg, tagged Home: choose Cups or Pots
+
+    """
+  expect_result(input, CommandResult { stdout })
+}
+
+test "whether a choice agrees is judged by the decisions that stand now" with scenarios {
+  input = """
+    nodes paris
+    paris: create Home
+    paris: tag cook/pan.jpg Home
+    paris: tag cook/herbs.jpg Home
+    paris: split Home into Kitchen Garden
+    paris: choose cook/pan.jpg Home as Kitchen
+    paris: choose cook/herbs.jpg Home as Garden
+    paris: tag cook/pan.jpg Home
+    paris: tag cook/herbs.jpg Home
+    paris: decide cook/ Home as Kitchen
+    paris: review
+    paris: decisions
+    paris: decide cook/ Home as Garden
+    paris: review
+    paris: untag cook/herbs.jpg Garden
+    paris: search Garden
+    paris: decisions
+    """
+  stdout = """
+    paris: review
+      cook/herbs.jpg, tagged Home: choose Garden or Kitchen
+    paris: decisions
+      cook/, tagged Home, as Kitchen: 1 file
+    paris: review
+      cook/pan.jpg, tagged Home: choose Garden or Kitchen
+    paris: search
+      Garden: 0 files
+        cook/pan.jpg (depends on review)
+    paris: decisions
+      cook/, tagged Home, as Garden: 0 files
+
+    """
+  expect_result(input, CommandResult { stdout })
+}
