@@ -57,6 +57,7 @@ fn expect_matches_model(node: Node) {
 
   expect node.library.printout() == report_model.printout(model)
   expect_review_can_be_answered(node.library)
+  expect_no_offer_adds_options(node.library)
   expect_no_file_is_hidden(node.library)
 }
 
@@ -81,6 +82,32 @@ fn expect_review_can_be_answered(library: Library) {
       expect asked.action(library) succeeds
     }
   }
+}
+
+// Tries each option in the review list, as chosen here and by an office that has seen only that
+// tag. This knows nothing of decisions, so it doesn't share a mistake in which tags they reach.
+fn expect_no_offer_adds_options(library: Library) {
+  vocabulary = library.vocabulary
+  stamp = Stamp { seen: 0, id: ChangeId { node: "other", number: 1 } }
+  for file in files {
+    before = library.options_by_tag(file)
+    for tag in library.catalog.tags_in_review(vocabulary.lineage, file) {
+      for option in tag.options(vocabulary.lineage) {
+        chosen = vocabulary.id(option)
+        here = Request.choose(file, :id(vocabulary.id(tag.label)), :id(chosen)).action(library)
+        elsewhere = Action.retag(file, :choose([tag.id], tag.choices.map(each => each.id), chosen))
+        for action in [here, elsewhere] {
+          var after = copy library
+          after.apply(Change { stamp, action })
+          for at, options in after.options_by_tag(file) { expect before[at].has_all(options) }
+        }
+      }
+    }
+  }
+}
+
+fn Library.options_by_tag(self, file: Str) -> List<Set<Label>> {
+  @catalog.decided_tags(file).map(tag => tag.options(@vocabulary.lineage))
 }
 
 fn as_typed(title: Str) -> Str { title.cut('(').1?.trim_suffix(")") else title }
