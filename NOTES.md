@@ -19,6 +19,7 @@
 13. A dropped label's id never comes to mean another label.
 14. My office never forgets what it has shown me.
 15. A label leaves the vocabulary only by a drop whose office had seen every use of it.
+16. Choosing an option that the review list offers for a tag never adds to the options of the file's other tags.
 
 ## Other rules
 - Names of labels and searches ignore case, spaces at either end, and how an accent was typed. Names of files and nodes don't. No name is blank or holds a control character, and a label's can't begin with @.
@@ -44,11 +45,12 @@
 - A folder ends in `/`, or else the script is wrong. It holds every file whose name begins with exactly that text, and needn't hold any.
 - `decide` looks up its first name among the labels that have ever had it and now lead to several current labels. It's refused if there are none, or several, even if those have ended up together. Its second must be a current label that the first leads to.
 - A decision reaches the folder's tags that were made with its first label. It counts as their choice in every report and in `untag`, and follows later changes to the vocabulary as a choice does.
-- Of the folders that hold a file and have decisions for a label, only the deepest counts. If any of the file's tags made with that label has a choice of its own, no decision reaches any of them. A tag that has been removed doesn't count.
+- Of the folders that hold a file and have decisions for a label, only the deepest counts. Its decisions reach no tag that has a choice of its own.
+- A choice agrees if its label is one that the deepest folder's standing decisions picked for its tag's label, or descends from one. One that doesn't agree keeps those decisions from the file's other tags with that label. A tag that has been removed doesn't count.
 - `choose` works as though there were no decisions. So it can make an exception of a file, even with a label that the review list doesn't offer. Searches don't treat such an exception as a pending choice.
 - A decision replaces those that its node had seen for the same folder and label. Rival decisions both stand, and if they differ, their files go to review between them.
 - `withdraw` removes the decisions that the node has seen for exactly that folder and label. It looks up the name among the labels that the folder has decisions for, by any name they've had, and is refused if there are none, or several.
-- `backlog` totals the review list by question, and then by each file's name up to its last `/`. `decisions` has a line for each folder and label with standing decisions, which counts the files that they reach, even those still in review. In both, a line counts a file once, and the lines of each level are sorted as printed text.
+- `backlog` totals the review list by question, and then by each file's name up to its last `/`. `decisions` has a line for each folder and label with standing decisions, which counts the files with a tag that they reach, even those still in review. In both, a line counts a file once, and the lines of each level are sorted as printed text.
 - A search for a divided label covers all of its parts. One for a combined label finds all of the combination's files, so `A without B` finds nothing once A and B are combined.
 - A condition is a run of labels joined by `or`. It covers the labels that it names and all that descend from them. It has brought in a label that was combined with one that it covers, unless it covers that label too, or names one of that label's descendants.
 - Directly under a search's heading, `(now also takes in LABELS)` lists what its first condition and its `with` conditions have brought in, and then `(now also leaves out LABELS)` what its `without` conditions have. A line with no labels is left out. Each line gives a label once, by its latest name, ordered and joined as in the heading, and with its id where the review list would print one.

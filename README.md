@@ -62,7 +62,7 @@ A search judges its conditions one by one, so a file may depend on review though
 
 `untag` takes off each of the file's tags that was surely under the label, whatever that has since become. Say Cups was combined into Drinkware, and Drinkware and Plates into Table. Then `untag FILE Drinkware` removes a tag that was made with Cups, and leaves one that was made with Plates.
 
-`untag` judges each tag as it stood before that `untag`. So a second one is needed when the first removes a choice that was keeping a folder's decision from another of the file's tags. Say the folder is decided as Garden, and the file has a Home tag that was chosen as Garden, and a late Home tag that this choice keeps in review. `untag FILE Garden` removes only the first. The decision then reaches the late tag, so the file is under Garden until you untag it again.
+`untag` judges each tag as it stood before that `untag`. So a second one is needed when the first removes a choice that was keeping a folder's decision from another of the file's tags. Say a file's Home tag was chosen as Kitchen, which was then divided, and the folder is decided as its part Pots. That choice doesn't agree, so it keeps a late Home tag in review. `untag FILE Kitchen` removes only the first tag. The decision then reaches the late one, so the file is under Pots until you untag it again.
 
 ## Dropping a label
 
@@ -117,7 +117,8 @@ prints:
 A FOLDER ends in `/`, and holds every file whose name begins with exactly that text. A decision reaches the folder's tags that were made with its first label, and counts as their choice.
 
 - If several folders hold a file and have decisions for a label, the deepest counts.
-- `choose` works as though there were no decisions. Once any of a file's tags with that label has a choice, no decision reaches any of them.
+- `choose` works as though there were no decisions. A tag with a choice of its own follows just its choices.
+- A choice agrees if it's of a label that the deepest folder's decisions now pick, or one that descends from such a label. A choice that doesn't agree keeps those decisions from the file's other tags with that label too.
 - Deciding again replaces the decisions that the node has seen. If offices decide differently while out of touch, the files go to review between their labels.
 - `withdraw cook/ Home` takes back the decisions that the node has seen. Each tag is then placed by the choices and decisions that still stand, or goes back to review.
 
@@ -134,7 +135,7 @@ These are proved, provided that the program neither hangs nor panics. The number
 - **Renames (1).** Renaming a label, or creating one with any name, rewrites no tag, decision or saved search, and doesn't change which current labels an existing label leads to.
 - **Combinations and splits (2, 3, 4).** Whatever led to one of the old labels then leads to all of the new ones, and nothing else moves. That holds even if a rival change has already retired the old labels. Repeating a combination or a split moves nothing, and gets the labels that the first one made, however they've been renamed. Dividing a current label leaves in review every tag that was under it or had it as an option. A combination takes over every tag that was under one of its labels.
 - **Tags (2, 4).** A new tag has no choice. `untag` and `choose` touch only the tags that their node picked out when it accepted them. No other change removes a tag or gives one a choice of its own.
-- **Decisions (10).** A decision reaches exactly the tags made with its label in its folder, unless a deeper folder has one for that label, or one of the file's tags with that label has a choice of its own. It then counts as their choice in labels' lists, in searches, in finding the tags in review, and in `untag`. The number of files that it reaches is right.
+- **Decisions (10).** A decision reaches exactly the tags made with its label in its folder, unless a deeper folder has one for that label, or the tag has a choice of its own, or another of the file's tags with that label has a choice that doesn't agree. It then counts as their choice in labels' lists, in searches, in finding the tags in review, and in `untag`. The number of files that it reaches is right.
 - **Replacing and withdrawing (11).** A decision or a withdrawal ends just the decisions that stood at its node for that folder and label, and nothing else makes or ends one. Neither changes a tag or a file's own choice, and whatever decisions stand, every tag is under a label or in review.
 - **Dropping (4, 5, 12, 13, 15).** A drop hits only the label that has the typed name today, or the typed id. It changes no label's names, ids or history, and no tag, decision or saved search. It carries the number of tags, saved searches and decisions that its node had ever seen made with the label. A label is left out of lookups from when a drop arrives whose number equals the node's own, until another use arrives, and at no other time. One that came from a combination or a split is never dropped. Each time a drop takes effect, the program checks that its label has no standing use. So neither a tag's label nor anything that it has become is ever hidden. Leaving out the vocabulary's line, and where reports print ids, are only tested.
 - **Untagging (8).** `untag` picks out exactly the file's tags whose every route, as NOTES.md defines it, passes through a label that the name means. If the name is clear, it's refused only when there are none.

@@ -78,67 +78,83 @@ pub spec fn Catalog.tag_count(self, label: Label) -> Int {
   @files.values().sum(tags => tags.count(tag => tag.label == label))
 }
 
-// Whether the scope's decisions reach the file's tags that were made with its label.
-pub spec fn Catalog.is_reached(self, file: Str, scope: Scope) -> Bool {
+// Whether one of the file's tags with the scope's label has a choice that doesn't agree.
+spec fn Catalog.is_exception(self, lineage: Lineage, file: Str, scope: Scope) -> Bool {
+  any tag in @tags(file) {
+    tag.label == scope.label and not @decisions.agree_with(lineage, scope, tag.choices)
+  }
+}
+
+// Whether the scope's decisions reach the file's tags that have its label and no choice.
+pub spec fn Catalog.is_reached(self, lineage: Lineage, file: Str, scope: Scope) -> Bool {
   @decisions.is_deepest(scope, file)
-    and (any tag in @tags(file) { tag.label == scope.label })
-    and every tag in @tags(file) { tag.label != scope.label or tag.choices.size == 0 }
+    and (any tag in @tags(file) { tag.label == scope.label and tag.choices.size == 0 })
+    and not @is_exception(lineage, file, scope)
 }
 
 // The file's tags, where each decision that reaches one counts as its choice.
-pub spec fn Catalog.as_decided(self, file: Str) -> [Tag] {
-  @tags(file).map(tag => @tag_as_decided(file, tag))
+pub spec fn Catalog.as_decided(self, lineage: Lineage, file: Str) -> [Tag] {
+  @tags(file).map(tag => @tag_as_decided(lineage, file, tag))
 }
 
-spec fn Catalog.tag_as_decided(self, file: Str, tag: Tag) -> Tag {
+spec fn Catalog.tag_as_decided(self, lineage: Lineage, file: Str, tag: Tag) -> Tag {
+  if tag.choices.size > 0 { return tag }
   scopes = @decisions.standing.keys()
-  scope =
-    scopes.first_where(each => each.label == tag.label and @is_reached(file, each)) else return tag
+  scope = scopes.first_where(each => each.label == tag.label and @is_reached(lineage, file, each))
+    else return tag
   Tag { ..tag, choices: @decisions.choices(scope) }
 }
 
 // The scopes whose decisions reach the file, by their labels.
-pub fn Catalog.scopes_reaching(self, file: Str) -> Map<Label, Scope> {
+pub fn Catalog.scopes_reaching(self, lineage: Lineage, file: Str) -> Map<Label, Scope> {
   claim every label: Label, scope: Scope {
-    (result.get(label) == scope) == (scope.label == label and @is_reached(file, scope))
+    (result.get(label) == scope) == (scope.label == label and @is_reached(lineage, file, scope))
   }
 
   tags = @tags(file)
-  exceptions = Set.of(tags.filter(tag => not tag.choices.is_empty()).map(tag => tag.label))
   var scopes = Map<Label, Scope>()
-  prove every label: Label {
-    exceptions.has(label) == any tag in tags { tag.label == label and tag.choices.size > 0 }
-  }
-
   for at, tag in tags {
     invariant every label: Label, scope: Scope {
       (scopes.get(label) == scope)
         == (scope.label == label
-          and @is_reached(file, scope)
-          and any done in tags[..at] { done.label == label })
+          and @decisions.is_deepest(scope, file)
+          and any done in tags[..at] { done.label == label and done.choices.size == 0 })
     }
 
-    if exceptions.has(tag.label) { continue }
+    if not tag.choices.is_empty() { continue }
     if @decisions.deepest(file, tag.label) is some(scope) { scopes[tag.label] = scope }
+  }
+
+  spec deepest = scopes
+  for at, tag in tags {
+    invariant every label: Label, scope: Scope {
+      (scopes.get(label) == scope)
+        == (deepest.get(label) == scope and every done in tags[..at] {
+          done.label != label or @decisions.agree_with(lineage, scope, done.choices)
+        })
+    }
+
+    scope = scopes.get(tag.label) else continue
+    if @decisions.are_overruled_by(lineage, scope, tag.choices) { scopes.swap_remove(tag.label) }
   }
 
   scopes
 }
 
 // How many files each scope's decisions reach. Those that reach none are left out.
-pub fn Catalog.files_reached(self) -> Map<Scope, Int> {
+pub fn Catalog.files_reached(self, lineage: Lineage) -> Map<Scope, Int> {
   claim every scope: Scope {
-    (result.get(scope) else 0) == @files.keys().count(file => @is_reached(file, scope))
+    (result.get(scope) else 0) == @files.keys().count(file => @is_reached(lineage, file, scope))
   }
 
   var counts = Map<Scope, Int>()
   for file, _ in @files {
     invariant every scope: Scope {
-      (counts.get(scope) else 0)
-        == @files.keys()[..@files.size - _rest.size()].count(done => @is_reached(done, scope))
+      (counts.get(scope) else 0) == @files.keys()[..@files.size - _rest.size()]
+        .count(done => @is_reached(lineage, done, scope))
     }
 
-    count_each(edit counts, @scopes_reaching(file))
+    count_each(edit counts, @scopes_reaching(lineage, file))
   }
 
   counts
@@ -162,12 +178,13 @@ fn count_each(edit counts: Map<Scope, Int>, scopes: Map<Label, Scope>) {
   }
 }
 
-pub fn Catalog.decided_tags(self, file: Str) -> List<Tag> {
-  claim result == @as_decided(file)
+pub fn Catalog.decided_tags(self, lineage: Lineage, file: Str) -> List<Tag> {
+  claim result == @as_decided(lineage, file)
 
   if @decisions.is_empty() { return @tags(file) }
-  scopes = @scopes_reaching(file)
+  scopes = @scopes_reaching(lineage, file)
   @tags(file).map(tag => {
+    if not tag.choices.is_empty() { return tag }
     scope = scopes.get(tag.label) else return tag
     Tag { ..tag, choices: @decisions.choices(scope) }
   })
@@ -175,14 +192,18 @@ pub fn Catalog.decided_tags(self, file: Str) -> List<Tag> {
 
 // Whatever decisions stand, they lose no tag and override no choice. A tag's choices are its own,
 // or else were decided for its label in a folder that its file is in.
-pub proof fn decisions_keep_to_their_tags(catalog: Catalog, file: Text) {
+pub proof fn decisions_keep_to_their_tags(catalog: Catalog, lineage: Lineage, file: Text) {
   spec tags = catalog.tags(file)
-  spec decided = catalog.as_decided(file)
+  spec decided = catalog.as_decided(lineage, file)
   claim decided.size == tags.size
   claim every at, tag in tags { decided[at].id == tag.id and decided[at].label == tag.label }
   claim every at, tag in tags {
-    if any other in tags { other.label == tag.label and other.choices.size > 0 } {
-      decided[at] == tag
+    if tag.choices.size > 0 { decided[at] == tag }
+  }
+
+  claim every scope: Scope {
+    if catalog.decisions.is_deepest(scope, file) and catalog.is_exception(lineage, file, scope) {
+      every at, tag in tags { tag.label != scope.label or decided[at] == tag }
     }
   }
 
@@ -193,17 +214,17 @@ pub proof fn decisions_keep_to_their_tags(catalog: Catalog, file: Text) {
   }
 }
 
-// No tag is missed, whenever it arrived: the deepest decisions are its choices, unless its file has
-// one of its own for that label.
-pub proof fn decisions_miss_no_tag(catalog: Catalog, file: Text, scope: Scope) {
+// No tag is missed, whenever it arrived: the deepest decisions are its choices, unless it has its
+// own or its file is an exception.
+pub proof fn decisions_miss_no_tag(catalog: Catalog, lineage: Lineage, file: Text, scope: Scope) {
   spec tags = catalog.tags(file)
 
   require catalog.decisions.is_deepest(scope, file)
-  require every tag in tags { tag.label != scope.label or tag.choices.size == 0 }
+  require not catalog.is_exception(lineage, file, scope)
 
   claim every at, tag in tags {
-    if tag.label == scope.label {
-      catalog.as_decided(file)[at].choices == catalog.decisions.choices(scope)
+    if tag.label == scope.label and tag.choices.size == 0 {
+      catalog.as_decided(lineage, file)[at].choices == catalog.decisions.choices(scope)
     }
   }
 }
@@ -329,7 +350,7 @@ pub fn Catalog.files_by_label(self, lineage: Lineage) -> List<List<Text>> {
   claim every label in 0..result.size {
     every file: Text {
       result[label].count_of(file)
-        == Int(@files.has(file) and is_under(lineage, @as_decided(file), label))
+        == Int(@files.has(file) and is_under(lineage, @as_decided(lineage, file), label))
     }
   }
 
@@ -338,12 +359,14 @@ pub fn Catalog.files_by_label(self, lineage: Lineage) -> List<List<Text>> {
     invariant every label in 0..lists.size {
       every name: Text {
         lists[label].count_of(name) == Int(
-          @files.has(name) and not _rest.has(name) and is_under(lineage, @as_decided(name), label)
+          @files.has(name)
+            and not _rest.has(name)
+            and is_under(lineage, @as_decided(lineage, name), label)
         )
       }
     }
 
-    decided = if @decisions.is_empty() { tags } else { @decided_tags(file) }
+    decided = if @decisions.is_empty() { tags } else { @decided_tags(lineage, file) }
     add_file(edit lists, assignments(lineage, decided), file)
   }
 
@@ -374,10 +397,10 @@ fn add_file(edit lists: [List<Text>], labels: Set<Label>, file: Text) {
 
 // The file's tags that need a person's choice.
 pub fn Catalog.tags_in_review(self, lineage: Lineage, file: Str) -> List<Tag> {
-  claim every tag in @as_decided(file) { result.has(tag) == tag.is_in_review(lineage) }
-  claim every tag in result { @as_decided(file).has(tag) }
+  claim every tag in @as_decided(lineage, file) { result.has(tag) == tag.is_in_review(lineage) }
+  claim every tag in result { @as_decided(lineage, file).has(tag) }
 
-  in_review(lineage, @decided_tags(file))
+  in_review(lineage, @decided_tags(lineage, file))
 }
 
 pub fn in_review(lineage: Lineage, tags: [Tag]) -> List<Tag> {

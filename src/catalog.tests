@@ -77,7 +77,7 @@ test "a decision reaches its folder's tags for its label, whichever came first" 
     == ["s/early in Kitchen", "s/late in Kitchen", "s/other in Garden", "review 3"]
 }
 
-test "a choice keeps decisions from all of a file's tags for that label, until its tag is removed" {
+test "a choice that doesn't agree keeps decisions from a file's other tags, until it's untagged" {
   var (vocabulary, catalog) = divided_home()
   catalog.decide(vocabulary, 4, "s/", kitchen)
   catalog.apply(vocabulary, id(5), "s/a", :tag(home))

@@ -1,7 +1,7 @@
 // Standing decisions, each of which chooses for a folder's tags that were made with one label.
 import ./catalog { Choice }
 import ./change { ChangeId }
-import ./lineage { Label }
+import ./lineage { Label, Lineage }
 
 // What a decision is about.
 pub data Scope { folder: Text, label: Label }
@@ -16,6 +16,22 @@ pub fn Decisions.new() -> Decisions { Decisions { standing: Map() } }
 pub fn Decisions.is_empty(self) -> Bool { @standing.is_empty() }
 
 pub fn Decisions.choices(self, scope: Scope) -> List<Choice> { @standing.get(scope) else [] }
+
+// Whether each of the choices is of a label that the scope's decisions picked, or a descendant of
+// one.
+pub spec fn Decisions.agree_with(self, lineage: Lineage, scope: Scope, choices: [Choice]) -> Bool {
+  every choice in choices {
+    any decision in @choices(scope) { lineage.leads_to(decision.label, choice.label) }
+  }
+}
+
+pub fn Decisions.are_overruled_by(self, lineage: Lineage, scope: Scope, choices: [Choice]) -> Bool {
+  claim result == not @agree_with(lineage, scope, choices)
+
+  if choices.is_empty() { return false }
+  agreeing = lineage.descendants(@choices(scope).map(decision => decision.label))
+  choices.any(choice => not agreeing.has(choice.label))
+}
 
 // How many folders have decisions for the label.
 pub spec fn Decisions.scope_count(self, label: Label) -> Int {

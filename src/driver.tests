@@ -350,7 +350,7 @@ test "a choice beats a decision made at the same time, and a decision skips othe
   )
 }
 
-test "untagging spares a tag that a choice kept in review, which a decision then reaches" {
+test "one untag takes off both a choice that agrees and a tag that the decision reaches" {
   expect_outcome(
     [
       "x: tag s/a A",
@@ -359,27 +359,44 @@ test "untagging spares a tag that a choice kept in review, which a decision then
       "x: decide s/ A as P",
       "x: choose s/a A as P",
       "x: tag s/a A",
-      "x: untag s/a P",
-    ],
-    "searches",
-    ["p = P: 1 file", "  s/a"],
-  )
-}
-
-test "a second untag takes off the tag that the decision has reached" {
-  expect_outcome(
-    [
-      "x: tag s/a A",
-      "x: split A into P Q",
-      "x: save p as P",
-      "x: decide s/ A as P",
-      "x: choose s/a A as P",
-      "x: tag s/a A",
-      "x: untag s/a P",
       "x: untag s/a P",
     ],
     "searches",
     ["p = P: 0 files"],
+  )
+}
+
+// P doesn't agree with a decision for its part R.
+test "untagging spares a tag that a choice kept from a decision, and a second untag takes it off" {
+  commands: List<Str> = [
+    "x: tag s/a A",
+    "x: split A into P Q",
+    "x: choose s/a A as P",
+    "x: split P into R S",
+    "x: save r as R",
+    "x: decide s/ A as R",
+    "x: tag s/a A",
+    "x: untag s/a P",
+  ]
+  expect_outcome(commands, "searches", ["r = R: 1 file", "  s/a"])
+  expect_outcome(commands + ["x: untag s/a P"], "searches", ["r = R: 0 files"])
+}
+
+test "a choice agrees with either of two rival decisions, but only in the deepest folder" {
+  (chosen, options) = each(("P", "P or Q"), ("Q", "P or Q"), ("R", "P or Q or R"))
+  expect_outcome(
+    [
+      "x: tag s/t/a A",
+      "x: split A into P Q R",
+      "x: decide s/ A as R",
+      "sync",
+      "x: decide s/t/ A as P",
+      "y: decide s/t/ A as Q",
+      "y: tag s/t/a A",
+      "z: choose s/t/a A as {chosen}",
+    ],
+    "review",
+    ["s/t/a, tagged A: choose {options}"],
   )
 }
 

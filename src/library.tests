@@ -107,7 +107,7 @@ fn expect_no_offer_adds_options(library: Library) {
 }
 
 fn Library.options_by_tag(self, file: Str) -> List<Set<Label>> {
-  @catalog.decided_tags(file).map(tag => tag.options(@vocabulary.lineage))
+  @catalog.decided_tags(@vocabulary.lineage, file).map(tag => tag.options(@vocabulary.lineage))
 }
 
 fn as_typed(title: Str) -> Str { title.cut('(').1?.trim_suffix(")") else title }
@@ -261,7 +261,15 @@ fn Model.has_late_exception(self) -> Bool {
   }))
 }
 
-// Otherwise the test above could pass by never drawing the hard cases.
+// Whether a decision reaches a tag, though another with its file and label has a choice.
+fn Model.has_agreeing_choice(self) -> Bool {
+  files.map(file => @tags(file)).any(tags => tags.any(tag => {
+    not tag.decisions.is_empty()
+      and tags.any(other => other.label == tag.label and not other.choices.is_empty())
+  }))
+}
+
+// Otherwise the tests above could pass by never drawing the hard cases.
 test "random rebrandings reach every refusal, and wide, repeated and rival changes" {
   set_time_limit(120s)
   runs = List.filled_by(20, seed => Rebranding.run(seed))
@@ -302,6 +310,7 @@ test "random rebrandings reach every refusal, and wide, repeated and rival chang
   expect tags.any(tag => tag.decisions.any(rival => rival.chosen != tag.decisions[0].chosen))
   expect models.any(model => model.has_nested_decisions())
   expect models.any(model => model.has_late_exception())
+  expect models.any(model => model.has_agreeing_choice())
 
   // Drops are in force and cancelled, of both current labels and retired ones.
   drops = models.flat_map(

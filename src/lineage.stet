@@ -194,7 +194,7 @@ pub fn Lineage.add_several(edit self, parents: [Label], count: Size) {
 }
 
 // The labels, and all that descend from them.
-fn Lineage.descendants(self, labels: [Label]) -> Set<Label> {
+pub fn Lineage.descendants(self, labels: [Label]) -> Set<Label> {
   claim every later: Label {
     result.has(later) == any label in labels { @leads_to(label, later) }
   } by {

@@ -173,10 +173,15 @@ pub data LiveTag {
 pub fn Model.tags(self, file: Str) -> List<LiveTag> {
   tags = @undecided_tags(file)
   tags.map(tag => {
-    if tags.any(other => other.label == tag.label and not other.choices.is_empty()) { return tag }
+    if not tag.choices.is_empty() { return tag }
     holding = @decisions().filter(each => each.label == tag.label and file.starts_with(each.folder))
     decisions = holding.filter(each => holding.all(other => each.folder.starts_with(other.folder)))
     if decisions.is_empty() { return tag }
+    agreeing = decisions.flat_map(each => @with_descendants(each.chosen))
+    chosen = tags
+      .filter(other => other.label == tag.label)
+      .flat_map(other => @standing_choices(other.id).values())
+    if chosen.any(id => not agreeing.has(@pedigree(id))) { return tag }
     LiveTag {
       ..tag,
       options: Set.of(decisions.flat_map(each => @outcomes(each.chosen))),

@@ -106,7 +106,7 @@ fn folder_totals(files: Set<Text>) -> List<Text> {
 // The standing decisions, with what they lead to today and how many files they reach.
 pub fn decision_lines(library: Library) -> List<Text> {
   vocabulary = library.vocabulary
-  counts = library.catalog.files_reached()
+  counts = library.catalog.files_reached(vocabulary.lineage)
   lines = library.catalog.decisions.standing.map((scope, choices) => {
     chosen = alternatives(vocabulary, vocabulary.lineage.heirs(choices.map(choice => choice.label)))
     subject = "{shlex.quote(scope.folder)}, tagged {title(vocabulary, scope.label)}, as {chosen}"

@@ -193,7 +193,7 @@ fn untag(library: Library, file: Str, reference: Reference) -> Tagging {
 
   // A name may stand for several labels that have ended up together, and any of them will do.
   namesakes = Set.of(vocabulary.candidates(reference))
-  tags = library.catalog.decided_tags(file)
+  tags = library.catalog.decided_tags(vocabulary.lineage, file)
   var removed = List<ChangeId>()
   for at, tag in tags {
     invariant every id: ChangeId {

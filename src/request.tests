@@ -121,8 +121,8 @@ test "untagging takes off just the tags that were under a label, whatever it bec
   for label in 0..earlier.lineage.count() {
     if not earlier.lineage.is_current(label) { continue }
     for file in files {
-      under =
-        library.catalog.decided_tags(file).filter(tag => tag.assignment(earlier.lineage) == label)
+      under = library.catalog.decided_tags(library.vocabulary.lineage, file)
+        .filter(tag => tag.assignment(earlier.lineage) == label)
       removal = Request.untag(file, :id(earlier.id(label)))
       if under.is_empty() and library.vocabulary.is_dropped(label) {
         expect removal.action(library) fails :unknown(_)
@@ -170,7 +170,8 @@ test "a decision moves no tag but its own, and withdrawing a new one puts all of
       for at, tag in before.catalog.tags(file) {
         is_its_own = file.starts_with(folder) and tag.label == library.vocabulary.label(id)
         if is_its_own and tag.choices.is_empty() { continue }
-        expect library.catalog.decided_tags(file)[at] == before.catalog.decided_tags(file)[at]
+        expect library.catalog.decided_tags(library.vocabulary.lineage, file)[at]
+          == before.catalog.decided_tags(library.vocabulary.lineage, file)[at]
       }
     }
 

@@ -149,14 +149,15 @@ spec fn is_tag_for(vocabulary: Vocabulary, tag: Tag, reference: Reference) -> Bo
 }
 
 spec fn can_untag(library: Library, file: Str, reference: Reference) -> Bool {
-  is_clear(library.vocabulary, reference) and any tag in library.catalog.as_decided(file) {
-    is_tag_for(library.vocabulary, tag, reference)
-  }
+  is_clear(library.vocabulary, reference)
+    and any tag in library.catalog.as_decided(library.vocabulary.lineage, file) {
+      is_tag_for(library.vocabulary, tag, reference)
+    }
 }
 
 spec fn is_removal(library: Library, file: Str, reference: Reference, tagging: Tagging) -> Bool {
   tagging is :untag(removed) and every id: ChangeId {
-    removed.has(id) == any tag in library.catalog.as_decided(file) {
+    removed.has(id) == any tag in library.catalog.as_decided(library.vocabulary.lineage, file) {
       tag.id == id and is_tag_for(library.vocabulary, tag, reference)
     }
   }

@@ -108,7 +108,7 @@ spec fn due_verdict(conditions: [Condition], lineage: Lineage, tags: [Tag]) -> V
 pub fn run(vocabulary: Vocabulary, catalog: Catalog, conditions: [Condition]) -> Results {
   // Every file is judged, and is listed once or not at all.
   claim every file: Text {
-    due = due_verdict(conditions, vocabulary.lineage, catalog.as_decided(file))
+    due = due_verdict(conditions, vocabulary.lineage, catalog.as_decided(vocabulary.lineage, file))
     result.matches.count_of(file) == Int(catalog.files.has(file) and due == :yes)
       and result.pending.count_of(file) == Int(catalog.files.has(file) and due == :maybe)
   }
@@ -117,7 +117,11 @@ pub fn run(vocabulary: Vocabulary, catalog: Catalog, conditions: [Condition]) ->
   for file, tags in catalog.files {
     invariant every name: Text {
       is_done = catalog.files.has(name) and not _rest.has(name)
-      due = due_verdict(conditions, vocabulary.lineage, catalog.as_decided(name))
+      due = due_verdict(
+        conditions,
+        vocabulary.lineage,
+        catalog.as_decided(vocabulary.lineage, name),
+      )
       results.matches.count_of(name) == Int(is_done and due == :yes)
         and results.pending.count_of(name) == Int(is_done and due == :maybe)
     }
@@ -126,7 +130,7 @@ pub fn run(vocabulary: Vocabulary, catalog: Catalog, conditions: [Condition]) ->
     judged = if catalog.decisions.is_empty() {
       judge_file(conditions, vocabulary.lineage, tags)
     } else {
-      judge_file(conditions, vocabulary.lineage, catalog.decided_tags(file))
+      judge_file(conditions, vocabulary.lineage, catalog.decided_tags(vocabulary.lineage, file))
     }
 
     match judged {
@@ -205,7 +209,8 @@ pub proof fn searches_never_guess(
   file: Text,
   chosen: [Label],
 ) {
-  require catalog.files.has(file), can_settle(vocabulary.lineage, catalog.as_decided(file), chosen)
+  require catalog.files.has(file),
+    can_settle(vocabulary.lineage, catalog.as_decided(vocabulary.lineage, file), chosen)
 
   claim if translate(vocabulary, clauses) returns conditions
       and run(vocabulary, catalog, conditions) returns found
@@ -227,7 +232,7 @@ pub proof fn only_relevant_reviews_count(
       and run(vocabulary, catalog, conditions) returns found
       and found.pending.has(file) {
     any clause in clauses {
-      any tag in catalog.as_decided(file) {
+      any tag in catalog.as_decided(vocabulary.lineage, file) {
         any inside: Label, outside: Label {
           tag.could_mean(vocabulary.lineage, inside)
             and is_sought(vocabulary, clause, inside)
