@@ -1,6 +1,7 @@
 # Notes
 
 ## Open questions
+- **Should rule 16 cover an office that hasn't heard of a decision?** Its review list still offers the labels that the decision rules out. Such a choice doesn't agree, so once the offices sync, the file's other tags with that label lose the decision and go back to review. We follow the rule on agreement, and take rule 16 to be about each office's own review list.
 - **Should a combination or a split that crosses a drop keep the dropped label's line?** It doesn't, since no rule needs that. So by rule 9 a search may say `(now also takes in Kitchn)`, though Kitchn isn't in the vocabulary.
 
 ## Rules that always hold

@@ -141,7 +141,8 @@ These are proved, provided that the program neither hangs nor panics. The number
 - **Untagging (8).** `untag` picks out exactly the file's tags whose every route, as NOTES.md defines it, passes through a label that the name means. If the name is clear, it's refused only when there are none.
 - **Translation (2, 4).** Translating a tag finds exactly the current labels that it could mean, and there's always at least one. If there's just one, the file is under it. Otherwise the tag is in review.
 - **Counting (3).** A label's list has each of its files exactly once, and no other file.
-- **Searches (5).** A saved search is replaced only by one with its name that wins over it, by the rule in NOTES.md. It looks for just what its labels have become, and lists no file twice. A file is called a match, or left out, only if that's right for every option that its tags have now. It depends on review only if one of its tags has options both inside and outside one of the search's conditions. Rule 5 also asks that the answer survive a choice, which isn't proved and can fail. If an office chooses for a file without having seen its other tag with the same label, that tag loses its folder's decision, and a match can go back to depending on review.
+- **Searches (5).** A saved search is replaced only by one with its name that wins over it, by the rule in NOTES.md. It looks for just what its labels have become, and lists no file twice. A file is called a match, or left out, only if that's right for every option that its tags have now. It depends on review only if one of its tags has options both inside and outside one of the search's conditions.
+- **Offered choices (5, 16).** Choosing one of the options that a tag has at a node adds to the options of none of the file's tags there, even if the choice misses some of them. This takes it that a decided label descends from the one that it was decided for, which is only tested.
 - **Widened searches (9).** The labels that are worked out for the two `now also` lines are exactly those that the search's conditions have brought in, by the rule in NOTES.md. A condition that names only current labels brings in none. If a condition can find an unrelated label's files, it always reports a label as brought in. Unrelated means neither an ancestor nor a descendant of any label that the condition names. Printing the lines is only tested.
 - **Nodes (6).** A node's library is always what comes of applying each change in its journal once, an accepted request is recorded once, and a journal never holds a change twice. No message removes a change, and nothing that the network does, even a crash, takes away a node's own. A node takes all the changes in a message, if it already has those that they build on. When it asks a peer for news, one answer brings every change that the peer had, unless the asker has crashed in between. When `sync` ends, the running nodes that can reach each other have the same changes, on disk. A node that's down hears nothing while time passes.
 - **Remembering (14).** Once a running node has printed a report, or accepted or refused a command, every change that it had then is on its disk. No command, and no crash, takes a change off a disk.

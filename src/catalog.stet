@@ -1,9 +1,11 @@
 // Files and their tags. A tag is never rewritten when its label changes. It's translated through
 // the lineage when it's read, so it doesn't matter whether the tag or the change arrived first.
 // Folders' decisions are applied to it then too, for the same reason.
+part proofs/catalog
+
 import ./change { ChangeId, Tagging }
 import ./decisions { Decisions, Scope }
-import ./lineage { Label, Lineage }
+import ./lineage { Label, Lineage, paths_join }
 import ./vocabulary { Vocabulary }
 
 pub data Choice { id: ChangeId, label: Label }

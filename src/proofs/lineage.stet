@@ -34,6 +34,16 @@ proof fn path_extends(successors: [List<Label>], start: Label, parent: Label, ch
   }
 }
 
+pub proof fn paths_join(lineage: Lineage, start: Label, middle: Label, end: Label) {
+  require lineage.leads_to(start, middle), lineage.leads_to(middle, end)
+  decreases lineage.count() - start
+  claim lineage.leads_to(start, end)
+
+  if lineage.successors[start].first_where(next => lineage.leads_to(next, middle)) is some(next) {
+    paths_join(lineage, next, middle, end)
+  }
+}
+
 proof fn reach_finds_descendants(
   lineage: Lineage,
   starts: [Label],
