@@ -2,7 +2,6 @@
 
 ## Open questions
 - **Should rule 16 cover an office that hasn't heard of a decision?** Its review list still offers the labels that the decision rules out. Such a choice doesn't agree, so once the offices sync, the file's other tags with that label lose the decision and go back to review. We follow the rule on agreement, and take rule 16 to be about each office's own review list.
-- **Should a combination or a split that crosses a drop keep the dropped label's line?** It doesn't, since no rule needs that. So by rule 9 a search may say `(now also takes in Kitchn)`, though Kitchn isn't in the vocabulary.
 
 ## Rules that always hold
 1. My tag follows its label through renames, even if the old name is reused for something else.
@@ -36,7 +35,7 @@
 - A label is in use while a tag made with it, a saved search that names it or a decision for its tags stands. Removed tags, replaced searches and withdrawn decisions don't count.
 - A dropped label has no line in the vocabulary. Names and ids are looked up, and reports decide where to print ids, as though it had never been made.
 - A drop is cancelled for good by any tag, saved search or decision with its label that its node hadn't seen, even one that has since been removed, replaced or withdrawn, or a search that lost to a rival. The label is then like any other at every office until someone drops it again, even if a new label has taken its name.
-- Two offices may drop the same label. A rename, a combination or a split that crosses a drop doesn't keep the label. The labels that it makes stand, and a search still names a dropped label that a combination has brought in, with its id if another label has had that name.
+- Two offices may drop the same label. A rename, a combination or a split that crosses a drop doesn't keep the label. The labels that it makes stand, and a search still names a dropped label that a combination has brought in, with its id only if a label that isn't dropped has had that name. So two dropped labels may be printed as `Sale or Sale`.
 - A tag's routes are the chains of combinations and splits from the label that it was made with to a current label, both ends included. If choices stand for the tag, only the routes through a chosen label count. A choice or a decision that was replaced or withdrawn is forgotten.
 - `untag` removes the file's tags whose every route passes through a label that the name means, even if they're in review, and is refused if there are none. It judges each tag as it stood before that `untag`. It spares tags that the node hadn't seen, and beats a choice made at the same time.
 - `choose` looks up its first name among the labels that the file's tags in review were made with, even if a current label has taken that name. If several of those have had the name, it's refused and lists their ids, even if they've ended up together.

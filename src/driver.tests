@@ -472,6 +472,22 @@ test "a search names a dropped label that was brought in, so that it can't be ta
   ])
 }
 
+test "dropped labels that share a name only with each other are named without ids" {
+  expect_outcome(
+    [
+      "x: create S",
+      "y: create S",
+      "sync",
+      "x: drop @x.4",
+      "x: drop @y.1",
+      "y: save s as B",
+      "y: combine @x.4 @y.1 B into X",
+    ],
+    "searches",
+    ["s = X: 0 files", "  (now also takes in S or S)"],
+  )
+}
+
 test "a tag that crosses a drop and a split goes to review, and can be chosen" {
   expect_outcome(
     ["x: drop A", "y: split A into P Q", "z: tag a A", "z: tag b A", "sync", "x: choose a A as P"],
