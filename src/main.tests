@@ -1086,3 +1086,41 @@ test "whether a choice agrees is judged by the decisions that stand now" with sc
     """
   expect_result(input, CommandResult { stdout })
 }
+
+test "a split bears only on the searches that name its label or a part" with scenarios {
+  input = """
+    nodes hq
+    hq: create Home
+    hq: create Sale
+    hq: create Unused
+    hq: tag a.jpg Home
+    hq: tag b.jpg Home
+    hq: tag b.jpg Sale
+    hq: tag c.jpg Sale
+    hq: split Home into Bath Garden Kitchen
+    hq: save all as Home
+    hq: save dry as Sale without Bath
+    hq: save none as Unused
+    hq: save part as Garden or Unused
+    hq: save sale as Sale without Unused
+    hq: searches
+    """
+  stdout = """
+    hq: searches
+      all = Bath or Garden or Kitchen: 2 files
+        a.jpg
+        b.jpg
+      dry = Sale without Bath: 1 file
+        c.jpg
+        b.jpg (depends on review)
+      none = Unused: 0 files
+      part = Garden or Unused: 0 files
+        a.jpg (depends on review)
+        b.jpg (depends on review)
+      sale = Sale without Unused: 2 files
+        b.jpg
+        c.jpg
+
+    """
+  expect_result(input, CommandResult { stdout })
+}
