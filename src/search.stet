@@ -1,6 +1,9 @@
 // Searches, translated through the lineage in the same way as tags.
-import ./catalog { Catalog, Tag }
+part sieve, proofs/search
+
+import ./catalog { Catalog, Tag, decisions_keep_to_their_tags }
 import ./change { Clause, LabelId }
+import ./decisions { Decisions }
 import ./lineage { Label, Lineage }
 import ./vocabulary { Vocabulary }
 
@@ -113,7 +116,10 @@ pub fn run(vocabulary: Vocabulary, catalog: Catalog, conditions: [Condition]) ->
       and result.pending.count_of(file) == Int(catalog.files.has(file) and due == :maybe)
   }
 
-  var results = Results {}
+  var results = Results {}, sieve = Sieve(vocabulary.lineage, conditions)
+
+  // Looking up every file's folders takes many times as long as the rest of a search.
+  needs_decisions = sieve.depends_on(catalog.decisions)
   for file, tags in catalog.files {
     invariant every name: Text {
       is_done = catalog.files.has(name) and not _rest.has(name)
@@ -126,11 +132,11 @@ pub fn run(vocabulary: Vocabulary, catalog: Catalog, conditions: [Condition]) ->
         and results.pending.count_of(name) == Int(is_done and due == :maybe)
     }
 
-    // Copying every file's tags would double the time that a search takes.
-    judged = if catalog.decisions.is_empty() {
-      judge_file(conditions, vocabulary.lineage, tags)
+    judged = if needs_decisions {
+      sieve.judge(catalog.decided_tags(vocabulary.lineage, file))
     } else {
-      judge_file(conditions, vocabulary.lineage, catalog.decided_tags(vocabulary.lineage, file))
+      proof alike_decisions_change_nothing(conditions, vocabulary.lineage, catalog, file)
+      sieve.judge(tags)
     }
 
     match judged {
@@ -145,43 +151,6 @@ pub fn run(vocabulary: Vocabulary, catalog: Catalog, conditions: [Condition]) ->
   results
 }
 
-fn judge_file(conditions: [Condition], lineage: Lineage, tags: [Tag]) -> Verdict {
-  claim result == due_verdict(conditions, lineage, tags)
-
-  options = tags.map(tag => tag.options(lineage))
-  prove every at, tag in tags {
-    every heir: Label { options[at].has(heir) == tag.could_mean(lineage, heir) }
-  }
-
-  prove every condition in conditions {
-    condition.is_surely_found(lineage, tags) == options.any(each => condition.labels.has_all(each))
-  }
-
-  prove every condition in conditions {
-    condition.is_surely_absent(lineage, tags) != options.any(each => condition.labels.has_any(each))
-  }
-
-  verdict(conditions, options)
-}
-
-// Judges one file, given the labels that each of its tags could mean.
-pub fn verdict(conditions: [Condition], tags: [Set<Label>]) -> Verdict {
-  // Only a file that's in review is left undecided.
-  claim if tags.all(options => options.size == 1) { result != :maybe }
-
-  if conditions.any(condition => condition.verdict(tags) == :no) { return :no }
-  if conditions.all(condition => condition.verdict(tags) == :yes) { :yes } else { :maybe }
-}
-
-fn Condition.verdict(self, tags: [Set<Label>]) -> Verdict {
-  if tags.any(options => @labels.has_all(options)) {
-    return if @is_excluded { :no } else { :yes }
-  }
-
-  if tags.any(options => @labels.has_any(options)) { return :maybe }
-  if @is_excluded { :yes } else { :no }
-}
-
 // What a search means for a file that's under exactly these labels.
 pub spec fn is_match(conditions: [Condition], labels: [Label]) -> Bool {
   every condition in conditions {
@@ -189,16 +158,21 @@ pub spec fn is_match(conditions: [Condition], labels: [Label]) -> Bool {
   }
 }
 
-// A yes or a no stays right, whichever option a person goes on to choose for each tag.
-pub proof fn verdicts_never_guess(conditions: [Condition], tags: [Set<Label>], chosen: [Label]) {
-  require chosen.size == tags.size, every at in 0..tags.size { tags[at].has(chosen[at]) }
-  claim if verdict(conditions, tags) == :yes { is_match(conditions, chosen) }
-  claim if verdict(conditions, tags) == :no { not is_match(conditions, chosen) }
-}
-
 // Whether these are choices that people could make, one for each tag.
 spec fn can_settle(lineage: Lineage, tags: [Tag], chosen: [Label]) -> Bool {
   chosen.size == tags.size and every at, tag in tags { tag.could_mean(lineage, chosen[at]) }
+}
+
+// A yes or a no stays right, whichever option a person goes on to choose for each tag.
+pub proof fn verdicts_never_guess(
+  conditions: [Condition],
+  lineage: Lineage,
+  tags: [Tag],
+  chosen: [Label],
+) {
+  require can_settle(lineage, tags, chosen)
+  claim if due_verdict(conditions, lineage, tags) == :yes { is_match(conditions, chosen) }
+  claim if due_verdict(conditions, lineage, tags) == :no { not is_match(conditions, chosen) }
 }
 
 // The same, from a search as it was saved to the lists of files that it finds.

@@ -1,7 +1,20 @@
+import ./catalog { Choice }
 import ./change { ChangeId, Stamp }
 
-fn judge(labels: [Label], is_excluded: Bool, tags: [List<Label>]) -> Verdict {
-  verdict([Condition { labels: Set.of(labels), is_excluded }], tags.map(options => Set.of(options)))
+// Each tag is given by its options, which are parts of label 0.
+fn judge(labels: [Label], is_excluded: Bool, options: [List<Label>]) -> Verdict {
+  var lineage = Lineage()
+  divided = lineage.add([])
+  lineage.add_several([divided], 3)
+  tags = options.map(parts => Tag {
+    id: id(1),
+    label: divided,
+    choices: parts.map(label => Choice { id: id(2), label }),
+  })
+
+  conditions = [Condition { labels: Set.of(labels), is_excluded }]
+  var sieve = Sieve(lineage, conditions)
+  sieve.judge(tags)
 }
 
 test judge {

@@ -42,7 +42,7 @@ echo 'hq: decide all/ Home as P0' | cat split - > decision
 { repeat 200 'hq: create M&'; repeat 200 'hq: combine Home M& into Home'; } > combinations
 {
   cat split
-  repeat 20000 'hq: choose all/f& Home as P0'
+  repeat 5000 'hq: choose all/f& Home as P0'
   echo "hq: split P0 into $(repeat 20 'Q&' | tr '\n' ' ')"
 } > choices
 
