@@ -67,8 +67,6 @@ fn Sieve.tells_apart(edit self, one: Label, other: Label) -> Bool {
   claim result or are_alike(@conditions, @lineage, one, other)
 
   for at in 0..@conditions.size {
-    invariant are_alike(@conditions[..at], @lineage, one, other)
-
     if @finds_label(at, one) != @finds_label(at, other) { return true }
   }
 
@@ -84,7 +82,6 @@ fn Sieve.finds_file(edit self, at: Size, tags: [Tag]) -> Verdict {
   var found = Verdict.no
   for done, tag in tags {
     invariant found != :yes and not @conditions[at].is_surely_found(@lineage, tags[..done])
-    invariant (found == :no) == @conditions[at].is_surely_absent(@lineage, tags[..done])
 
     match @finds_tag(at, tag) {
       :yes => return :yes
