@@ -159,7 +159,7 @@ The proofs stop at these, which are only tested:
 - Which reason a refusal gives, which id and spelling a label shows if several offices made it, and which label an old name picks among retired ones that ended up together.
 - Parsing a script, which is where blank and other unusable names and folders are refused, handing each command to its node, and printing the reports, which includes totaling the backlog.
 
-The claims take Unicode's rules for matching names from the same library as the code. Some rules are checked each time a change is applied. The program stops if the change skips one of its author's earlier ones, names an unknown label, reuses a label's id, or drops a label that `create` didn't make or whose uses it had seen still standing.
+The claims take Unicode's rules for matching names from the same library as the code. Some rules are checked each time a change is applied. The program stops if the change skips one of its author's earlier ones, names an unknown label, reuses a label's id, drops a label that `create` didn't make, or would hide one that's in use.
 
 The main test runs random rebrandings on a faulty network, with names in several spellings, and combinations and splits of up to four labels. It compares the answer to every request, and the nodes' reports, with a plain model that ignores arrival order and looks up names for itself. Another test checks that those runs reach every refusal, rival and repeated changes, widened searches, drops that cross other changes, and decisions that are nested, kept from a file by its own choice, or left in place by one that agrees. A third goes on reorganizing a random library, and expects `untag` to take off just the tags that were under a label before. A fourth expects a decision to move no tag but its own, and withdrawing a new one to put them all back. A fifth expects a drop to take just its own line out of the vocabulary, and to be refused if it's typed again. A sixth has three offices use and drop one label, and expects it to be gone just when a drop's office had really seen every use. The main test also tries every option in the review list, and expects none to add to a tag's options.
 
@@ -170,7 +170,7 @@ The largest test has 21 nodes, 2,000 labels and 100,000 tags. It takes about 4 s
 Every node keeps every change in memory, and there are no snapshots and no index of files. So these take time in proportion to the product of two sizes:
 
 - Many crashes in a long history, since a crash that loses news replays the node's whole journal. 20,000 tags with a `sync` after each take about 4 seconds.
-- Many searches over many files, since each search visits every file. 2,000 saved searches over 100,000 files take under 2 seconds, whether or not the files' label has been divided. A search translates each label that its files' tags have once for each condition. It takes about ten times as long if a decision bears on it, since it then looks up each file's folders.
+- Many searches over many files, since each search visits every file. 2,000 saved searches over 100,000 files take about 2 seconds, whether or not the files' label has been divided. Each of a search's conditions also translates every retired label that has tags, once. A search takes about ten times as long if a decision bears on it, since it then looks up each file's folders.
 - Many `untag` or `choose` commands for a file with many tags, since each looks at them all. Removing 8,000 tags from one file, one at a time, takes 2 seconds.
 - Many tags on labels with long histories, since the vocabulary and the review list translate each tag. The largest test is such a run. `untag` goes through a tag's whole history even if a choice has settled it.
 - Many commands that use an old name that many labels have had, since each of those labels is translated. 1,000 tags by a name that 1,000 retired labels have had take about 7 seconds. Dropped labels cost much less, but creating and dropping one name 10,000 times takes nearly a second.
