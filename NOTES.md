@@ -1,8 +1,5 @@
 # Notes
 
-## Open questions
-- **Should rule 16 cover an office that hasn't heard of a decision?** Its review list still offers the labels that the decision rules out. Such a choice doesn't agree, so once the offices sync, the file's other tags with that label lose the decision and go back to review. We follow the rule on agreement, and take rule 16 to be about each office's own review list.
-
 ## Rules that always hold
 1. My tag follows its label through renames, even if the old name is reused for something else.
 2. A file tagged with a divided label is listed for review until a person chooses for it, or decides for its folder. It's never assigned by guesswork.
@@ -19,7 +16,7 @@
 13. A dropped label's id never comes to mean another label.
 14. My office never forgets what it has shown me.
 15. A label leaves the vocabulary only by a drop whose office had seen every use of it.
-16. Choosing an option that the review list offers for a tag never adds to the options of the file's other tags.
+16. Choosing an option that my office's review list offers for a tag never adds to the options of the file's other tags there. A choice from an office that hadn't heard of a decision may send them back to review.
 
 ## Other rules
 - Names of labels and searches ignore case, spaces at either end, and how an accent was typed. Names of files and nodes don't. No name is blank or holds a control character, and a label's can't begin with @.
