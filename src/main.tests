@@ -1124,3 +1124,273 @@ test "a split bears only on the searches that name its label or a part" with sce
     """
   expect_result(input, CommandResult { stdout })
 }
+
+test "a choice from an office that hadn't heard of a decision sends another tag back to review"
+    with scenarios {
+  input = """
+    nodes paris tokyo
+    paris: create Home
+    paris: tag cook/pan.jpg Home
+    paris: split Home into Kitchen Garden
+    sync
+    offline tokyo
+    paris: decide cook/ Home as Kitchen
+    paris: tag cook/pan.jpg Home
+    paris: review
+    tokyo: review
+    tokyo: choose cook/pan.jpg Home as Garden
+    online tokyo
+    sync
+    paris: search Garden
+    paris: review
+    paris: decisions
+    """
+  stdout = """
+    paris: review
+      (none)
+    tokyo: review
+      cook/pan.jpg, tagged Home: choose Garden or Kitchen
+    paris: search
+      Garden: 1 file
+        cook/pan.jpg
+    paris: review
+      cook/pan.jpg, tagged Home: choose Garden or Kitchen
+    paris: decisions
+      cook/, tagged Home, as Kitchen: 0 files
+
+    """
+  expect_result(input, CommandResult { stdout })
+}
+
+test "a partitioned node passes on the news of one that has since crashed" with scenarios {
+  input = """
+    nodes paris tokyo lima
+    paris: create Home
+    sync
+    partition tokyo lima
+    tokyo: tag pan.jpg Home
+    sync
+    lima: search Home
+    paris: search Home
+    crash tokyo
+    tokyo: tag wok.jpg Home
+    tokyo: review
+    online lima
+    sync
+    paris: search Home
+    paris: combine Home home into House
+    paris: split Home into Kitchen
+    """
+  stdout = """
+    lima: search
+      Home: 1 file
+        pan.jpg
+    paris: search
+      Home: 0 files
+    line 10 refused: tokyo is down
+    line 11 refused: tokyo is down
+    paris: search
+      Home: 1 file
+        pan.jpg
+    line 15 refused: that takes two or more labels, all different
+    line 16 refused: that takes two or more labels, all different
+
+    """
+  expect_result(input, CommandResult { exit_code: 1, stdout })
+}
+
+test "a repeated combination counts a file once, and a rival one sends a file to review"
+    with scenarios {
+  input = """
+    nodes paris tokyo lima
+    paris: create Phones
+    paris: create Tablets
+    paris: create Laptops
+    paris: tag call.jpg Phones
+    paris: tag slate.jpg Tablets
+    sync
+    offline tokyo lima
+    paris: combine Phones Tablets into Mobile
+    tokyo: combine Tablets Phones into MOBILE
+    tokyo: tag call.jpg Mobile
+    lima: combine Tablets Laptops into Computers
+    online tokyo lima
+    sync
+    tokyo: vocabulary
+    tokyo: review
+    tokyo: backlog
+    """
+  stdout = """
+    tokyo: vocabulary
+      Computers (@lima.1): 0 files
+      Mobile (@paris.6): 1 file
+        call.jpg
+      Laptops (@paris.3): retired, now Computers
+      Phones (@paris.1): retired, now Mobile
+      Tablets (@paris.2): retired, now Computers or Mobile
+    tokyo: review
+      slate.jpg, tagged Tablets: choose Computers or Mobile
+    tokyo: backlog
+      tagged Tablets, choose Computers or Mobile: 1 file
+        (no folder): 1 file
+
+    """
+  expect_result(input, CommandResult { stdout })
+}
+
+test "one rival name or search wins, an untag beats a choice, and a settled choice is final"
+    with scenarios {
+  input = """
+    nodes paris tokyo
+    paris: create Spark
+    paris: create Home
+    paris: tag a.jpg Home
+    paris: tag b.jpg Home
+    paris: split Home into Kitchen Garden Bath
+    sync
+    offline tokyo
+    paris: rename Spark to Bolt
+    tokyo: rename Spark to Glow
+    paris: save mine as Bath
+    tokyo: save Mine as Garden
+    paris: choose a.jpg Home as Kitchen
+    tokyo: choose a.jpg Home as Garden
+    paris: untag b.jpg Home
+    tokyo: choose b.jpg Home as Garden
+    online tokyo
+    sync
+    paris: search Bolt
+    paris: searches
+    paris: review
+    paris: choose a.jpg Home as Bath
+    paris: choose a.jpg Home as Kitchen
+    paris: choose a.jpg Home as Garden
+    """
+  stdout = """
+    paris: search
+      Glow: 0 files
+    paris: searches
+      Mine = Garden: 0 files
+        a.jpg (depends on review)
+    paris: review
+      a.jpg, tagged Home: choose Garden or Kitchen
+    line 22 refused: Bath isn't one of that tag's options
+    line 24 refused: the file has no tag Home to review
+
+    """
+  expect_result(input, CommandResult { exit_code: 1, stdout })
+}
+
+test "dropped labels that were combined are named by a search, and can't be searched for"
+    with scenarios {
+  input = """
+    nodes paris tokyo
+    paris: create Sale
+    tokyo: create Sale
+    paris: create Home
+    sync
+    offline tokyo
+    paris: drop @paris.1
+    paris: drop @tokyo.1
+    tokyo: combine @paris.1 @tokyo.1 Home into All
+    online tokyo
+    sync
+    tokyo: search Home
+    tokyo: vocabulary
+    tokyo: search Sale
+    """
+  stdout = """
+    tokyo: search
+      All: 0 files
+        (now also takes in Sale or Sale)
+    tokyo: vocabulary
+      All (@tokyo.2): 0 files
+      Home (@paris.2): retired, now All
+    line 14 refused: no label is known as Sale
+
+    """
+  expect_result(input, CommandResult { exit_code: 1, stdout })
+}
+
+test "a decision doesn't reach a tag that was chosen by hand, even once its choice is divided"
+    with scenarios {
+  input = """
+    nodes paris
+    paris: create Home
+    paris: tag cook/pan.jpg Home
+    paris: tag cook/wok.jpg Home
+    paris: split Home into Kitchen Garden
+    paris: choose cook/pan.jpg Home as Kitchen
+    paris: split Kitchen into Pots Cups
+    paris: decide cook/ Home as Pots
+    paris: backlog
+    paris: rename Garden to Home
+    paris: split Home into Lawn Shed
+    paris: decide cook/ Garden as Lawn
+    paris: withdraw cook/ Home
+    paris: decisions
+    """
+  stdout = """
+    paris: backlog
+      tagged Home, choose Cups or Pots: 1 file
+        cook/: 1 file
+    line 13 refused: Home could mean @paris.1 or @paris.4.2
+    paris: decisions
+      cook/, tagged Home (@paris.1), as Pots: 1 file
+      cook/, tagged Home (@paris.4.2), as Lawn: 0 files
+
+    """
+  expect_result(input, CommandResult { exit_code: 1, stdout })
+}
+
+test "a label's name ignores case, outer spaces and how an accent is typed, and a file's doesn't"
+    with scenarios {
+  input = """
+    nodes paris
+    paris: create Café  # typed three ways below
+    paris: create ' CAFÉ '
+    paris: tag a.jpg cafe\u{301}
+    paris: tag A.jpg CAFÉ
+    paris: create Thé
+    paris: drop ' THE\u{301}'
+    paris: vocabulary
+    """
+  stdout = """
+    line 3 refused: a label is already called ' CAFÉ '
+    paris: vocabulary
+      'Café' (@paris.1): 2 files
+        A.jpg
+        a.jpg
+
+    """
+  with_tool(() => {
+    write_file("names.txt", input)
+    expect run_command("names.txt") == CommandResult { exit_code: 1, stdout }
+  })
+}
+
+test "the network's report puts nothing on a node's disk" with scenarios {
+  input = """
+    nodes paris tokyo
+    paris: create Home
+    wait 1
+    network
+    crash tokyo
+    paris: tag pan.jpg Home
+    network
+    """
+  stdout = """
+    network at tick 1
+      paris: up, 1 change
+      tokyo: up, 1 change
+      messages: 1 sent, 0 lost, 0 repeated
+      crashes: 0
+    network at tick 1
+      paris: up, 2 changes
+      tokyo: down, 0 changes
+      messages: 2 sent, 1 lost, 0 repeated
+      crashes: 1
+
+    """
+  expect_result(input, CommandResult { stdout }, options: no_faults)
+}
