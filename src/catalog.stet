@@ -231,8 +231,13 @@ pub proof fn decisions_miss_no_tag(catalog: Catalog, lineage: Lineage, file: Tex
   }
 }
 
-// Replaces some of a scope's decisions. It rewrites no tag.
-pub fn Catalog.replace_decisions(edit self, scope: Scope, removed: [ChangeId], added: [Choice]) {
+// Replaces some of a scope's decisions, and returns how many it ends. It rewrites no tag.
+pub fn Catalog.replace_decisions(
+  edit self,
+  scope: Scope,
+  removed: [ChangeId],
+  added: [Choice],
+) -> ignorable Size {
   claim @decisions.has_replaced(old @decisions, scope, removed, added)
   claim identical(@files, old @files)
 

@@ -33,9 +33,9 @@ pub fn Decisions.are_overruled_by(self, lineage: Lineage, scope: Scope, choices:
   choices.any(choice => not agreeing.has(choice.label))
 }
 
-// How many folders have decisions for the label.
-pub spec fn Decisions.scope_count(self, label: Label) -> Int {
-  @standing.keys().count(scope => scope.label == label)
+// How many decisions stand for the label's tags, in all folders.
+pub spec fn Decisions.count_for(self, label: Label) -> Int {
+  @standing.entry_list().sum(entry => if entry.key.label == label { entry.value.size } else { 0 })
 }
 
 // Whether the scope has lost just the listed decisions and gained the new ones, and no other
@@ -53,15 +53,25 @@ pub spec fn Decisions.has_replaced(
     }
 }
 
-pub fn Decisions.replace(edit self, scope: Scope, removed: [ChangeId], added: [Choice]) {
+// Returns how many decisions it ends, since a rival change may already have ended some of them.
+pub fn Decisions.replace(
+  edit self,
+  scope: Scope,
+  removed: [ChangeId],
+  added: [Choice],
+) -> ignorable Size {
   claim @has_replaced(old self, scope, removed, added)
   claim every label: Label {
-    @scope_count(label) - Int(label == scope.label and @standing.has(scope))
-      == (old self).scope_count(label) - Int(label == scope.label and (old @standing).has(scope))
+    @count_for(label)
+      == (old self).count_for(label) + if label == scope.label { added.size - result } else { 0 }
   }
 
-  choices = @choices(scope).filter(choice => not removed.has(choice.id)) + added
+  before = @choices(scope)
+  kept = before.filter(choice => not removed.has(choice.id))
+  ended = before.size - kept.size
+  choices = kept + added
   if choices.is_empty() { @standing.swap_remove(scope) } else { @standing[scope] = choices }
+  ended
 }
 
 pub spec fn holds(folder: Str, file: Str) -> Bool {

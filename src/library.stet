@@ -6,7 +6,7 @@ import ./decisions { Scope }
 import ./lineage { Label, descendants_have_parents }
 import ./vocabulary { Vocabulary, split_replaces_current }
 
-// `labels` has those that the clauses name.
+// `labels` has those that the clauses name, once each.
 pub data SavedSearch {
   name: Text,
   clauses: List<Clause<LabelId>>,
@@ -21,13 +21,15 @@ pub type Library {
 }
   // The counts of uses are never stale.
   claim every label: Label {
-    @vocabulary.usage.count(label)
+    @vocabulary.usage.standing(label)
       == @catalog.tag_count(label)
-        + @catalog.decisions.scope_count(label)
+        + @catalog.decisions.count_for(label)
         + mention_count(@searches, label)
   }
   claim every _, saved in @searches { are_named(@vocabulary, saved.clauses, saved.labels) }
-  claim every label in @vocabulary.drops { @vocabulary.usage.count(label) == 0 }
+  claim every label: Label {
+    if @vocabulary.is_dropped(label) { @vocabulary.usage.standing(label) == 0 }
+  }
 
 spec fn mention_count(searches: Map<Text, SavedSearch>, label: Label) -> Int {
   searches.values().sum(saved => saved.labels.count_of(label))
@@ -89,8 +91,8 @@ pub fn Library.apply(edit self, change: Change) {
 
   // Each use is counted once and for good, even a search that loses as it arrives.
   claim every label: Label {
-    @vocabulary.usage_ever.count(label)
-      == (old @vocabulary).usage_ever.count(label) + Int(is_use(@vocabulary, change.action, label))
+    @vocabulary.usage.ever(label)
+      == (old @vocabulary).usage.ever(label) + Int(is_use(@vocabulary, change.action, label))
   }
 
   // A label goes only by a drop that has seen every use of it. Any use brings it back.
@@ -101,7 +103,7 @@ pub fn Library.apply(edit self, change: Change) {
       } else {
         change.action is :revise(:drop(id, uses_seen))
           and @vocabulary.label_of(id) == label
-          and uses_seen == @vocabulary.usage_ever.count(label)
+          and uses_seen == @vocabulary.usage.ever(label)
       }
   }
 
@@ -179,7 +181,6 @@ pub fn Library.apply(edit self, change: Change) {
     :decide(folder, tagged, replaces, chosen) => {
       scope = Scope { folder, label: @vocabulary.label(tagged) }
       choice = Choice { id: stamp.id, label: @vocabulary.label(chosen) }
-      @vocabulary.record_uses([scope.label])
       @replace_decisions(scope, replaces, [choice])
     }
     :withdraw(folder, tagged, removed) =>
@@ -190,43 +191,32 @@ pub fn Library.apply(edit self, change: Change) {
 
 fn Library.retag(edit self, id: ChangeId, file: Str, tagging: Tagging) {
   ended = @catalog.apply(@vocabulary, id, file, tagging)
-  if tagging is :tag(tagged) {
-    label = @vocabulary.label(tagged)
-    @vocabulary.record_uses([label])
-    @vocabulary.replace_uses([], [label])
-  } else {
-    @vocabulary.replace_uses(ended, [])
-  }
+  begun: [Label] = if tagging is :tag(tagged) { [@vocabulary.label(tagged)] } else { [] }
+  @vocabulary.record_uses(begun, ended)
 }
 
-// A scope counts as one use of its label, however many rival decisions it has.
 fn Library.replace_decisions(edit self, scope: Scope, removed: [ChangeId], added: [Choice]) {
-  proved require added.size == 0 or not @vocabulary.is_dropped(scope.label)
-
-  if @catalog.decisions.standing.has(scope) { @vocabulary.replace_uses([scope.label], []) }
-  @catalog.replace_decisions(scope, removed, added)
-  if @catalog.decisions.standing.has(scope) { @vocabulary.replace_uses([], [scope.label]) }
+  ended = List.filled(@catalog.replace_decisions(scope, removed, added), scope.label)
+  begun = List.filled(added.size, scope.label)
+  @vocabulary.record_uses(begun, ended)
 }
 
 fn Library.save_search(edit self, stamp: Stamp, name: Str, clauses: [Clause<LabelId>]) {
-  // Even a search that loses counts, since another node may have heard of it before the winner.
-  labels = named_labels(@vocabulary, clauses)
-  distinct = Set.of(labels).keys()
-  prove every label: Label { distinct.count_of(label) == Int(labels.has(label)) }
-  @vocabulary.record_uses(distinct)
-
   key = unicode.name_key(name)
-  if @searches.get(key) is some(saved) {
-    if saved.stamp > stamp { return }
-    @vocabulary.replace_uses(saved.labels, [])
+  labels = named_labels(@vocabulary, clauses)
+  if @searches.get(key) is some(saved) and saved.stamp > stamp {
+    // A search that loses is a use that ends at once. It still has to count, since another node may
+    // have heard of it before the winner.
+    @vocabulary.record_uses(begun: labels, ended: labels)
+  } else {
+    @vocabulary.record_uses(begun: labels, ended: @searches.get(key)?.labels else [])
+    @searches[key] = SavedSearch { name, clauses, stamp, labels }
   }
-
-  @vocabulary.replace_uses([], labels)
-  @searches[key] = SavedSearch { name, clauses, stamp, labels }
 }
 
 fn named_labels(vocabulary: Vocabulary, clauses: [Clause<LabelId>]) -> List<Label> {
   claim are_named(vocabulary, clauses, result)
+  claim every label: Label { result.count_of(label) == Int(result.has(label)) }
 
   var labels = List<Label>()
   for at, clause in clauses {
@@ -235,12 +225,12 @@ fn named_labels(vocabulary: Vocabulary, clauses: [Clause<LabelId>]) -> List<Labe
     labels += clause.labels.map(id => vocabulary.label(id))
   }
 
-  labels
+  Set.of(labels).keys()
 }
 
 pub proof fn uses_are_counted(library: Library, label: Label) {
-  claim library.vocabulary.usage.count(label) >= 0
-  claim (library.vocabulary.usage.count(label) > 0) == library.is_in_use(label)
+  claim library.vocabulary.usage.standing(label) >= 0
+  claim (library.vocabulary.usage.standing(label) > 0) == library.is_in_use(label)
 }
 
 pub proof fn dropped_labels_are_unused(library: Library, label: Label) {

@@ -23,7 +23,7 @@ fn expect_matches_model(node: Node) {
 
   in_use = model.labels_in_use()
   for label, pedigree in pedigrees {
-    expect vocabulary.usage.count(label).sign() == Int(in_use.has(pedigree))
+    expect vocabulary.usage.standing(label).sign() == Int(in_use.has(pedigree))
   }
 
   tags = Map.of(files, file => (file, model.tags(file)))
@@ -314,14 +314,14 @@ test "random rebrandings reach every refusal, and wide, repeated and rival chang
 
   // Drops are in force and cancelled, of both current labels and retired ones.
   drops = models.flat_map(
-    model => model.drops.map(label => (model.dropped.has(label), model.is_current(label)))
+    model => model.drops_made.map(label => (model.dropped.has(label), model.is_current(label)))
   )
   expect Set.of(drops).size == 4
-  expect models.any(model => Set.of(model.drops).size < model.drops.size)
+  expect models.any(model => Set.of(model.drops_made).size < model.drops_made.size)
 
   // A cancelled drop outlasts its label's last use.
   expect models.any(
-    model => model.drops.any(
+    model => model.drops_made.any(
       label => not model.dropped.has(label) and not model.labels_in_use().has(label)
     )
   )

@@ -11,8 +11,8 @@ pub type Model {
   descents: List<(Text, Text)> = [],
   pub readonly labels: Map<Text, Naming> = Map(),
   pub readonly searches: Map<Text, (Text, List<Clause<LabelId>>)> = Map(),  // By name_key.
-  pub readonly drops: List<Text> = [],
-  pub readonly dropped: Set<Text> = Set(),  // Those of the drops that are in force.
+  pub readonly drops_made: List<Text> = [],  // The label of every drop, even a cancelled one.
+  pub readonly dropped: Set<Text> = Set(),  // The labels that are dropped now.
 }
 
 // The id and the spelling that each office made a label with, and its renames. The last one wins.
@@ -36,7 +36,7 @@ pub fn Model.new(changes: [Change]) -> Model {
       :revise(:split(label, names)) => for at, name in names {
         model.add(LabelId { ..id, part: at + 1 }, name, [label], names)
       }
-      :revise(:drop(label, _)) => model.drops.push(model.pedigree(label))
+      :revise(:drop(label, _)) => model.drops_made.push(model.pedigree(label))
       :save_search(name, clauses) => model.searches[name_key(name)] = (name, clauses)
       :retag(_, _) | :decide(_, _, _, _) | :withdraw(_, _, _) => {}
     }

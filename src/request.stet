@@ -180,8 +180,8 @@ fn drop(library: Library, reference: Reference) -> Revision {
 
   if not vocabulary.lineage.is_original(label) { fail Refusal.not_original(reference) }
   proof uses_are_counted(library, label)
-  if vocabulary.usage.count(label) > 0 { fail Refusal.in_use(reference) }
-  :drop(vocabulary.id(label), vocabulary.usage_ever.count(label))
+  if vocabulary.usage.standing(label) > 0 { fail Refusal.in_use(reference) }
+  :drop(vocabulary.id(label), vocabulary.usage.ever(label))
 }
 
 fn untag(library: Library, file: Str, reference: Reference) -> Tagging {

@@ -136,7 +136,7 @@ spec fn is_drop(vocabulary: Vocabulary, reference: Reference, revision: Revision
   revision is :drop(id, uses_seen)
     and means(vocabulary, reference, id)
     and vocabulary.label_of(id) is some(label)
-    and uses_seen == vocabulary.usage_ever.count(label)
+    and uses_seen == vocabulary.usage.ever(label)
 }
 
 // Whether each of the tag's routes passes through a label that the reference means.

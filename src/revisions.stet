@@ -14,8 +14,8 @@ pub fn Vocabulary.apply(edit self, stamp: Stamp, revision: Revision) {
   claim if revision is :rename(_, _) | :create(_) { @lineage.keeps_heirs_of(old @lineage) }
 
   // No other revision drops a label, or brings one back.
-  claim revision is :drop(_, _) or identical(@drops, old @drops)
-  claim identical(@usage, old @usage) and identical(@usage_ever, old @usage_ever)
+  claim revision is :drop(_, _) or identical(@uses_at_drop, old @uses_at_drop)
+  claim identical(@usage, old @usage)
 
   match revision {
     :create(name) => @make(stamp.id, [], [name])
@@ -30,9 +30,9 @@ pub fn Vocabulary.apply(edit self, stamp: Stamp, revision: Revision) {
 // equal, it had seen them all, and had seen them end.
 fn Vocabulary.drop(edit self, label: Label, uses_seen: Int) {
   require label < @lineage.count(), @lineage.is_original(label)
-  require uses_seen != @usage_ever.count(label) or @usage.count(label) == 0
+  require uses_seen != @usage.ever(label) or @usage.standing(label) == 0
 
-  if uses_seen == @usage_ever.count(label) { @drops.add(label) }
+  if uses_seen == @usage.ever(label) { @uses_at_drop[label] = uses_seen }
 }
 
 // Replaces the parents with a label for each name: one for a combination, and several for a split.
@@ -130,10 +130,9 @@ pub spec fn Vocabulary.is_revised(
 // Every label keeps its ids, its names and its place in the lineage. A drop that has missed a use
 // does nothing.
 spec fn Vocabulary.has_dropped(self, earlier: Vocabulary, label: Label, uses_seen: Int) -> Bool {
-  identical(self, Vocabulary { ..earlier, drops: @drops }) and every other: Label {
-    @drops.has(other)
-      == (earlier.drops.has(other)
-        or (other == label and uses_seen == earlier.usage_ever.count(label)))
+  identical(self, Vocabulary { ..earlier, uses_at_drop: @uses_at_drop }) and every other: Label {
+    @is_dropped(other)
+      == (earlier.is_dropped(other) or (other == label and uses_seen == earlier.usage.ever(label)))
   }
 }
 

@@ -16,9 +16,8 @@ pub type Vocabulary {
   pub readonly lineage: Lineage,
   directory: Directory,
   by_plan: Map<Plan, Map<Text, Label>>,  // The labels that each plan made, by name_key.
-  pub readonly usage: Usage,             // The uses that stand.
-  pub readonly usage_ever: Usage,        // The changes that have ever used each label.
-  pub readonly drops: Set<Label>,
+  pub readonly usage: Usage,
+  uses_at_drop: Map<Label, Int>,  // How many uses each label had ever had when it was last dropped.
 }
   claim @directory.entries.size == @lineage.count()
   // A plan leads only to labels that were made from just its parents, under those names.
@@ -30,9 +29,11 @@ pub type Vocabulary {
     }
   }
   // No label that came from a combination or a split is ever dropped.
-  claim every label in @drops {
+  claim every label, _ in @uses_at_drop {
     label < @lineage.count() and not any parent: Label { @lineage.is_parent(parent, label) }
   }
+  // Once a use has cancelled a drop, no later one can put the drop back in force.
+  claim every label, uses in @uses_at_drop { uses <= @usage.ever(label) }
 
 // How a person points at a label.
 pub type Reference = name(Text) | id(LabelId)
@@ -52,34 +53,18 @@ pub fn Vocabulary.new() -> Vocabulary {
     directory: Directory(),
     by_plan: Map(),
     usage: Usage(),
-    usage_ever: Usage(),
-    drops: Set(),
+    uses_at_drop: Map(),
   }
 }
 
 pub spec fn Vocabulary.differs_only_in_usage(self, earlier: Vocabulary) -> Bool {
-  identical(self, Vocabulary { ..earlier, usage: @usage, usage_ever: @usage_ever, drops: @drops })
+  identical(self, Vocabulary { ..earlier, usage: @usage })
 }
 
-pub fn Vocabulary.replace_uses(edit self, ended: [Label], begun: [Label]) {
-  claim identical(self, Vocabulary { ..old self, usage: @usage })
-  claim every label: Label {
-    @usage.count(label) == (old @usage).count(label) - ended.count_of(label) + begun.count_of(label)
-  }
+pub fn Vocabulary.record_uses(edit self, begun: [Label], ended: [Label]) {
+  claim @differs_only_in_usage(old self) and @usage.has_recorded(old @usage, begun, ended)
 
-  @usage.replace(ended, begun)
-}
-
-// Counts a new use of each label, and cancels its drop, which came first and so can't have seen it.
-pub fn Vocabulary.record_uses(edit self, labels: [Label]) {
-  claim @differs_only_in_usage(old self) and identical(@usage, old @usage)
-  claim every label: Label {
-    @usage_ever.count(label) == (old @usage_ever).count(label) + labels.count_of(label)
-      and @drops.has(label) == ((old @drops).has(label) and not labels.has(label))
-  }
-
-  @usage_ever.replace([], labels)
-  for label in labels { @drops.swap_remove(label) }
+  @usage.record(begun, ended)
 }
 
 pub spec fn Vocabulary.label_of(self, id: LabelId) -> Label? { @directory.by_id.get(id) }
@@ -108,9 +93,11 @@ pub fn Vocabulary.name(self, label: Label) -> Str { @directory.entries[label].na
 
 pub fn Vocabulary.former_names(self, label: Label) -> List<Text> { @directory.former_names(label) }
 
-// A dropped label keeps its id and its place in the lineage, since an office that hasn't heard may
-// still use it, and so bring it back.
-pub fn Vocabulary.is_dropped(self, label: Label) -> Bool { @drops.has(label) }
+// A drop is in force until its label is next used, by an office that hadn't heard. That's why a
+// dropped label keeps its id and its place in the lineage.
+pub fn Vocabulary.is_dropped(self, label: Label) -> Bool {
+  @uses_at_drop.get(label) is some(uses) and uses == @usage.ever(label)
+}
 
 // Whether the label has this id, or has ever had this name. A dropped one answers to nothing.
 pub spec fn Vocabulary.answers_to(self, label: Label, reference: Reference) -> Bool {
@@ -154,7 +141,7 @@ pub fn Vocabulary.all_meanings(self, reference: Reference) -> List<Label> {
     :id(id) => if @directory.by_id.get(id) is some(label) { [label] } else { [] }
   }
 
-  if @drops.is_empty() { labels } else { labels.filter(label => not @is_dropped(label)) }
+  if @uses_at_drop.is_empty() { labels } else { labels.filter(label => not @is_dropped(label)) }
 }
 
 // The current labels that have this name. Offices that were out of touch may have made several.
