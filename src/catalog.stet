@@ -1,74 +1,13 @@
-// Files and their tags. A tag is never rewritten when its label changes. It's translated through
-// the lineage when it's read, so it doesn't matter whether the tag or the change arrived first.
-// Folders' decisions are applied to it then too, for the same reason.
-part proofs/catalog
+// Every file's tags, the folders' decisions, and the lists of files that come of them.
+part retagging, proofs/catalog
 
 import ./change { ChangeId, Tagging }
 import ./decisions { Decisions, Scope }
 import ./lineage { Label, Lineage, paths_join }
+import ./tags { Choice, Tag, assignments, in_review, is_under }
 import ./vocabulary { Vocabulary }
 
-pub data Choice { id: ChangeId, label: Label }
-
-// A tag has several choices only if people made them without seeing each other's.
-pub data Tag { id: ChangeId, label: Label, choices: List<Choice> = [] }
-
 pub type Catalog { pub readonly files: Map<Text, List<Tag>>, pub readonly decisions: Decisions }
-
-// Whether the tag could mean this current label, given what people have chosen so far.
-pub spec fn Tag.could_mean(self, lineage: Lineage, heir: Label) -> Bool {
-  if @choices.size == 0 { return lineage.has_heir(@label, heir) }
-  any choice in @choices { lineage.has_heir(choice.label, heir) }
-}
-
-pub spec fn Tag.is_within(self, lineage: Lineage) -> Bool {
-  @label < lineage.count() and every choice in @choices { choice.label < lineage.count() }
-}
-
-pub spec fn Tag.can_only_mean(self, lineage: Lineage, label: Label) -> Bool {
-  @could_mean(lineage, label)
-    and every other: Label { other == label or not @could_mean(lineage, other) }
-}
-
-pub spec fn Tag.is_in_review(self, lineage: Lineage) -> Bool {
-  not any label: Label { @can_only_mean(lineage, label) }
-}
-
-// If choices stand for the tag, only the routes through a chosen label count.
-pub spec fn Tag.has_route(self, lineage: Lineage, route: [Label]) -> Bool {
-  lineage.is_route(@label, route)
-    and (@choices.size == 0 or any choice in @choices { route.has(choice.label) })
-}
-
-pub fn Tag.options(self, lineage: Lineage) -> Set<Label> {
-  claim every heir: Label { result.has(heir) == @could_mean(lineage, heir) }
-
-  // No history leaves a tag with nowhere to go.
-  claim result.size > 0
-
-  if @choices.is_empty() { return lineage.heirs([@label]) }
-  lineage.heirs(@choices.map(choice => choice.label))
-}
-
-// The label that the tag puts its file under, or none if a person has to choose.
-pub fn Tag.assignment(self, lineage: Lineage) -> Label? {
-  claim every label: Label { (result == label) == @can_only_mean(lineage, label) }
-
-  options = @options(lineage)
-  if options.size == 1 { options.key_at(0) } else { none }
-}
-
-// Whether the tag is or once was under one of these labels, whichever route it took.
-pub fn Tag.was_surely_under(self, lineage: Lineage, labels: Set<Label>) -> Bool {
-  claim result == every route: [Label] {
-    if @has_route(lineage, route) {
-      any label in route { labels.has(label) }
-    }
-  }
-
-  if @choices.is_empty() { return lineage.must_pass(@label, @label, labels) }
-  @choices.all(choice => lineage.must_pass(@label, choice.label, labels))
-}
 
 pub fn Catalog.new() -> Catalog { Catalog { files: Map(), decisions: Decisions() } }
 
@@ -244,111 +183,6 @@ pub fn Catalog.replace_decisions(
   @decisions.replace(scope, removed, added)
 }
 
-// All that the change with this id does to its file's tags.
-pub spec fn is_retagged(
-  before: [Tag],
-  after: [Tag],
-  vocabulary: Vocabulary,
-  id: ChangeId,
-  tagging: Tagging,
-) -> Bool {
-  match tagging {
-    :tag(label) => after.last() is some(added)
-      and after == before + [added]
-      and added.id == id
-      and vocabulary.label_of(label) == added.label
-      and added.choices.size == 0
-    :untag(removed) => after == before.filter(tag => not removed.has(tag.id))
-    :choose(settled, replaces, label) => after.size == before.size and every at, tag in before {
-      if settled.has(tag.id) {
-        vocabulary.label_of(label) is some(chosen)
-          and tag.gains(Choice { id, label: chosen }, replaces, after[at])
-      } else {
-        after[at] == tag
-      }
-    }
-  }
-}
-
-spec fn Tag.gains(self, made: Choice, replaces: [ChangeId], after: Tag) -> Bool {
-  after.id == @id
-    and after.label == @label
-    and after.choices == @choices.filter(choice => not replaces.has(choice.id)) + [made]
-}
-
-// Returns the label of each tag that it removes.
-pub fn Catalog.apply(
-  edit self,
-  vocabulary: Vocabulary,
-  id: ChangeId,
-  file: Str,
-  tagging: Tagging,
-) -> ignorable List<Label> {
-  claim is_retagged((old self).tags(file), @tags(file), vocabulary, id, tagging)
-  claim every other: Text { other == file or @tags(other) == (old self).tags(other) }
-  claim tagging is :untag(_) or result.size == 0
-  claim every label: Label {
-    @tag_count(label)
-      == (old self).tag_count(label)
-        - result.count_of(label)
-        + Int(tagging is :tag(added) and vocabulary.label_of(added) == label)
-  }
-
-  edit tags = @files.get_or_insert(file, [])
-  match tagging {
-    :tag(label) => tags.push(Tag { id, label: vocabulary.label(label) })
-    :untag(removed) => return remove_tags(edit tags, removed)
-    :choose(settled, replaces, label) => for at, edit tag in tags {
-      invariant every other, had in (old self).tags(file) {
-        if other < at and settled.has(had.id) {
-          vocabulary.label_of(label) is some(chosen)
-            and had.gains(Choice { id, label: chosen }, replaces, tags[other])
-        } else {
-          tags[other] == had
-        }
-      }
-
-      if not settled.has(tag.id) { continue }
-      tag.choices.retain(choice => not replaces.has(choice.id))
-      tag.choices.push(Choice { id, label: vocabulary.label(label) })
-    }
-  }
-
-  []
-}
-
-fn remove_tags(edit tags: List<Tag>, removed: [ChangeId]) -> List<Label> {
-  claim tags == (old tags).filter(tag => not removed.has(tag.id))
-  claim every label: Label {
-    result.count_of(label) + tags.count(tag => tag.label == label)
-      == (old tags).count(tag => tag.label == label)
-  }
-
-  var labels = List<Label>()
-  tags.retain(tag => {
-    is_removed = removed.has(tag.id)
-    if is_removed { labels.push(tag.label) }
-    not is_removed
-  })
-
-  labels
-}
-
-pub spec fn is_under(lineage: Lineage, tags: [Tag], label: Label) -> Bool {
-  any tag in tags { tag.can_only_mean(lineage, label) }
-}
-
-fn assignments(lineage: Lineage, tags: [Tag]) -> Set<Label> {
-  claim every label: Label { result.has(label) == is_under(lineage, tags, label) }
-
-  var labels = Set<Label>()
-  for tag in tags {
-    if tag.assignment(lineage) is some(label) { labels.add(label) }
-  }
-
-  labels
-}
-
 // The files under each label, indexed by label.
 pub fn Catalog.files_by_label(self, lineage: Lineage) -> List<List<Text>> {
   claim result.size == lineage.count()
@@ -408,11 +242,4 @@ pub fn Catalog.tags_in_review(self, lineage: Lineage, file: Str) -> List<Tag> {
   claim every tag in result { @as_decided(lineage, file).has(tag) }
 
   in_review(lineage, @decided_tags(lineage, file))
-}
-
-pub fn in_review(lineage: Lineage, tags: [Tag]) -> List<Tag> {
-  claim every tag in tags { result.has(tag) == tag.is_in_review(lineage) }
-  claim every tag in result { tags.has(tag) }
-
-  tags.filter(tag => tag.assignment(lineage) is none)
 }

@@ -1,7 +1,7 @@
 // Standing decisions, each of which chooses for a folder's tags that were made with one label.
-import ./catalog { Choice }
 import ./change { ChangeId }
 import ./lineage { Label, Lineage }
+import ./tags { Choice }
 
 // What a decision is about.
 pub data Scope { folder: Text, label: Label }

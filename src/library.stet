@@ -1,9 +1,10 @@
 // One node's copy of the asset library. It's built from changes alone, so a replay restores it.
 import unicode
-import ./catalog { Catalog, Choice, Tag, is_retagged }
+import ./catalog { Catalog, is_retagged }
 import ./change { Action, Change, ChangeId, Clause, LabelId, Revision, Stamp, Tagging }
 import ./decisions { Scope }
 import ./lineage { Label, descendants_have_parents }
+import ./tags { Choice, Tag }
 import ./vocabulary { Vocabulary, split_replaces_current }
 
 // `labels` has those that the clauses name, once each.

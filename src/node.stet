@@ -1,9 +1,9 @@
 // The rules that each node follows. A node knows nothing of the network: it's handed messages, and
 // returns the ones to send.
-import ./catalog { Tag }
 import ./change { Action, Change, ChangeId, Stamp }
 import ./journal { Journal, Version }
 import ./library { Library }
+import ./tags { Tag }
 
 pub type Message =
   | ask(have: Version)

@@ -1,10 +1,10 @@
 // Random requests, many of which a node has to refuse.
 import random { Rng }
 import unicode
-import ./catalog { in_review }
 import ./change { Clause }
 import ./library { Library }
 import ./request { Request }
+import ./tags { in_review }
 import ./vocabulary { Reference, Vocabulary }
 
 // There are few names, so that they often clash and are reused.

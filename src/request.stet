@@ -3,11 +3,11 @@ part request_rules
 
 import shlex
 import unicode
-import ./catalog { Tag, in_review }
 import ./change { Action, ChangeId, Clause, LabelId, Revision, Tagging }
 import ./decisions { Scope }
 import ./library { Library, uses_are_counted }
 import ./lineage { Label }
+import ./tags { Tag, in_review }
 import ./vocabulary { Reference, Vocabulary }
 
 pub type Request =

@@ -1,10 +1,11 @@
 // Searches, translated through the lineage in the same way as tags.
 part sieve, proofs/search
 
-import ./catalog { Catalog, Tag, decisions_keep_to_their_tags }
+import ./catalog { Catalog, decisions_keep_to_their_tags }
 import ./change { Clause, LabelId }
 import ./decisions { Decisions }
 import ./lineage { Label, Lineage }
+import ./tags { Tag }
 import ./vocabulary { Vocabulary }
 
 // A clause in today's labels.

@@ -1,5 +1,5 @@
-import ./catalog { Choice }
 import ./change { ChangeId, Stamp }
+import ./tags { Choice }
 
 // Each tag is given by its options, which are parts of label 0.
 fn judge(labels: [Label], is_excluded: Bool, options: [List<Label>]) -> Verdict {
