@@ -12,7 +12,7 @@ pub type Catalog { pub readonly files: Map<Text, List<Tag>>, pub readonly decisi
 pub fn Catalog.new() -> Catalog { Catalog { files: Map(), decisions: Decisions() } }
 
 // The file's tags with only their own choices, as though there were no decisions.
-pub fn Catalog.tags(self, file: Str) -> List<Tag> { @files.get(file) else [] }
+pub fn Catalog.undecided_tags(self, file: Str) -> List<Tag> { @files.get(file) else [] }
 
 // How many tags were made with the label.
 pub spec fn Catalog.tag_count(self, label: Label) -> Int {
@@ -21,7 +21,7 @@ pub spec fn Catalog.tag_count(self, label: Label) -> Int {
 
 // Whether one of the file's tags with the scope's label has a choice that doesn't agree.
 spec fn Catalog.is_exception(self, lineage: Lineage, file: Str, scope: Scope) -> Bool {
-  any tag in @tags(file) {
+  any tag in @undecided_tags(file) {
     tag.label == scope.label and not @decisions.agree_with(lineage, scope, tag.choices)
   }
 }
@@ -29,13 +29,13 @@ spec fn Catalog.is_exception(self, lineage: Lineage, file: Str, scope: Scope) ->
 // Whether the scope's decisions reach the file's tags that have its label and no choice.
 pub spec fn Catalog.is_reached(self, lineage: Lineage, file: Str, scope: Scope) -> Bool {
   @decisions.is_deepest(scope, file)
-    and (any tag in @tags(file) { tag.label == scope.label and tag.choices.size == 0 })
+    and (any tag in @undecided_tags(file) { tag.label == scope.label and tag.choices.size == 0 })
     and not @is_exception(lineage, file, scope)
 }
 
 // The file's tags, where each decision that reaches one counts as its choice.
 pub spec fn Catalog.as_decided(self, lineage: Lineage, file: Str) -> [Tag] {
-  @tags(file).map(tag => @tag_as_decided(lineage, file, tag))
+  @undecided_tags(file).map(tag => @tag_as_decided(lineage, file, tag))
 }
 
 spec fn Catalog.tag_as_decided(self, lineage: Lineage, file: Str, tag: Tag) -> Tag {
@@ -52,7 +52,7 @@ pub fn Catalog.scopes_reaching(self, lineage: Lineage, file: Str) -> Map<Label, 
     (result.get(label) == scope) == (scope.label == label and @is_reached(lineage, file, scope))
   }
 
-  tags = @tags(file)
+  tags = @undecided_tags(file)
   var scopes = Map<Label, Scope>()
   for at, tag in tags {
     invariant every label: Label, scope: Scope {
@@ -122,9 +122,9 @@ fn count_each(edit counts: Map<Scope, Int>, scopes: Map<Label, Scope>) {
 pub fn Catalog.decided_tags(self, lineage: Lineage, file: Str) -> List<Tag> {
   claim result == @as_decided(lineage, file)
 
-  if @decisions.is_empty() { return @tags(file) }
+  if @decisions.is_empty() { return @undecided_tags(file) }
   scopes = @scopes_reaching(lineage, file)
-  @tags(file).map(tag => {
+  @undecided_tags(file).map(tag => {
     if not tag.choices.is_empty() { return tag }
     scope = scopes.get(tag.label) else return tag
     Tag { ..tag, choices: @decisions.choices(scope) }
@@ -134,7 +134,7 @@ pub fn Catalog.decided_tags(self, lineage: Lineage, file: Str) -> List<Tag> {
 // Whatever decisions stand, they lose no tag and override no choice. A tag's choices are its own,
 // or else were decided for its label in a folder that its file is in.
 pub proof fn decisions_keep_to_their_tags(catalog: Catalog, lineage: Lineage, file: Text) {
-  spec tags = catalog.tags(file)
+  spec tags = catalog.undecided_tags(file)
   spec decided = catalog.as_decided(lineage, file)
   claim decided.size == tags.size
   claim every at, tag in tags { decided[at].id == tag.id and decided[at].label == tag.label }
@@ -158,7 +158,7 @@ pub proof fn decisions_keep_to_their_tags(catalog: Catalog, lineage: Lineage, fi
 // No tag is missed, whenever it arrived: the deepest decisions are its choices, unless it has its
 // own or its file is an exception.
 pub proof fn decisions_miss_no_tag(catalog: Catalog, lineage: Lineage, file: Text, scope: Scope) {
-  spec tags = catalog.tags(file)
+  spec tags = catalog.undecided_tags(file)
 
   require catalog.decisions.is_deepest(scope, file)
   require not catalog.is_exception(lineage, file, scope)

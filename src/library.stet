@@ -113,30 +113,34 @@ pub fn Library.apply(edit self, change: Change) {
 
   // A tag, a removal or a choice does what it says to its own file, and nothing to any other.
   claim every file: Text {
-    before = (old @catalog).tags(file)
+    before = (old @catalog).undecided_tags(file)
     if change.action is :retag(named, tagging) and named == file {
-      is_retagged(before, @catalog.tags(file), @vocabulary, change.stamp.id, tagging)
+      is_retagged(before, @catalog.undecided_tags(file), @vocabulary, change.stamp.id, tagging)
     } else {
-      @catalog.tags(file) == before
+      @catalog.undecided_tags(file) == before
     }
   }
 
   // No tag is lost or moved to another label, except by a removal that lists it.
   claim every file: Text {
-    every tag in (old @catalog).tags(file) {
+    every tag in (old @catalog).undecided_tags(file) {
       (change.action is :retag(_, :untag(removed)) and removed.has(tag.id))
-        or any kept in @catalog.tags(file) { kept.id == tag.id and kept.label == tag.label }
+        or any kept in @catalog.undecided_tags(file) {
+          kept.id == tag.id and kept.label == tag.label
+        }
     }
   }
 
   // No choice appears on a tag unless a person made it, for that tag and with that label.
   claim every file: Text {
-    every tag in @catalog.tags(file) {
+    every tag in @catalog.undecided_tags(file) {
       every choice in tag.choices {
         (change.action is :retag(_, :choose(settled, _, label))
             and settled.has(tag.id)
             and @vocabulary.label_of(label) == choice.label)
-          or any had in (old @catalog).tags(file) { had.id == tag.id and had.choices.has(choice) }
+          or any had in (old @catalog).undecided_tags(file) {
+            had.id == tag.id and had.choices.has(choice)
+          }
       }
     }
   }
@@ -242,7 +246,8 @@ pub proof fn dropped_labels_are_unused(library: Library, label: Label) {
 
 // No drop hides the label that a tag was made with, or anything that it has become.
 pub proof fn drops_strand_no_tag(library: Library, file: Text, tag: Tag, later: Label) {
-  require library.catalog.tags(file).has(tag), library.vocabulary.lineage.leads_to(tag.label, later)
+  require library.catalog.undecided_tags(file).has(tag),
+    library.vocabulary.lineage.leads_to(tag.label, later)
   claim not library.vocabulary.is_dropped(later)
 
   descendants_have_parents(library.vocabulary.lineage, tag.label, later)

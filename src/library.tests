@@ -26,7 +26,7 @@ fn expect_matches_model(node: Node) {
     expect vocabulary.usage.standing(label).sign() == Int(in_use.has(pedigree))
   }
 
-  tags = Map.of(files, file => (file, model.tags(file)))
+  tags = Map.of(files, file => (file, model.decided_tags(file)))
   for label, listed in catalog.files_by_label(lineage) {
     naming = model.labels[pedigrees[label]]
     expect vocabulary.id(label) == naming.id() and vocabulary.name(label) == naming.name()
@@ -244,17 +244,19 @@ test "a label is gone just when a drop's office had seen every use of it" (seed:
 
 // Whether a deeper decision reaches a tag in place of one that differs.
 fn Model.has_nested_decisions(self) -> Bool {
-  files.any(file => @tags(file).any(tag => tag.decisions.any(inner => @decisions().any(outer => {
-    outer.label == tag.label
-      and file.starts_with(outer.folder)
-      and outer.folder != inner.folder
-      and outer.chosen != inner.chosen
-  }))))
+  files.any(
+    file => @decided_tags(file).any(tag => tag.decisions.any(inner => @decisions().any(outer => {
+      outer.label == tag.label
+        and file.starts_with(outer.folder)
+        and outer.folder != inner.folder
+        and outer.chosen != inner.chosen
+    })))
+  )
 }
 
 // Whether a tag has no choice and no decision, though its folder has one for its label.
 fn Model.has_late_exception(self) -> Bool {
-  files.any(file => @tags(file).any(tag => {
+  files.any(file => @decided_tags(file).any(tag => {
     tag.choices.is_empty()
       and tag.decisions.is_empty()
       and @decisions().any(each => each.label == tag.label and file.starts_with(each.folder))
@@ -263,7 +265,7 @@ fn Model.has_late_exception(self) -> Bool {
 
 // Whether a decision reaches a tag, though another with its file and label has a choice.
 fn Model.has_agreeing_choice(self) -> Bool {
-  files.map(file => @tags(file)).any(tags => tags.any(tag => {
+  files.map(file => @decided_tags(file)).any(tags => tags.any(tag => {
     not tag.decisions.is_empty()
       and tags.any(other => other.label == tag.label and not other.choices.is_empty())
   }))
@@ -303,7 +305,7 @@ test "random rebrandings reach every refusal, and wide, repeated and rival chang
   namings = models.flat_map(model => model.labels.values())
   expect namings.any(naming => naming.births.any(birth => birth.1 != naming.births[0].1))
   expect models.any(model => model.has_rival_plans())
-  tags = models.flat_map(model => files.flat_map(file => model.tags(file)))
+  tags = models.flat_map(model => files.flat_map(file => model.decided_tags(file)))
   expect tags.any(tag => tag.choices.size > 1)
   expect tags.any(tag => tag.choices.size > 0 and tag.routes.size > tag.options.size)
   expect tags.any(tag => tag.decisions.size > 0 and tag.options.size == 1)

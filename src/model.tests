@@ -170,7 +170,7 @@ pub data LiveTag {
   decisions: List<Decision> = [],
 }
 
-pub fn Model.tags(self, file: Str) -> List<LiveTag> {
+pub fn Model.decided_tags(self, file: Str) -> List<LiveTag> {
   tags = @undecided_tags(file)
   tags.map(tag => {
     if not tag.choices.is_empty() { return tag }
@@ -251,7 +251,7 @@ fn Model.with_descendants(self, label: Text) -> List<Text> {
 pub fn Model.answers(self, file: Str, clause: Clause<LabelId>) -> Set<Bool> {
   wanted = clause.labels.flat_map(id => @outcomes(@pedigree(id)))
   var found = Set.of([false])
-  for tag in @tags(file) {
+  for tag in @decided_tags(file) {
     found =
       Set.of(tag.options.keys().flat_map(label => found.map(so_far => so_far or wanted.has(label))))
   }

@@ -22,7 +22,9 @@ pub type Node {
   // The library is what comes of applying each change in the journal once, in order.
   claim replayed(@journal.changes) is some(due) and identical(@library, due)
   // Each of a file's tags has its own id, so a removal or a choice can't hit another by mistake.
-  claim every file: Text { has_own_ids(@library.catalog.tags(file), @journal.version) }
+  claim every file: Text {
+    has_own_ids(@library.catalog.undecided_tags(file), @journal.version)
+  }
 
 spec fn has_own_ids(tags: [Tag], version: Version) -> Bool {
   tags.all_distinct(tag => tag.id) and every tag in tags { version.has(tag.id) }

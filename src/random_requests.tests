@@ -58,7 +58,7 @@ fn random_query(edit rng: Rng, vocabulary: Vocabulary) -> List<Clause<Reference>
 fn random_choice(edit rng: Rng, library: Library, file: Str) -> Request {
   vocabulary = library.vocabulary
   stray = random_label(edit rng, vocabulary)
-  tag = rng.choice(in_review(vocabulary.lineage, library.catalog.tags(file)))
+  tag = rng.choice(in_review(vocabulary.lineage, library.catalog.undecided_tags(file)))
     else return :tag(file, stray)
   option = pick(edit rng, tag.options(vocabulary.lineage).keys())
   tagged = refer_to(edit rng, vocabulary, tag.label)
@@ -100,7 +100,7 @@ fn random_withdrawal(edit rng: Rng, library: Library) -> Request {
 fn random_removal(edit rng: Rng, library: Library, file: Str) -> Request {
   vocabulary = library.vocabulary
   lineage = vocabulary.lineage
-  if rng.chance(0.5) and rng.choice(library.catalog.tags(file)) is some(tag) {
+  if rng.chance(0.5) and rng.choice(library.catalog.undecided_tags(file)) is some(tag) {
     related = List
       .filled_by(lineage.count(), label => Size(label))
       .filter(label => lineage.heirs([label]).has_any(tag.options(lineage)))

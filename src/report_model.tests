@@ -42,7 +42,7 @@ fn Model.label_lines(self, label: Text) -> List<Text> {
     return ["{heading}: retired, now {@titles(@outcomes(label))}"]
   }
 
-  listed = files.filter(file => @tags(file).any(tag => tag.options == Set.of([label])))
+  listed = files.filter(file => @decided_tags(file).any(tag => tag.options == Set.of([label])))
   ["{heading}: {listed.size.with_noun("file", "files")}"] + listed.map(file => "  {file}")
 }
 
@@ -68,7 +68,7 @@ fn Model.widening_line(self, verb: Str, clauses: [Clause<LabelId>]) -> List<Text
 }
 
 fn Model.review_lines(self, file: Text) -> List<Text> {
-  @tags(file)
+  @decided_tags(file)
     .filter(tag => tag.options.size > 1)
     .map(tag => "{file}, tagged {@title(tag.label)}: choose {@titles(tag.options.keys())}")
 }
@@ -96,7 +96,7 @@ fn Model.decision_lines(self) -> List<Text> {
     rivals =
       @decisions().filter(each => each.folder == decision.folder and each.label == decision.label)
     chosen = @titles(rivals.flat_map(each => @outcomes(each.chosen)))
-    reached = files.count(file => @tags(file).any(tag => tag.decisions.has(decision)))
+    reached = files.count(file => @decided_tags(file).any(tag => tag.decisions.has(decision)))
     "{quote(decision.folder)}, tagged {@title(decision.label)}, as {chosen}: "
       + reached.with_noun("file", "files")
   })

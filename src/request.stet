@@ -67,7 +67,7 @@ pub fn Request.action(self, library: Library) -> Action {
   claim if succeeds and result is :retag(file, :choose(settled, _, label)) {
     lineage = library.vocabulary.lineage
     library.vocabulary.label_of(label) is some(chosen) and every id in settled {
-      any tag in library.catalog.tags(file) {
+      any tag in library.catalog.undecided_tags(file) {
         tag.id == id and tag.is_in_review(lineage) and tag.could_mean(lineage, chosen)
       }
     }
@@ -227,7 +227,8 @@ fn choose(library: Library, file: Str, tagged: Reference, chosen: Reference) -> 
   settled = with_option(vocabulary, open, label)
   prove every tag: Tag {
     settled.has(tag)
-      == (library.catalog.tags(file).has(tag) and is_settled(vocabulary, tag, tagged, chosen))
+      == (library.catalog.undecided_tags(file).has(tag)
+        and is_settled(vocabulary, tag, tagged, chosen))
   }
 
   if settled.is_empty() { fail Refusal.not_an_option(chosen) }
@@ -241,7 +242,7 @@ fn choose(library: Library, file: Str, tagged: Reference, chosen: Reference) -> 
 // The name is looked up among the tags in review, since a current label may have taken it over.
 // Decisions play no part, so that a choice can make an exception of a file.
 fn find_open_tags(library: Library, file: Str, tagged: Reference) -> List<Tag> {
-  spec tags = library.catalog.tags(file)
+  spec tags = library.catalog.undecided_tags(file)
   claim succeeds == any tag in tags { is_only_open_label(library.vocabulary, tags, tag, tagged) }
   claim if succeeds {
     every tag: Tag {
@@ -251,8 +252,8 @@ fn find_open_tags(library: Library, file: Str, tagged: Reference) -> List<Tag> {
 
   vocabulary = library.vocabulary
   meanings = vocabulary.all_meanings(tagged)
-  open =
-    in_review(vocabulary.lineage, library.catalog.tags(file)).filter(tag => meanings.has(tag.label))
+  open = in_review(vocabulary.lineage, library.catalog.undecided_tags(file))
+    .filter(tag => meanings.has(tag.label))
   prove every tag: Tag {
     open.has(tag) == (tags.has(tag) and is_open(vocabulary, tag, tagged))
   }

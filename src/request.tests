@@ -21,7 +21,7 @@ fn after(requests: [Request]) -> Library {
 }
 
 fn Library.labels_of(self, file: Str) -> List<Text> {
-  @catalog.tags(file).map(tag => {
+  @catalog.undecided_tags(file).map(tag => {
     if tag.assignment(@vocabulary.lineage) is some(label) {
       "{@vocabulary.name(label)}"
     } else {
@@ -167,7 +167,7 @@ test "a decision moves no tag but its own, and withdrawing a new one puts all of
     library.carry_out(seen, request) catch _ { continue }
     :decide(folder, id, replaces, _) = request.action(before) else continue
     for file in files {
-      for at, tag in before.catalog.tags(file) {
+      for at, tag in before.catalog.undecided_tags(file) {
         is_its_own = file.starts_with(folder) and tag.label == library.vocabulary.label(id)
         if is_its_own and tag.choices.is_empty() { continue }
         expect library.catalog.decided_tags(library.vocabulary.lineage, file)[at]

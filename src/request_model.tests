@@ -76,8 +76,8 @@ fn Model.action(self, request: Request) -> Action {
 
 fn Model.untag(self, file: Str, reference: Reference) -> Action {
   labels = @clear_meanings(reference)
-  removed =
-    @tags(file).filter(tag => tag.routes.all(route => route.any(label => labels.has(label))))
+  removed = @decided_tags(file)
+    .filter(tag => tag.routes.all(route => route.any(label => labels.has(label))))
   if removed.is_empty() { fail Refusal.not_tagged(reference) }
   :retag(file, :untag(removed.map(tag => tag.id)))
 }

@@ -191,7 +191,7 @@ spec fn is_only_open_label(
 }
 
 spec fn can_choose(library: Library, file: Str, tagged: Reference, chosen: Reference) -> Bool {
-  tags = library.catalog.tags(file)
+  tags = library.catalog.undecided_tags(file)
   tags.any(tag => is_only_open_label(library.vocabulary, tags, tag, tagged))
     and tags.any(tag => is_settled(library.vocabulary, tag, tagged, chosen))
 }
@@ -217,7 +217,7 @@ spec fn are_settled(
 ) -> Bool {
   every tag: Tag {
     tags.has(tag)
-      == (library.catalog.tags(file).has(tag)
+      == (library.catalog.undecided_tags(file).has(tag)
         and is_settled(library.vocabulary, tag, tagged, chosen))
   }
 }

@@ -35,8 +35,11 @@ pub fn Catalog.apply(
   file: Str,
   tagging: Tagging,
 ) -> ignorable List<Label> {
-  claim is_retagged((old self).tags(file), @tags(file), vocabulary, id, tagging)
-  claim every other: Text { other == file or @tags(other) == (old self).tags(other) }
+  claim is_retagged((old self).undecided_tags(file), @undecided_tags(file), vocabulary, id, tagging)
+  claim every other: Text {
+    other == file or @undecided_tags(other) == (old self).undecided_tags(other)
+  }
+
   claim tagging is :untag(_) or result.size == 0
   claim every label: Label {
     @tag_count(label)
@@ -50,7 +53,7 @@ pub fn Catalog.apply(
     :tag(label) => tags.push(Tag { id, label: vocabulary.label(label) })
     :untag(removed) => return remove_tags(edit tags, removed)
     :choose(settled, replaces, label) => for at, edit tag in tags {
-      invariant every other, had in (old self).tags(file) {
+      invariant every other, had in (old self).undecided_tags(file) {
         if other < at and settled.has(had.id) {
           vocabulary.label_of(label) is some(chosen)
             and had.gains(Choice { id, label: chosen }, replaces, tags[other])

@@ -43,13 +43,19 @@ pub proof fn offered_choices_add_no_options(
   require before.as_decided(lineage, file).has(offered), offered.could_mean(lineage, chosen)
   require tagging is :choose(settled, _, label)
     and vocabulary.label_of(label) == chosen
-    and every tag in before.tags(file) {
+    and every tag in before.undecided_tags(file) {
       if settled.has(tag.id) {
         tag.label == offered.label and tag.could_mean(lineage, chosen)
       }
     }
 
-  require is_retagged(before.tags(file), after.tags(file), vocabulary, id, tagging)
+  require is_retagged(
+    before.undecided_tags(file),
+    after.undecided_tags(file),
+    vocabulary,
+    id,
+    tagging,
+  )
   require identical(after.decisions, before.decisions)
   require every scope, decisions in before.decisions.standing {
     every decision in decisions { lineage.leads_to(scope.label, decision.label) }

@@ -7,7 +7,7 @@ proof fn alike_decisions_change_nothing(
   catalog: Catalog,
   file: Text,
 ) {
-  spec tags = catalog.tags(file)
+  spec tags = catalog.undecided_tags(file)
   spec decided = catalog.as_decided(lineage, file)
 
   require every scope, choices in catalog.decisions.standing {
