@@ -181,7 +181,10 @@ pub fn Library.apply(edit self, change: Change) {
 
   stamp = change.stamp
   match change.action {
-    :revise(revision) => @vocabulary.apply(stamp, revision)
+    :revise(revision) => {
+      @vocabulary.apply(stamp, revision)
+      prove every _, saved in @searches { are_named(@vocabulary, saved.clauses, saved.labels) }
+    }
     :retag(file, tagging) => @retag(stamp.id, file, tagging)
     :decide(folder, tagged, replaces, chosen) => {
       scope = Scope { folder, label: @vocabulary.label(tagged) }
