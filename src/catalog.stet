@@ -14,72 +14,25 @@ pub fn Catalog.new() -> Catalog { Catalog { files: Map(), decisions: Decisions()
 // The file's tags with only their own choices, as though there were no decisions.
 pub fn Catalog.undecided_tags(self, file: Str) -> List<Tag> { @files.get(file) else [] }
 
+pub spec fn Catalog.as_decided(self, lineage: Lineage, file: Str) -> [Tag] {
+  @decisions.as_decided(lineage, file, @undecided_tags(file))
+}
+
+// The file's tags, where each decision that reaches one counts as its choice.
+pub fn Catalog.decided_tags(self, lineage: Lineage, file: Str) -> List<Tag> {
+  claim result == @as_decided(lineage, file)
+
+  tags = @files.get(file) else return []
+  @decisions.applied_to(lineage, file, tags) else tags
+}
+
 // How many tags were made with the label.
 pub spec fn Catalog.tag_count(self, label: Label) -> Int {
   @files.values().sum(tags => tags.count(tag => tag.label == label))
 }
 
-// Whether one of the file's tags with the scope's label has a choice that doesn't agree.
-spec fn Catalog.is_exception(self, lineage: Lineage, file: Str, scope: Scope) -> Bool {
-  any tag in @undecided_tags(file) {
-    tag.label == scope.label and not @decisions.agree_with(lineage, scope, tag.choices)
-  }
-}
-
-// Whether the scope's decisions reach the file's tags that have its label and no choice.
 pub spec fn Catalog.is_reached(self, lineage: Lineage, file: Str, scope: Scope) -> Bool {
-  @decisions.is_deepest(scope, file)
-    and (any tag in @undecided_tags(file) { tag.label == scope.label and tag.choices.size == 0 })
-    and not @is_exception(lineage, file, scope)
-}
-
-// The file's tags, where each decision that reaches one counts as its choice.
-pub spec fn Catalog.as_decided(self, lineage: Lineage, file: Str) -> [Tag] {
-  @undecided_tags(file).map(tag => @tag_as_decided(lineage, file, tag))
-}
-
-spec fn Catalog.tag_as_decided(self, lineage: Lineage, file: Str, tag: Tag) -> Tag {
-  if tag.choices.size > 0 { return tag }
-  scopes = @decisions.standing.keys()
-  scope = scopes.first_where(each => each.label == tag.label and @is_reached(lineage, file, each))
-    else return tag
-  Tag { ..tag, choices: @decisions.choices(scope) }
-}
-
-// The scopes whose decisions reach the file, by their labels.
-pub fn Catalog.scopes_reaching(self, lineage: Lineage, file: Str) -> Map<Label, Scope> {
-  claim every label: Label, scope: Scope {
-    (result.get(label) == scope) == (scope.label == label and @is_reached(lineage, file, scope))
-  }
-
-  tags = @undecided_tags(file)
-  var scopes = Map<Label, Scope>()
-  for at, tag in tags {
-    invariant every label: Label, scope: Scope {
-      (scopes.get(label) == scope)
-        == (scope.label == label
-          and @decisions.is_deepest(scope, file)
-          and any done in tags[..at] { done.label == label and done.choices.size == 0 })
-    }
-
-    if not tag.choices.is_empty() { continue }
-    if @decisions.deepest(file, tag.label) is some(scope) { scopes[tag.label] = scope }
-  }
-
-  spec deepest = scopes
-  for at, tag in tags {
-    invariant every label: Label, scope: Scope {
-      (scopes.get(label) == scope)
-        == (deepest.get(label) == scope and every done in tags[..at] {
-          done.label != label or @decisions.agree_with(lineage, scope, done.choices)
-        })
-    }
-
-    scope = scopes.get(tag.label) else continue
-    if @decisions.are_overruled_by(lineage, scope, tag.choices) { scopes.swap_remove(tag.label) }
-  }
-
-  scopes
+  @decisions.reach(lineage, scope, file, @undecided_tags(file))
 }
 
 // How many files each scope's decisions reach. Those that reach none are left out.
@@ -89,13 +42,13 @@ pub fn Catalog.files_reached(self, lineage: Lineage) -> Map<Scope, Int> {
   }
 
   var counts = Map<Scope, Int>()
-  for file, _ in @files {
+  for file, tags in @files {
     invariant every scope: Scope {
       (counts.get(scope) else 0) == @files.keys()[..@files.size - _rest.size()]
         .count(done => @is_reached(lineage, done, scope))
     }
 
-    count_each(edit counts, @scopes_reaching(lineage, file))
+    count_each(edit counts, @decisions.scopes_reaching(lineage, file, tags))
   }
 
   counts
@@ -116,57 +69,6 @@ fn count_each(edit counts: Map<Scope, Int>, scopes: Map<Label, Scope>) {
     }
 
     counts.get_or_insert(reaching, 0) += 1
-  }
-}
-
-pub fn Catalog.decided_tags(self, lineage: Lineage, file: Str) -> List<Tag> {
-  claim result == @as_decided(lineage, file)
-
-  if @decisions.is_empty() { return @undecided_tags(file) }
-  scopes = @scopes_reaching(lineage, file)
-  @undecided_tags(file).map(tag => {
-    if not tag.choices.is_empty() { return tag }
-    scope = scopes.get(tag.label) else return tag
-    Tag { ..tag, choices: @decisions.choices(scope) }
-  })
-}
-
-// Whatever decisions stand, they lose no tag and override no choice. A tag's choices are its own,
-// or else were decided for its label in a folder that its file is in.
-pub proof fn decisions_keep_to_their_tags(catalog: Catalog, lineage: Lineage, file: Text) {
-  spec tags = catalog.undecided_tags(file)
-  spec decided = catalog.as_decided(lineage, file)
-  claim decided.size == tags.size
-  claim every at, tag in tags { decided[at].id == tag.id and decided[at].label == tag.label }
-  claim every at, tag in tags {
-    if tag.choices.size > 0 { decided[at] == tag }
-  }
-
-  claim every scope: Scope {
-    if catalog.decisions.is_deepest(scope, file) and catalog.is_exception(lineage, file, scope) {
-      every at, tag in tags { tag.label != scope.label or decided[at] == tag }
-    }
-  }
-
-  claim every at, tag in tags {
-    decided[at] == tag or any scope, choices in catalog.decisions.standing {
-      scope.label == tag.label and file.starts_with(scope.folder) and decided[at].choices == choices
-    }
-  }
-}
-
-// No tag is missed, whenever it arrived: the deepest decisions are its choices, unless it has its
-// own or its file is an exception.
-pub proof fn decisions_miss_no_tag(catalog: Catalog, lineage: Lineage, file: Text, scope: Scope) {
-  spec tags = catalog.undecided_tags(file)
-
-  require catalog.decisions.is_deepest(scope, file)
-  require not catalog.is_exception(lineage, file, scope)
-
-  claim every at, tag in tags {
-    if tag.label == scope.label and tag.choices.size == 0 {
-      catalog.as_decided(lineage, file)[at].choices == catalog.decisions.choices(scope)
-    }
   }
 }
 
@@ -207,7 +109,7 @@ pub fn Catalog.files_by_label(self, lineage: Lineage) -> List<List<Text>> {
       }
     }
 
-    decided = if @decisions.is_empty() { tags } else { @decided_tags(lineage, file) }
+    decided = @decisions.applied_to(lineage, file, tags) else tags
     add_file(edit lists, assignments(lineage, decided), file)
   }
 

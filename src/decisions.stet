@@ -1,7 +1,9 @@
-// Standing decisions, each of which chooses for a folder's tags that were made with one label.
+// Standing decisions, each of which chooses for a folder's tags that were made with one label, and
+// the rule for which of those tags it reaches. They're applied to a file's tags when those are
+// read, so it doesn't matter whether a tag or a decision arrived first.
 import ./change { ChangeId }
 import ./lineage { Label, Lineage }
-import ./tags { Choice }
+import ./tags { Choice, Tag }
 
 // What a decision is about.
 pub data Scope { folder: Text, label: Label }
@@ -16,22 +18,6 @@ pub fn Decisions.new() -> Decisions { Decisions { standing: Map() } }
 pub fn Decisions.is_empty(self) -> Bool { @standing.is_empty() }
 
 pub fn Decisions.choices(self, scope: Scope) -> List<Choice> { @standing.get(scope) else [] }
-
-// Whether each of the choices is of a label that the scope's decisions picked, or a descendant of
-// one.
-pub spec fn Decisions.agree_with(self, lineage: Lineage, scope: Scope, choices: [Choice]) -> Bool {
-  every choice in choices {
-    any decision in @choices(scope) { lineage.leads_to(decision.label, choice.label) }
-  }
-}
-
-pub fn Decisions.are_overruled_by(self, lineage: Lineage, scope: Scope, choices: [Choice]) -> Bool {
-  claim result == not @agree_with(lineage, scope, choices)
-
-  if choices.is_empty() { return false }
-  agreeing = lineage.descendants(@choices(scope).map(decision => decision.label))
-  choices.any(choice => not agreeing.has(choice.label))
-}
 
 // How many decisions stand for the label's tags, in all folders.
 pub spec fn Decisions.count_for(self, label: Label) -> Int {
@@ -88,7 +74,7 @@ pub spec fn Decisions.is_deepest(self, scope: Scope, file: Str) -> Bool {
 }
 
 // This tries each of the file's folders, so it doesn't matter how many decisions there are.
-pub fn Decisions.deepest(self, file: Str, label: Label) -> Scope? {
+fn Decisions.deepest(self, file: Str, label: Label) -> Scope? {
   claim every scope: Scope {
     (result == scope) == (scope.label == label and @is_deepest(scope, file))
   }
@@ -100,4 +86,147 @@ pub fn Decisions.deepest(self, file: Str, label: Label) -> Scope? {
   }
 
   none
+}
+
+// Whether each of the choices is of a label that the scope's decisions picked, or a descendant of
+// one.
+pub spec fn Decisions.agree_with(self, lineage: Lineage, scope: Scope, choices: [Choice]) -> Bool {
+  every choice in choices {
+    any decision in @choices(scope) { lineage.leads_to(decision.label, choice.label) }
+  }
+}
+
+fn Decisions.disagree_with(self, lineage: Lineage, scope: Scope, choices: [Choice]) -> Bool {
+  claim result == not @agree_with(lineage, scope, choices)
+
+  if choices.is_empty() { return false }
+  agreeing = lineage.descendants(@choices(scope).map(decision => decision.label))
+  choices.any(choice => not agreeing.has(choice.label))
+}
+
+pub spec fn Decisions.agree_with_tags(self, lineage: Lineage, scope: Scope, tags: [Tag]) -> Bool {
+  every tag in tags {
+    tag.label != scope.label or @agree_with(lineage, scope, tag.choices)
+  }
+}
+
+// Whether the scope's decisions reach the file's tags that have its label and no choice.
+pub spec fn Decisions.reach(self, lineage: Lineage, scope: Scope, file: Str, tags: [Tag]) -> Bool {
+  @is_deepest(scope, file)
+    and (any tag in tags { tag.label == scope.label and tag.choices.size == 0 })
+    and @agree_with_tags(lineage, scope, tags)
+}
+
+// The scopes whose decisions reach the file, by their labels.
+pub fn Decisions.scopes_reaching(
+  self,
+  lineage: Lineage,
+  file: Str,
+  tags: [Tag],
+) -> Map<Label, Scope> {
+  claim every label: Label, scope: Scope {
+    (result.get(label) == scope) == (scope.label == label and @reach(lineage, scope, file, tags))
+  }
+
+  var scopes = Map<Label, Scope>()
+  for at, tag in tags {
+    invariant every label: Label, scope: Scope {
+      (scopes.get(label) == scope)
+        == (scope.label == label
+          and @is_deepest(scope, file)
+          and any done in tags[..at] { done.label == label and done.choices.size == 0 })
+    }
+
+    if not tag.choices.is_empty() { continue }
+    if @deepest(file, tag.label) is some(scope) { scopes[tag.label] = scope }
+  }
+
+  spec deepest = scopes
+  for at, tag in tags {
+    invariant every label: Label, scope: Scope {
+      (scopes.get(label) == scope)
+        == (deepest.get(label) == scope and every done in tags[..at] {
+          done.label != label or @agree_with(lineage, scope, done.choices)
+        })
+    }
+
+    scope = scopes.get(tag.label) else continue
+    if @disagree_with(lineage, scope, tag.choices) { scopes.swap_remove(tag.label) }
+  }
+
+  scopes
+}
+
+pub spec fn Decisions.as_decided(self, lineage: Lineage, file: Str, tags: [Tag]) -> [Tag] {
+  tags.map(tag => @tag_as_decided(lineage, file, tags, tag))
+}
+
+spec fn Decisions.tag_as_decided(self, lineage: Lineage, file: Str, tags: [Tag], tag: Tag) -> Tag {
+  if tag.choices.size > 0 { return tag }
+  scopes = @standing.keys()
+  scope = scopes.first_where(each => each.label == tag.label and @reach(lineage, each, file, tags))
+    else return tag
+  Tag { ..tag, choices: @choices(scope) }
+}
+
+// The file's tags, where each decision that reaches one counts as its choice. It's none if there
+// are no decisions at all, which spares reports from copying every file's tags and looking up its
+// folders.
+pub fn Decisions.applied_to(self, lineage: Lineage, file: Str, tags: [Tag]) -> List<Tag>? {
+  claim (result else tags) == @as_decided(lineage, file, tags)
+
+  if @is_empty() { return none }
+  scopes = @scopes_reaching(lineage, file, tags)
+  tags.map(tag => {
+    if not tag.choices.is_empty() { return tag }
+    scope = scopes.get(tag.label) else return tag
+    Tag { ..tag, choices: @choices(scope) }
+  })
+}
+
+// Whatever decisions stand, they lose no tag and override no choice. A tag's choices are its own,
+// or else were decided for its label in a folder that its file is in.
+pub proof fn decisions_keep_to_their_tags(
+  decisions: Decisions,
+  lineage: Lineage,
+  file: Text,
+  tags: [Tag],
+) {
+  spec decided = decisions.as_decided(lineage, file, tags)
+  claim decided.size == tags.size
+  claim every at, tag in tags { decided[at].id == tag.id and decided[at].label == tag.label }
+  claim every at, tag in tags {
+    if tag.choices.size > 0 { decided[at] == tag }
+  }
+
+  claim every scope: Scope {
+    if decisions.is_deepest(scope, file) and not decisions.agree_with_tags(lineage, scope, tags) {
+      every at, tag in tags { tag.label != scope.label or decided[at] == tag }
+    }
+  }
+
+  claim every at, tag in tags {
+    decided[at] == tag or any scope, choices in decisions.standing {
+      scope.label == tag.label and file.starts_with(scope.folder) and decided[at].choices == choices
+    }
+  }
+}
+
+// No tag is missed, whenever it arrived: the deepest decisions are its choices, unless it has its
+// own, or another of the file's tags with its label has one that doesn't agree.
+pub proof fn decisions_miss_no_tag(
+  decisions: Decisions,
+  lineage: Lineage,
+  file: Text,
+  tags: [Tag],
+  scope: Scope,
+) {
+  require decisions.is_deepest(scope, file)
+  require decisions.agree_with_tags(lineage, scope, tags)
+
+  claim every at, tag in tags {
+    if tag.label == scope.label and tag.choices.size == 0 {
+      decisions.as_decided(lineage, file, tags)[at].choices == decisions.choices(scope)
+    }
+  }
 }

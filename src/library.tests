@@ -255,7 +255,7 @@ fn Model.has_nested_decisions(self) -> Bool {
 }
 
 // Whether a tag has no choice and no decision, though its folder has one for its label.
-fn Model.has_late_exception(self) -> Bool {
+fn Model.has_disagreeing_choice(self) -> Bool {
   files.any(file => @decided_tags(file).any(tag => {
     tag.choices.is_empty()
       and tag.decisions.is_empty()
@@ -311,7 +311,7 @@ test "random rebrandings reach every refusal, and wide, repeated and rival chang
   expect tags.any(tag => tag.decisions.size > 0 and tag.options.size == 1)
   expect tags.any(tag => tag.decisions.any(rival => rival.chosen != tag.decisions[0].chosen))
   expect models.any(model => model.has_nested_decisions())
-  expect models.any(model => model.has_late_exception())
+  expect models.any(model => model.has_disagreeing_choice())
   expect models.any(model => model.has_agreeing_choice())
 
   // Drops are in force and cancelled, of both current labels and retired ones.

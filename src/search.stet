@@ -1,9 +1,9 @@
 // Searches, translated through the lineage in the same way as tags.
 part sieve, proofs/search
 
-import ./catalog { Catalog, decisions_keep_to_their_tags }
+import ./catalog { Catalog }
 import ./change { Clause, LabelId }
-import ./decisions { Decisions }
+import ./decisions { Decisions, decisions_keep_to_their_tags }
 import ./lineage { Label, Lineage }
 import ./tags { Tag }
 import ./vocabulary { Vocabulary }

@@ -1,6 +1,6 @@
 part of catalog
 
-// Whatever a tag is offered agrees with the decisions, unless its file is already an exception.
+// Whatever a tag is offered agrees with the decisions for its label, if those reach its file.
 proof fn offers_agree(
   catalog: Catalog,
   lineage: Lineage,
@@ -78,7 +78,9 @@ pub proof fn offered_choices_add_no_options(
   }
 
   prove every scope: Scope {
-    if before.is_reached(lineage, file, scope) { not after.is_exception(lineage, file, scope) }
+    if before.is_reached(lineage, file, scope) {
+      after.decisions.agree_with_tags(lineage, scope, after.undecided_tags(file))
+    }
   }
 
   prove every scope: Scope, decision: Choice, heir: Label {

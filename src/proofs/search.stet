@@ -16,7 +16,7 @@ proof fn alike_decisions_change_nothing(
 
   claim due_verdict(conditions, lineage, decided) == due_verdict(conditions, lineage, tags)
 
-  decisions_keep_to_their_tags(catalog, lineage, file)
+  decisions_keep_to_their_tags(catalog.decisions, lineage, file, tags)
   prove every condition in conditions {
     every at, tag in tags {
       condition.is_surely_found(lineage, [decided[at]]) == condition.is_surely_found(lineage, [tag])
