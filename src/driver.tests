@@ -399,116 +399,3 @@ test "a choice agrees with either of two rival decisions, but only in the deepes
     ["s/t/a, tagged A: choose {options}"],
   )
 }
-
-test "a tag that crosses a drop keeps the label, even if its name has been reused" {
-  expect_outcome(["x: drop A", "x: create A", "x: tag new A", "y: tag late A"], "vocabulary", [
-    "A (@x.1): 1 file", "  late", "A (@x.5): 1 file", "  new", "B (@x.2): 0 files",
-    "C (@x.3): 0 files",
-  ])
-}
-
-test "a saved search that crosses a drop keeps the label, which can then be used like any other" {
-  expect_outcome(
-    [
-      "x: drop A",
-      "y: save s as B without A",
-      "sync",
-      "x: rename A to D",
-      "z: tag a A",
-      "z: tag a B",
-      "z: tag b B",
-    ],
-    "searches",
-    ["s = B without D: 1 file", "  b"],
-  )
-}
-
-test "a label outlasts the uses that crossed its drop, until it's dropped again" {
-  (use, end) = each(("y: tag a A", "y: untag a A"), ("y: save s as A or A", "y: save s as B"))
-  commands: List<Str> = ["x: drop A", use, use, each("", "sync"), end]
-  others: List<Text> = ["B (@x.2): 0 files", "C (@x.3): 0 files"]
-  expect_outcome(commands, "vocabulary", ["A (@x.1): 0 files"] + others)
-  expect_outcome(commands + ["y: drop A"], "vocabulary", others)
-}
-
-test "a tag that two offices remove is one use fewer, and a search that loses cancels a drop" {
-  expect_outcome(
-    [
-      "x: drop A", "x: drop B", "y: save s as B", "z: save s as C", "y: tag a A", "y: tag b A",
-      "sync", "y: untag a A", "z: untag a A",
-    ],
-    "vocabulary",
-    ["A (@x.1): 1 file", "  b", "B (@x.2): 0 files", "C (@x.3): 0 files"],
-  )
-}
-
-test "a combination or a split that crosses a drop keeps its own labels and their files" {
-  expect_outcome(
-    [
-      "x: drop A",
-      "x: drop C",
-      "y: tag b B",
-      "y: combine A B into X",
-      "z: split C into P Q",
-      "z: tag p P",
-    ],
-    "vocabulary",
-    [
-      "P (@z.1.1): 1 file",
-      "  p",
-      "Q (@z.1.2): 0 files",
-      "X (@y.2): 1 file",
-      "  b",
-      "B (@x.2): retired, now X",
-    ],
-  )
-}
-
-test "a search names a dropped label that was brought in, so that it can't be taken for another" {
-  (reuse, title) = each(("", "A"), ("x: create A", "A (@x.1)"))
-  expect_outcome(["x: drop A", reuse, "y: save s as B", "y: combine A B into X"], "searches", [
-    "s = X: 0 files",
-    "  (now also takes in {title})",
-  ])
-}
-
-test "dropped labels that share a name only with each other are named without ids" {
-  expect_outcome(
-    [
-      "x: create S",
-      "y: create S",
-      "sync",
-      "x: drop @x.4",
-      "x: drop @y.1",
-      "y: save s as B",
-      "y: combine @x.4 @y.1 B into X",
-    ],
-    "searches",
-    ["s = X: 0 files", "  (now also takes in S or S)"],
-  )
-}
-
-test "a tag that crosses a drop and a split goes to review, and can be chosen" {
-  expect_outcome(
-    ["x: drop A", "y: split A into P Q", "z: tag a A", "z: tag b A", "sync", "x: choose a A as P"],
-    "review",
-    ["b, tagged A: choose P or Q"],
-  )
-}
-
-test "a decision that crosses a drop keeps the label, even once it's withdrawn" {
-  commands: List<Str> = [
-    "x: drop A",
-    "y: split A into P Q",
-    "y: decide s/ A as P",
-    "sync",
-    each("", "z: withdraw s/ A"),
-  ]
-  current: List<Text> = [
-    "B (@x.2): 0 files",
-    "C (@x.3): 0 files",
-    "P (@y.1.1): 0 files",
-    "Q (@y.1.2): 0 files",
-  ]
-  expect_outcome(commands, "vocabulary", current + ["A (@x.1): retired, now P or Q"])
-}

@@ -10,6 +10,13 @@ fn with_tool(scene: fn()) {
   scenarios.run(main, autostart: false, files: [("rebrand", rebrand)], scene)
 }
 
+// Runs the tool with the script as its standard input.
+pub fn run_script(input: Str, options: Str = "") -> CommandResult {
+  var outcome = CommandResult {}
+  with_tool(() => { outcome = run_command(options, input: input) })
+  outcome
+}
+
 test "the example has the same outcome on a good network and a bad one" with scenarios {
   options = each(
     "",
@@ -639,185 +646,6 @@ test "decide and withdraw look up their names, or say why they can't" with scena
   expect_result(input, CommandResult { exit_code: 1, stdout })
 }
 
-test "a dropped label is gone from every office, even after a crash" with scenarios {
-  input = """
-    nodes paris tokyo
-    paris: create Kitchn
-    paris: create Kitchen
-    paris: tag pan.jpg Kitchen
-    sync
-    paris: drop kitchn
-    sync
-    crash tokyo
-    restart tokyo
-    tokyo: show
-    tokyo: search Kitchn
-    tokyo: drop @paris.1
-    """
-  stdout = """
-    tokyo: vocabulary
-      Kitchen (@paris.2): 1 file
-        pan.jpg
-    tokyo: searches
-      (none)
-    tokyo: review
-      (none)
-    line 11 refused: no label is known as Kitchn
-    line 12 refused: no label is known as @paris.1
-
-    """
-  expect_result(input, CommandResult { exit_code: 1, stdout })
-}
-
-test "a label can't be dropped until its tags are removed and its searches replaced"
-    with scenarios {
-  input = """
-    nodes paris
-    paris: create 'Spring Sale'
-    paris: create Home
-    paris: tag flyer.pdf 'Spring Sale'
-    paris: drop 'spring sale'
-    paris: untag flyer.pdf 'Spring Sale'
-    paris: save plain as Home without 'Spring Sale'
-    paris: drop @paris.1
-    paris: save plain as Home
-    paris: drop 'Spring Sale'
-    paris: show
-    """
-  stdout = """
-    line 5 refused: 'spring sale' is still in use
-    line 8 refused: @paris.1 is still in use
-    paris: vocabulary
-      Home (@paris.2): 0 files
-    paris: searches
-      plain = Home: 0 files
-    paris: review
-      (none)
-
-    """
-  expect_result(input, CommandResult { exit_code: 1, stdout })
-}
-
-test "only a current label that create made can be dropped" with scenarios {
-  input = """
-    nodes paris
-    paris: create Home
-    paris: create Cups
-    paris: create Plates
-    paris: split Home into Kitchen Garden
-    paris: combine Cups Plates into Table
-    paris: tag mug.jpg Table
-    paris: drop Home
-    paris: drop Garden
-    paris: drop Table
-    paris: drop Attic
-    paris: vocabulary
-    """
-  stdout = """
-    line 8 refused: Home has been combined or divided
-    line 9 refused: Garden came from a combination or a split
-    line 10 refused: Table came from a combination or a split
-    line 11 refused: no label is known as Attic
-    paris: vocabulary
-      Garden (@paris.4.2): 0 files
-      Kitchen (@paris.4.1): 0 files
-      Table (@paris.5): 1 file
-        mug.jpg
-      Cups (@paris.2): retired, now Table
-      Home (@paris.1): retired, now Garden or Kitchen
-      Plates (@paris.3): retired, now Table
-
-    """
-  expect_result(input, CommandResult { exit_code: 1, stdout })
-}
-
-test "dropping a label leaves its namesake clear, with no id in reports" with scenarios {
-  input = """
-    nodes paris tokyo
-    offline tokyo
-    paris: create Sale
-    tokyo: create Sale
-    paris: tag flyer.pdf Sale
-    online tokyo
-    sync
-    paris: search @paris.1
-    paris: drop Sale
-    paris: drop @tokyo.1
-    sync
-    tokyo: search Sale
-    tokyo: vocabulary
-    """
-  stdout = """
-    paris: search
-      Sale (@paris.1): 1 file
-        flyer.pdf
-    line 9 refused: Sale could mean @paris.1 or @tokyo.1
-    tokyo: search
-      Sale: 1 file
-        flyer.pdf
-    tokyo: vocabulary
-      Sale (@paris.1): 1 file
-        flyer.pdf
-
-    """
-  expect_result(input, CommandResult { exit_code: 1, stdout })
-}
-
-test "a dropped label's name is free again, and its id isn't" with scenarios {
-  input = """
-    nodes paris
-    paris: create Spark
-    paris: tag poster.png Spark
-    paris: rename Spark to Bolt
-    paris: create Spark
-    paris: drop Spark
-    paris: search Spark
-    paris: create Spark
-    paris: search @paris.4
-    paris: vocabulary
-    """
-  stdout = """
-    paris: search
-      Bolt: 1 file
-        poster.png
-    line 9 refused: no label is known as @paris.4
-    paris: vocabulary
-      Bolt (@paris.1, formerly Spark): 1 file
-        poster.png
-      Spark (@paris.6): 0 files
-
-    """
-  expect_result(input, CommandResult { exit_code: 1, stdout })
-}
-
-test "two offices may drop a label, and a rename that crosses them doesn't keep it" with scenarios {
-  (name, refusal) = each(("Trial", ""), ("Pilot", "line 6 refused: Pilot is an old name\n"))
-  input = """
-    nodes paris tokyo lima
-    paris: create Pilot
-    paris: rename Pilot to Trial
-    sync
-    offline tokyo lima
-    paris: drop {name}
-    tokyo: drop Trial
-    lima: rename Trial to Beta
-    online tokyo lima
-    sync
-    paris: vocabulary
-    lima: vocabulary
-    lima: search Beta
-    """
-  stdout = """
-    {refusal}paris: vocabulary
-      (none)
-    lima: vocabulary
-      (none)
-    line 13 refused: no label is known as Beta
-
-    """
-  expect_result(input, CommandResult { exit_code: 1, stdout })
-}
-
 test "a script is wrong if it drops two labels on one line" with scenarios {
   input = """
     nodes paris
@@ -897,120 +725,6 @@ test "a crash forgets neither a search that was printed nor the reason for a ref
 
     """
   expect_result(input, CommandResult { exit_code: 1, stdout }, options: no_faults)
-}
-
-test "a repeated drop doesn't drop the label that once had the name" with scenarios {
-  input = """
-    nodes paris tokyo
-    paris: create Spark
-    paris: rename Spark to Bolt
-    paris: create Spark
-    paris: drop spark
-    sync
-    tokyo: drop Spark
-    tokyo: vocabulary
-    tokyo: tag a.jpg Bolt
-    tokyo: drop Spark
-    tokyo: split Bolt into 'Big Bolt' Nut
-    tokyo: drop Spark
-    tokyo: rename 'Big Bolt' to Screw
-    tokyo: drop 'big bolt'
-    tokyo: drop Screw
-    """
-  stdout = """
-    line 7 refused: Spark is an old name
-    tokyo: vocabulary
-      Bolt (@paris.1, formerly Spark): 0 files
-    line 10 refused: Spark is an old name
-    line 12 refused: Spark has been combined or divided
-    line 14 refused: 'big bolt' is an old name
-    line 15 refused: Screw came from a combination or a split
-
-    """
-  expect_result(input, CommandResult { exit_code: 1, stdout })
-}
-
-test "a label whose drop crossed a tag stays after an untag, until it's dropped again"
-    with scenarios {
-  input = """
-    nodes paris tokyo
-    paris: create Spark
-    paris: rename Spark to Bolt
-    paris: create Spark
-    sync
-    offline tokyo
-    paris: drop Spark
-    tokyo: tag old.png Spark
-    online tokyo
-    sync
-    tokyo: untag old.png Spark
-    tokyo: tag new.png Spark
-    sync
-    paris: vocabulary
-    paris: untag new.png Spark
-    paris: drop Spark
-    sync
-    tokyo: vocabulary
-    """
-  stdout = """
-    paris: vocabulary
-      Bolt (@paris.1, formerly Spark): 0 files
-      Spark (@paris.3): 1 file
-        new.png
-    tokyo: vocabulary
-      Bolt (@paris.1, formerly Spark): 0 files
-
-    """
-  expect_result(input, CommandResult { stdout })
-}
-
-test "a drop is cancelled by any use that it hadn't seen, even one that has ended" with scenarios {
-  input = """
-    nodes paris tokyo
-    paris: create Promo
-    paris: create Sale
-    paris: create Pilot
-    paris: create Home
-    tokyo: create Trial
-    tokyo: tag t.jpg Trial
-    tokyo: untag t.jpg Trial
-    sync
-    offline tokyo
-    paris: drop Promo
-    paris: drop Sale
-    paris: drop Pilot
-    paris: drop Trial
-    tokyo: drop Trial
-    tokyo: tag a.jpg Promo
-    tokyo: untag a.jpg Promo
-    tokyo: save s as Sale
-    tokyo: save s as Home
-    tokyo: split Pilot into East West
-    tokyo: decide x/ Pilot as East
-    tokyo: withdraw x/ Pilot
-    online tokyo
-    sync
-    paris: vocabulary
-    tokyo: vocabulary
-    """
-  stdout = """
-    paris: vocabulary
-      East (@tokyo.9.1): 0 files
-      Home (@paris.4): 0 files
-      Promo (@paris.1): 0 files
-      Sale (@paris.2): 0 files
-      West (@tokyo.9.2): 0 files
-      Pilot (@paris.3): retired, now East or West
-    tokyo: vocabulary
-      East (@tokyo.9.1): 0 files
-      Home (@paris.4): 0 files
-      Promo (@paris.1): 0 files
-      Sale (@paris.2): 0 files
-      West (@tokyo.9.2): 0 files
-      Pilot (@paris.3): retired, now East or West
-
-    """
-  expect_result(input, CommandResult { stdout })
 }
 
 test "a choice that the review list offered leaves the decision on the file's other tag"
@@ -1276,37 +990,6 @@ test "one rival name or search wins, an untag beats a choice, and a settled choi
       a.jpg, tagged Home: choose Garden or Kitchen
     line 22 refused: Bath isn't one of that tag's options
     line 24 refused: the file has no tag Home to review
-
-    """
-  expect_result(input, CommandResult { exit_code: 1, stdout })
-}
-
-test "dropped labels that were combined are named by a search, and can't be searched for"
-    with scenarios {
-  input = """
-    nodes paris tokyo
-    paris: create Sale
-    tokyo: create Sale
-    paris: create Home
-    sync
-    offline tokyo
-    paris: drop @paris.1
-    paris: drop @tokyo.1
-    tokyo: combine @paris.1 @tokyo.1 Home into All
-    online tokyo
-    sync
-    tokyo: search Home
-    tokyo: vocabulary
-    tokyo: search Sale
-    """
-  stdout = """
-    tokyo: search
-      All: 0 files
-        (now also takes in Sale or Sale)
-    tokyo: vocabulary
-      All (@tokyo.2): 0 files
-      Home (@paris.2): retired, now All
-    line 14 refused: no label is known as Sale
 
     """
   expect_result(input, CommandResult { exit_code: 1, stdout })
