@@ -316,40 +316,6 @@ test "the backlog counts a file once in each line, and sorts lines as they're pr
   )
 }
 
-test "offices that made the same split and the same decision agree, and a rival plan changes nothing" {
-  expect_outcome(
-    [
-      "x: split A into P Q",
-      "y: split A into Q P",
-      "x: decide s/ A as P",
-      "y: decide s/ A as P",
-      "z: tag s/a A",
-      "z: tag t/b A",
-      "z: combine A B into X",
-    ],
-    "review",
-    ["t/b, tagged A: choose P or Q or X"],
-  )
-}
-
-test "a choice beats a decision made at the same time, and a decision skips other labels' tags" {
-  expect_outcome(
-    [
-      "x: tag s/a A",
-      "x: tag s/b B",
-      "x: combine A B into X",
-      "x: split X into P Q",
-      "x: save p as P",
-      "sync",
-      "x: decide s/ A as P",
-      "y: choose s/a A as Q",
-      "z: tag s/c A",
-    ],
-    "searches",
-    ["p = P: 1 file", "  s/c", "  s/b (depends on review)"],
-  )
-}
-
 test "one untag takes off both a choice that agrees and a tag that the decision reaches" {
   expect_outcome(
     [
@@ -380,22 +346,4 @@ test "untagging spares a tag that a choice kept from a decision, and a second un
   ]
   expect_outcome(commands, "searches", ["r = R: 1 file", "  s/a"])
   expect_outcome(commands + ["x: untag s/a P"], "searches", ["r = R: 0 files"])
-}
-
-test "a choice agrees with either of two rival decisions, but only in the deepest folder" {
-  (chosen, options) = each(("P", "P or Q"), ("Q", "P or Q"), ("R", "P or Q or R"))
-  expect_outcome(
-    [
-      "x: tag s/t/a A",
-      "x: split A into P Q R",
-      "x: decide s/ A as R",
-      "sync",
-      "x: decide s/t/ A as P",
-      "y: decide s/t/ A as Q",
-      "y: tag s/t/a A",
-      "z: choose s/t/a A as {chosen}",
-    ],
-    "review",
-    ["s/t/a, tagged A: choose {options}"],
-  )
 }

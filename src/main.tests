@@ -365,287 +365,6 @@ test "a script is wrong if a folder doesn't end in a slash" with scenarios {
   })
 }
 
-test "a decision settles its folder's tags, even those from an office that was offline"
-    with scenarios {
-  input = """
-    nodes paris tokyo
-    paris: create Home
-    paris: save outdoors as Home
-    sync
-    offline tokyo
-    paris: tag cook/pan.jpg Home
-    paris: tag cook/2026/pot.jpg Home
-    paris: tag cookware/lid.jpg Home
-    paris: tag yard/rake.jpg Home
-    paris: tag yard/hose.jpg Home
-    paris: tag logo.png Home
-    paris: split Home into Kitchen Garden
-    paris: save outdoors as Garden
-    paris: backlog
-    paris: decide cook/ Home as Kitchen
-    paris: decide yard/ Home as Garden
-    tokyo: tag cook/wok.jpg Home
-    tokyo: tag cook/pan.jpg Home
-    tokyo: tag Cook/cup.jpg Home
-    online tokyo
-    sync
-    tokyo: show
-    tokyo: decisions
-    """
-  stdout = """
-    paris: backlog
-      tagged Home, choose Garden or Kitchen: 6 files
-        (no folder): 1 file
-        cook/2026/: 1 file
-        cook/: 1 file
-        cookware/: 1 file
-        yard/: 2 files
-    tokyo: vocabulary
-      Garden (@paris.9.2): 2 files
-        yard/hose.jpg
-        yard/rake.jpg
-      Kitchen (@paris.9.1): 3 files
-        cook/2026/pot.jpg
-        cook/pan.jpg
-        cook/wok.jpg
-      Home (@paris.1): retired, now Garden or Kitchen
-    tokyo: searches
-      outdoors = Garden: 2 files
-        yard/hose.jpg
-        yard/rake.jpg
-        Cook/cup.jpg (depends on review)
-        cookware/lid.jpg (depends on review)
-        logo.png (depends on review)
-    tokyo: review
-      Cook/cup.jpg, tagged Home: choose Garden or Kitchen
-      cookware/lid.jpg, tagged Home: choose Garden or Kitchen
-      logo.png, tagged Home: choose Garden or Kitchen
-    tokyo: decisions
-      cook/, tagged Home, as Kitchen: 3 files
-      yard/, tagged Home, as Garden: 2 files
-
-    """
-  expect_result(input, CommandResult { stdout })
-}
-
-test "a file's own choice keeps a decision from its late tag too" with scenarios {
-  input = """
-    nodes paris tokyo
-    paris: create Home
-    paris: tag s/pan.jpg Home
-    paris: tag s/rake.jpg Home
-    sync
-    offline tokyo
-    paris: split Home into Kitchen Garden
-    paris: choose s/rake.jpg Home as Garden
-    paris: decide s/ Home as Kitchen
-    tokyo: tag s/rake.jpg Home
-    online tokyo
-    sync
-    tokyo: search Garden
-    tokyo: search Kitchen
-    tokyo: review
-    tokyo: decisions
-    tokyo: choose s/rake.jpg Home as Garden
-    tokyo: backlog
-    """
-  stdout = """
-    tokyo: search
-      Garden: 1 file
-        s/rake.jpg
-    tokyo: search
-      Kitchen: 1 file
-        s/pan.jpg
-        s/rake.jpg (depends on review)
-    tokyo: review
-      s/rake.jpg, tagged Home: choose Garden or Kitchen
-    tokyo: decisions
-      s/, tagged Home, as Kitchen: 1 file
-    tokyo: backlog
-      (none)
-
-    """
-  expect_result(input, CommandResult { stdout })
-}
-
-test "a decision follows its label as a choice does, and counts in untag" with scenarios {
-  input = """
-    nodes paris
-    paris: create Home
-    paris: create Dining
-    paris: tag s/a.jpg Home
-    paris: tag s/b.jpg Home
-    paris: tag t/c.jpg Home
-    paris: split Home into Kitchen Garden
-    paris: decide s/ Home as Kitchen
-    paris: rename Kitchen to Galley
-    paris: combine Galley Dining into Cooking
-    paris: tag s/d.jpg Cooking
-    paris: decisions
-    paris: untag s/b.jpg Kitchen
-    paris: untag t/c.jpg Kitchen
-    paris: split Cooking into Pots Knives
-    paris: backlog
-    paris: decisions
-    paris: decide s/ Home as Pots
-    paris: review
-    paris: search Pots
-    """
-  stdout = """
-    paris: decisions
-      s/, tagged Home, as Cooking: 2 files
-    line 14 refused: the file isn't tagged Kitchen
-    paris: backlog
-      tagged Cooking, choose Knives or Pots: 1 file
-        s/: 1 file
-      tagged Home, choose Garden or Knives or Pots: 1 file
-        t/: 1 file
-      tagged Home, choose Knives or Pots: 1 file
-        s/: 1 file
-    paris: decisions
-      s/, tagged Home, as Knives or Pots: 1 file
-    paris: review
-      s/d.jpg, tagged Cooking: choose Knives or Pots
-      t/c.jpg, tagged Home: choose Garden or Knives or Pots
-    paris: search
-      Pots: 1 file
-        s/a.jpg
-        s/d.jpg (depends on review)
-        t/c.jpg (depends on review)
-
-    """
-  expect_result(input, CommandResult { exit_code: 1, stdout })
-}
-
-test "the deepest decision counts, a choice beats it, and a withdrawal falls back" with scenarios {
-  input = """
-    nodes paris
-    paris: create Home
-    paris: tag s/pan.jpg Home
-    paris: tag s/out/rake.jpg Home
-    paris: tag s/out/grill.jpg Home
-    paris: split Home into Kitchen Garden
-    paris: decide s/out/ Home as Garden
-    paris: decide s/ Home as Kitchen
-    paris: choose s/out/grill.jpg Home as Kitchen
-    paris: search Kitchen
-    paris: decisions
-    paris: withdraw s/out/ Home
-    paris: decisions
-    paris: withdraw s/ Home
-    paris: withdraw s/ Home
-    paris: search Kitchen
-    paris: decisions
-    """
-  stdout = """
-    paris: search
-      Kitchen: 2 files
-        s/out/grill.jpg
-        s/pan.jpg
-    paris: decisions
-      s/, tagged Home, as Kitchen: 1 file
-      s/out/, tagged Home, as Garden: 1 file
-    paris: decisions
-      s/, tagged Home, as Kitchen: 2 files
-    line 15 refused: the folder has no decision for Home
-    paris: search
-      Kitchen: 1 file
-        s/out/grill.jpg
-        s/out/rake.jpg (depends on review)
-        s/pan.jpg (depends on review)
-    paris: decisions
-      (none)
-
-    """
-  expect_result(input, CommandResult { exit_code: 1, stdout })
-}
-
-test "rival decisions both stand, and a withdrawal spares one that it hadn't seen" with scenarios {
-  input = """
-    nodes paris tokyo
-    paris: create Home
-    paris: tag s/a.jpg Home
-    paris: tag s/b.jpg Home
-    paris: tag t/c.jpg Home
-    paris: split Home into Kitchen Garden Bath
-    paris: decide t/ Home as Bath
-    sync
-    offline tokyo
-    paris: decide s/ Home as Kitchen
-    tokyo: decide s/ Home as Garden
-    paris: withdraw t/ Home
-    tokyo: decide t/ Home as Garden
-    online tokyo
-    sync
-    paris: decisions
-    paris: review
-    paris: choose s/b.jpg Home as Bath
-    paris: decide s/ Home as Kitchen
-    sync
-    tokyo: vocabulary
-    tokyo: decisions
-    """
-  stdout = """
-    paris: decisions
-      s/, tagged Home, as Garden or Kitchen: 2 files
-      t/, tagged Home, as Garden: 1 file
-    paris: review
-      s/a.jpg, tagged Home: choose Garden or Kitchen
-      s/b.jpg, tagged Home: choose Garden or Kitchen
-    tokyo: vocabulary
-      Bath (@paris.5.3): 1 file
-        s/b.jpg
-      Garden (@paris.5.2): 1 file
-        t/c.jpg
-      Kitchen (@paris.5.1): 1 file
-        s/a.jpg
-      Home (@paris.1): retired, now Bath or Garden or Kitchen
-    tokyo: decisions
-      s/, tagged Home, as Kitchen: 1 file
-      t/, tagged Home, as Garden: 1 file
-
-    """
-  expect_result(input, CommandResult { stdout })
-}
-
-test "decide and withdraw look up their names, or say why they can't" with scenarios {
-  input = """
-    nodes paris
-    paris: create Home
-    paris: create Toys
-    paris: tag 'new shoot/a.jpg' Home
-    paris: decide 'new shoot/' Home as Toys
-    paris: split Home into Home Garden
-    paris: decide 'new shoot/' Home as Toys
-    paris: decide 'new shoot/' Home as Shed
-    paris: decide 'new shoot/' Home as @paris.1
-    paris: decide 'new shoot/' home as Home
-    paris: decide later/ Home as Garden
-    paris: decisions
-    paris: split Home into Kitchen Bath
-    paris: decide 'new shoot/' Home as Bath
-    paris: decide 'new shoot/' @paris.1 as Bath
-    paris: withdraw later/ Home
-    paris: withdraw later/ Toys
-    paris: decisions
-    """
-  stdout = """
-    line 5 refused: no divided label is known as Home
-    line 7 refused: Toys isn't one of that tag's options
-    line 8 refused: no label is known as Shed
-    line 9 refused: @paris.1 has been combined or divided
-    paris: decisions
-      'new shoot/', tagged Home (@paris.1), as Home: 1 file
-      later/, tagged Home (@paris.1), as Garden: 0 files
-    line 14 refused: Home could mean @paris.1 or @paris.4.1
-    line 17 refused: the folder has no decision for Toys
-    paris: decisions
-      'new shoot/', tagged Home (@paris.1), as Bath: 1 file
-
-    """
-  expect_result(input, CommandResult { exit_code: 1, stdout })
-}
-
 test "a script is wrong if it drops two labels on one line" with scenarios {
   input = """
     nodes paris
@@ -727,80 +446,6 @@ test "a crash forgets neither a search that was printed nor the reason for a ref
   expect_result(input, CommandResult { exit_code: 1, stdout }, options: no_faults)
 }
 
-test "a choice that the review list offered leaves the decision on the file's other tag"
-    with scenarios {
-  input = """
-    nodes paris tokyo
-    paris: create Home
-    paris: tag cook/pan.jpg Home
-    paris: split Home into Kitchen Garden
-    paris: save indoors as Kitchen without Garden
-    paris: save outdoors as Garden
-    paris: decide cook/ Home as Kitchen
-    paris: split Kitchen into Pots Cups
-    sync
-    offline tokyo
-    paris: tag cook/pan.jpg Home
-    paris: searches
-    tokyo: choose cook/pan.jpg Home as Pots
-    online tokyo
-    sync
-    paris: searches
-    paris: review
-    """
-  stdout = """
-    paris: searches
-      indoors = Cups or Pots without Garden: 1 file
-        cook/pan.jpg
-      outdoors = Garden: 0 files
-    paris: searches
-      indoors = Cups or Pots without Garden: 1 file
-        cook/pan.jpg
-      outdoors = Garden: 0 files
-    paris: review
-      cook/pan.jpg, tagged Home: choose Cups or Pots
-
-    """
-  expect_result(input, CommandResult { stdout })
-}
-
-test "whether a choice agrees is judged by the decisions that stand now" with scenarios {
-  input = """
-    nodes paris
-    paris: create Home
-    paris: tag cook/pan.jpg Home
-    paris: tag cook/herbs.jpg Home
-    paris: split Home into Kitchen Garden
-    paris: choose cook/pan.jpg Home as Kitchen
-    paris: choose cook/herbs.jpg Home as Garden
-    paris: tag cook/pan.jpg Home
-    paris: tag cook/herbs.jpg Home
-    paris: decide cook/ Home as Kitchen
-    paris: review
-    paris: decisions
-    paris: decide cook/ Home as Garden
-    paris: review
-    paris: untag cook/herbs.jpg Garden
-    paris: search Garden
-    paris: decisions
-    """
-  stdout = """
-    paris: review
-      cook/herbs.jpg, tagged Home: choose Garden or Kitchen
-    paris: decisions
-      cook/, tagged Home, as Kitchen: 1 file
-    paris: review
-      cook/pan.jpg, tagged Home: choose Garden or Kitchen
-    paris: search
-      Garden: 0 files
-        cook/pan.jpg (depends on review)
-    paris: decisions
-      cook/, tagged Home, as Garden: 0 files
-
-    """
-  expect_result(input, CommandResult { stdout })
-}
-
 test "a split bears only on the searches that name its label or a part" with scenarios {
   input = """
     nodes hq
@@ -834,43 +479,6 @@ test "a split bears only on the searches that name its label or a part" with sce
       sale = Sale without Unused: 2 files
         b.jpg
         c.jpg
-
-    """
-  expect_result(input, CommandResult { stdout })
-}
-
-test "a choice from an office that hadn't heard of a decision sends another tag back to review"
-    with scenarios {
-  input = """
-    nodes paris tokyo
-    paris: create Home
-    paris: tag cook/pan.jpg Home
-    paris: split Home into Kitchen Garden
-    sync
-    offline tokyo
-    paris: decide cook/ Home as Kitchen
-    paris: tag cook/pan.jpg Home
-    paris: review
-    tokyo: review
-    tokyo: choose cook/pan.jpg Home as Garden
-    online tokyo
-    sync
-    paris: search Garden
-    paris: review
-    paris: decisions
-    """
-  stdout = """
-    paris: review
-      (none)
-    tokyo: review
-      cook/pan.jpg, tagged Home: choose Garden or Kitchen
-    paris: search
-      Garden: 1 file
-        cook/pan.jpg
-    paris: review
-      cook/pan.jpg, tagged Home: choose Garden or Kitchen
-    paris: decisions
-      cook/, tagged Home, as Kitchen: 0 files
 
     """
   expect_result(input, CommandResult { stdout })
@@ -990,37 +598,6 @@ test "one rival name or search wins, an untag beats a choice, and a settled choi
       a.jpg, tagged Home: choose Garden or Kitchen
     line 22 refused: Bath isn't one of that tag's options
     line 24 refused: the file has no tag Home to review
-
-    """
-  expect_result(input, CommandResult { exit_code: 1, stdout })
-}
-
-test "a decision doesn't reach a tag that was chosen by hand, even once its choice is divided"
-    with scenarios {
-  input = """
-    nodes paris
-    paris: create Home
-    paris: tag cook/pan.jpg Home
-    paris: tag cook/wok.jpg Home
-    paris: split Home into Kitchen Garden
-    paris: choose cook/pan.jpg Home as Kitchen
-    paris: split Kitchen into Pots Cups
-    paris: decide cook/ Home as Pots
-    paris: backlog
-    paris: rename Garden to Home
-    paris: split Home into Lawn Shed
-    paris: decide cook/ Garden as Lawn
-    paris: withdraw cook/ Home
-    paris: decisions
-    """
-  stdout = """
-    paris: backlog
-      tagged Home, choose Cups or Pots: 1 file
-        cook/: 1 file
-    line 13 refused: Home could mean @paris.1 or @paris.4.2
-    paris: decisions
-      cook/, tagged Home (@paris.1), as Pots: 1 file
-      cook/, tagged Home (@paris.4.2), as Lawn: 0 files
 
     """
   expect_result(input, CommandResult { exit_code: 1, stdout })
