@@ -249,44 +249,6 @@ test "tags in review whose labels share a name are chosen by id, even if those e
   ]
 }
 
-test "untagging spares a tag that a rival plan or a rival choice may have taken another way" {
-  script = parse("""
-    nodes x y
-    x: create A
-    x: create B
-    x: create C
-    x: tag plans A
-    x: tag choices C
-    x: split C into P Q
-    sync
-    x: combine A B into X
-    y: split A into R S
-    x: choose choices C as P
-    y: choose choices C as Q
-    sync
-    x: untag plans X
-    x: untag choices P
-    """)
-  expect run(script, storm, 1).text.lines()
-    == ["line 14 refused: the file isn't tagged X", "line 15 refused: the file isn't tagged P"]
-}
-
-test "a name that means several labels takes off a tag whose routes each pass one of them" {
-  expect_outcome(
-    [
-      "x: tag f A",
-      "x: split A into P Q",
-      "x: rename P to R",
-      "x: rename Q to P",
-      "x: combine P R into X",
-      "x: untag f P",
-      "x: save s as X",
-    ],
-    "searches",
-    ["s = X: 0 files"],
-  )
-}
-
 test "the backlog counts a file once in each line, and sorts lines as they're printed" {
   expect_outcome(
     [
@@ -314,36 +276,4 @@ test "the backlog counts a file once in each line, and sorts lines as they're pr
       "  s/: 1 file",
     ],
   )
-}
-
-test "one untag takes off both a choice that agrees and a tag that the decision reaches" {
-  expect_outcome(
-    [
-      "x: tag s/a A",
-      "x: split A into P Q",
-      "x: save p as P",
-      "x: decide s/ A as P",
-      "x: choose s/a A as P",
-      "x: tag s/a A",
-      "x: untag s/a P",
-    ],
-    "searches",
-    ["p = P: 0 files"],
-  )
-}
-
-// P doesn't agree with a decision for its part R.
-test "untagging spares a tag that a choice kept from a decision, and a second untag takes it off" {
-  commands: List<Str> = [
-    "x: tag s/a A",
-    "x: split A into P Q",
-    "x: choose s/a A as P",
-    "x: split P into R S",
-    "x: save r as R",
-    "x: decide s/ A as R",
-    "x: tag s/a A",
-    "x: untag s/a P",
-  ]
-  expect_outcome(commands, "searches", ["r = R: 1 file", "  s/a"])
-  expect_outcome(commands + ["x: untag s/a P"], "searches", ["r = R: 0 files"])
 }

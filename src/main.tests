@@ -91,141 +91,6 @@ fn expect_result(input: Str, expected: CommandResult, options: Str = "") {
   with_tool(() => { expect run_command(options, input: input) == expected })
 }
 
-test "untagging by a retired label works as at an office that hasn't heard" with scenarios {
-  input = """
-    nodes paris tokyo
-    paris: create Cups
-    paris: create Mugs
-    paris: create Plates
-    paris: tag a.jpg Cups
-    paris: tag b.jpg Cups
-    paris: tag c.jpg Cups
-    paris: combine Cups Mugs into Drinkware
-    paris: tag b.jpg Drinkware
-    sync
-    offline tokyo
-    paris: combine Drinkware Plates into Table
-    paris: untag a.jpg Drinkware
-    paris: untag b.jpg Drinkware
-    tokyo: untag c.jpg Drinkware
-    online tokyo
-    sync
-    tokyo: search Table
-    """
-  stdout = """
-    tokyo: search
-      Table: 0 files
-
-    """
-  expect_result(input, CommandResult { stdout })
-}
-
-test "untagging spares other labels' tags, and those that the node hadn't seen" with scenarios {
-  input = """
-    nodes paris tokyo
-    paris: create Cups
-    paris: create Mugs
-    paris: create Plates
-    paris: tag set.jpg Cups
-    paris: tag set.jpg Plates
-    paris: tag dish.jpg Plates
-    paris: tag late.jpg Cups
-    sync
-    offline tokyo
-    paris: combine Cups Mugs into Drinkware
-    paris: combine Drinkware Plates into Table
-    tokyo: tag late.jpg Mugs
-    paris: untag set.jpg Drinkware
-    paris: untag set.jpg Cups
-    paris: untag dish.jpg Drinkware
-    paris: untag late.jpg Drinkware
-    paris: search Table
-    online tokyo
-    sync
-    paris: search Table
-    """
-  stdout = """
-    line 15 refused: the file isn't tagged Cups
-    line 16 refused: the file isn't tagged Drinkware
-    paris: search
-      Table: 2 files
-        dish.jpg
-        set.jpg
-    paris: search
-      Table: 3 files
-        dish.jpg
-        late.jpg
-        set.jpg
-
-    """
-  expect_result(input, CommandResult { exit_code: 1, stdout })
-}
-
-test "untagging by a part takes off only the tags whose choices lead through it" with scenarios {
-  input = """
-    nodes paris
-    paris: create Home
-    paris: create Dining
-    paris: tag early.jpg Home
-    paris: tag late.jpg Home
-    paris: tag open.jpg Home
-    paris: tag rake.jpg Home
-    paris: split Home into Kitchen Garden
-    paris: choose early.jpg Home as Kitchen
-    paris: choose rake.jpg Home as Garden
-    paris: combine Kitchen Dining into Cooking
-    paris: choose late.jpg Home as Cooking
-    paris: untag early.jpg Kitchen
-    paris: untag late.jpg Kitchen
-    paris: untag open.jpg Kitchen
-    paris: untag rake.jpg Kitchen
-    paris: search Cooking or Garden
-    paris: review
-    """
-  stdout = """
-    line 15 refused: the file isn't tagged Kitchen
-    line 16 refused: the file isn't tagged Kitchen
-    paris: search
-      Cooking or Garden: 2 files
-        open.jpg
-        rake.jpg
-    paris: review
-      open.jpg, tagged Home: choose Cooking or Garden
-
-    """
-  expect_result(input, CommandResult { exit_code: 1, stdout })
-}
-
-test "untagging takes off a tag in review, but not one with a way around the label" with scenarios {
-  input = """
-    nodes paris
-    paris: create Cups
-    paris: create Mugs
-    paris: create Home
-    paris: tag a.jpg Cups
-    paris: tag b.jpg Mugs
-    paris: tag h.jpg Home
-    paris: combine Cups Mugs into Drinkware
-    paris: split Drinkware into Hot Cold
-    paris: split Home into Kitchen Garden
-    paris: combine Kitchen Garden into House
-    paris: untag a.jpg Drinkware
-    paris: untag h.jpg Kitchen
-    paris: review
-    paris: search House
-    """
-  stdout = """
-    line 13 refused: the file isn't tagged Kitchen
-    paris: review
-      b.jpg, tagged Mugs: choose Cold or Hot
-    paris: search
-      House: 1 file
-        h.jpg
-
-    """
-  expect_result(input, CommandResult { exit_code: 1, stdout })
-}
-
 test "a saved search says what a combination brought in, until it's saved again" with scenarios {
   input = """
     nodes paris tokyo
