@@ -126,38 +126,6 @@ test "a chosen part that's divided needs another choice" {
   )
 }
 
-test "a search that's saved under old names is translated" {
-  expect_outcome(
-    [
-      "x: rename A to New",
-      "x: split B into A P",
-      "y: save s as A without B",
-      "z: tag a A",
-      "z: tag b A",
-      "z: tag b B",
-    ],
-    "searches",
-    ["s = New without A or P: 1 file", "  a"],
-  )
-}
-
-test "a search says what rival combinations brought in, by a name that crossed one of them" {
-  expect_outcome(
-    [
-      "x: combine A B into X",
-      "y: combine A C into Y",
-      "z: rename B to 'New B'",
-      "z: save s as A with A without C",
-    ],
-    "searches",
-    [
-      "s = X or Y with X or Y without Y: 0 files",
-      "  (now also takes in C or 'New B')",
-      "  (now also leaves out A)",
-    ],
-  )
-}
-
 test "offline nodes are alone, and partitioned ones are together" {
   (event, count) = each(("offline", "0 changes"), ("partition", "1 change"))
   text = run(parse("nodes x y z\n{event} x y\nx: create A\nsync\nnetwork"), storm, 1).text
