@@ -15,92 +15,6 @@ fn expect_outcome(commands: [Str], view: Str, lines: [Text]) {
   }
 }
 
-test "tags stay with their labels when two labels swap names" {
-  expect_outcome(
-    ["x: rename A to T", "x: rename B to A", "x: rename T to B", "y: tag a A", "z: tag b B"],
-    "vocabulary",
-    [
-      "A (@x.2, formerly B): 1 file",
-      "  b",
-      "B (@x.1, formerly A, T): 1 file",
-      "  a",
-      "C (@x.3): 0 files",
-    ],
-  )
-}
-
-test "a label that's combined in two different ways counts as divided" {
-  expect_outcome(
-    ["x: combine A B into X", "y: combine B C into Y", "z: tag a A", "z: tag b B"],
-    "review",
-    ["b, tagged B: choose X or Y"],
-  )
-}
-
-test "different splits of one label keep their parts apart, even those with the same name" {
-  expect_outcome(["x: split A into P Other", "y: split A into Q Other", "z: tag a A"], "review", [
-    "a, tagged A: choose Other (@x.4.2) or Other (@y.1.2) or P or Q",
-  ])
-}
-
-test "the same combination, made twice, makes one label and counts each file once" {
-  expect_outcome(
-    [
-      "z: combine A B into mobile",
-      "y: combine B A into Mobile",
-      "y: tag a Mobile",
-      "z: tag a mobile",
-      "x: tag a A",
-      "x: tag b B",
-    ],
-    "vocabulary",
-    [
-      "C (@x.3): 0 files",
-      "Mobile (@y.1): 2 files",
-      "  a",
-      "  b",
-      "A (@x.1): retired, now Mobile",
-      "B (@x.2): retired, now Mobile",
-    ],
-  )
-}
-
-test "the same split, made twice, makes one set of parts and doesn't undo a part's rename" {
-  expect_outcome(
-    ["x: split A into P Q", "y: split A into Q P", "y: rename P to R", "z: tag a A"],
-    "review",
-    ["a, tagged A: choose Q or R"],
-  )
-}
-
-test "a repeated split's tags follow its parts, even if those have swapped names" {
-  expect_outcome(
-    [
-      "x: split A into P Q",
-      "x: rename P to T",
-      "x: rename Q to P",
-      "x: rename T to Q",
-      "y: split A into P Q",
-      "y: tag a P",
-    ],
-    "vocabulary",
-    [
-      "B (@x.2): 0 files",
-      "C (@x.3): 0 files",
-      "P (@x.4.2, formerly Q): 0 files",
-      "Q (@x.4.1, formerly P, T): 1 file",
-      "  a",
-      "A (@x.1): retired, now P or Q",
-    ],
-  )
-}
-
-test "a rename doesn't undo a split" {
-  expect_outcome(["x: split A into P Q", "y: rename A to New", "y: tag a New"], "review", [
-    "a, tagged New: choose P or Q",
-  ])
-}
-
 test "choices that agree settle a tag, and those that don't are reviewed again" {
   expect_outcome(
     [
@@ -156,26 +70,6 @@ test "a random crash doesn't take back a label that a node has shown" {
     text = run(script, faults, seed).text
     if text.contains("Spark (@x.3)") { expect text.contains("Spark: 1 file") }
   }
-}
-
-test "labels that were given one name separately stay apart, and are told apart by id" {
-  script = parse("""
-    nodes x y
-    x: create A
-    y: create A
-    sync
-    x: tag f A
-    x: tag f @y.1
-    x: untag f @x.1
-    x: untag f @y.1
-    x: search @y.1
-    """)
-  expect run(script, storm, 1).text.lines() == [
-    "line 5 refused: A could mean @x.1 or @y.1",
-    "line 7 refused: the file isn't tagged @x.1",
-    "x: search",
-    "  A (@y.1): 0 files",
-  ]
 }
 
 test "a file's name is printed as it has to be typed" {

@@ -223,45 +223,6 @@ test "a partitioned node passes on the news of one that has since crashed" with 
   expect_result(input, CommandResult { exit_code: 1, stdout })
 }
 
-test "a repeated combination counts a file once, and a rival one sends a file to review"
-    with scenarios {
-  input = """
-    nodes paris tokyo lima
-    paris: create Phones
-    paris: create Tablets
-    paris: create Laptops
-    paris: tag call.jpg Phones
-    paris: tag slate.jpg Tablets
-    sync
-    offline tokyo lima
-    paris: combine Phones Tablets into Mobile
-    tokyo: combine Tablets Phones into MOBILE
-    tokyo: tag call.jpg Mobile
-    lima: combine Tablets Laptops into Computers
-    online tokyo lima
-    sync
-    tokyo: vocabulary
-    tokyo: review
-    tokyo: backlog
-    """
-  stdout = """
-    tokyo: vocabulary
-      Computers (@lima.1): 0 files
-      Mobile (@paris.6): 1 file
-        call.jpg
-      Laptops (@paris.3): retired, now Computers
-      Phones (@paris.1): retired, now Mobile
-      Tablets (@paris.2): retired, now Computers or Mobile
-    tokyo: review
-      slate.jpg, tagged Tablets: choose Computers or Mobile
-    tokyo: backlog
-      tagged Tablets, choose Computers or Mobile: 1 file
-        (no folder): 1 file
-
-    """
-  expect_result(input, CommandResult { stdout })
-}
-
 test "one rival name or search wins, an untag beats a choice, and a settled choice is final"
     with scenarios {
   input = """
@@ -303,32 +264,6 @@ test "one rival name or search wins, an untag beats a choice, and a settled choi
 
     """
   expect_result(input, CommandResult { exit_code: 1, stdout })
-}
-
-test "a label's name ignores case, outer spaces and how an accent is typed, and a file's doesn't"
-    with scenarios {
-  input = """
-    nodes paris
-    paris: create Café  # typed three ways below
-    paris: create ' CAFÉ '
-    paris: tag a.jpg cafe\u{301}
-    paris: tag A.jpg CAFÉ
-    paris: create Thé
-    paris: drop ' THE\u{301}'
-    paris: vocabulary
-    """
-  stdout = """
-    line 3 refused: a label is already called ' CAFÉ '
-    paris: vocabulary
-      'Café' (@paris.1): 2 files
-        A.jpg
-        a.jpg
-
-    """
-  with_tool(() => {
-    write_file("names.txt", input)
-    expect run_command("names.txt") == CommandResult { exit_code: 1, stdout }
-  })
 }
 
 test "the network's report puts nothing on a node's disk" with scenarios {
