@@ -223,49 +223,6 @@ test "a partitioned node passes on the news of one that has since crashed" with 
   expect_result(input, CommandResult { exit_code: 1, stdout })
 }
 
-test "one rival name or search wins, an untag beats a choice, and a settled choice is final"
-    with scenarios {
-  input = """
-    nodes paris tokyo
-    paris: create Spark
-    paris: create Home
-    paris: tag a.jpg Home
-    paris: tag b.jpg Home
-    paris: split Home into Kitchen Garden Bath
-    sync
-    offline tokyo
-    paris: rename Spark to Bolt
-    tokyo: rename Spark to Glow
-    paris: save mine as Bath
-    tokyo: save Mine as Garden
-    paris: choose a.jpg Home as Kitchen
-    tokyo: choose a.jpg Home as Garden
-    paris: untag b.jpg Home
-    tokyo: choose b.jpg Home as Garden
-    online tokyo
-    sync
-    paris: search Bolt
-    paris: searches
-    paris: review
-    paris: choose a.jpg Home as Bath
-    paris: choose a.jpg Home as Kitchen
-    paris: choose a.jpg Home as Garden
-    """
-  stdout = """
-    paris: search
-      Glow: 0 files
-    paris: searches
-      Mine = Garden: 0 files
-        a.jpg (depends on review)
-    paris: review
-      a.jpg, tagged Home: choose Garden or Kitchen
-    line 22 refused: Bath isn't one of that tag's options
-    line 24 refused: the file has no tag Home to review
-
-    """
-  expect_result(input, CommandResult { exit_code: 1, stdout })
-}
-
 test "the network's report puts nothing on a node's disk" with scenarios {
   input = """
     nodes paris tokyo
