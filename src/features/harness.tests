@@ -12,8 +12,7 @@ pub fn expect_output(script: Str, output: Str, exit_code: Int = 0, options: Str 
 }
 
 // Runs the commands in several storms, on nodes x, y and z that all know the labels A, B and C.
-// Expects none to be refused, and after a sync, expects each node's report to have just these
-// lines.
+// Expects no refusals, and that after a sync each node's report has just these lines.
 pub fn expect_everywhere(commands: Str, report: Str, output: Str) {
   setup = "nodes x y z\nx: create A\nx: create B\nx: create C\nsync"
   for node in ["x", "y", "z"] {
