@@ -6,7 +6,7 @@ import ./vocabulary { Reference }
 
 // A label is known by its pedigree: a text that spells out how it came about.
 pub type Model {
-  changes: List<Change>,
+  pub readonly changes: List<Change>,
   pedigrees: Map<LabelId, Text> = Map(),
   descents: List<(Text, Text)> = [],
   pub readonly labels: Map<Text, Naming> = Map(),
@@ -83,20 +83,6 @@ pub fn Model.ever_called(self, reference: Reference) -> List<Text> {
 pub fn Model.now_called(self, name: Str) -> List<Text> {
   @known_labels()
     .filter(label => @is_current(label) and name_key(@labels[label].name()) == name_key(name))
-}
-
-// Whether one label has been both combined and divided, by offices that were out of touch.
-pub fn Model.has_rival_plans(self) -> Bool {
-  divided = @changes.filter_map(change => if change.action is :revise(:split(id, _)) {
-    @pedigree(id)
-  } else {
-    none
-  })
-
-  @changes.any(
-    change => change.action is :revise(:combine(ids, _))
-      and ids.any(id => divided.has(@pedigree(id)))
-  )
 }
 
 pub fn Model.outcomes(self, label: Text) -> List<Text> {

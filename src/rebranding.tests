@@ -1,7 +1,10 @@
 // Random rebrandings on a faulty network, with each node compared against the model.
 import random
 import unicode { name_key }
+import ./change { Action, Change, ChangeId, Clause, Stamp }
 import ./journal { Version }
+import ./library { Library }
+import ./lineage { Label }
 import ./model { Model }
 import ./network { Faults, Network }
 import ./node { Node }
@@ -240,6 +243,20 @@ test "a label is gone just when a drop's office had seen every use of it" (seed:
     if run.rng.chance(0.2) { run.network.wait(run.rng.below(30)) }
     for host in run.network.hosts { expect_drops_saw_every_use(host.node, run.seen_by) }
   }
+}
+
+// Whether one label has been both combined and divided, by offices that were out of touch.
+fn Model.has_rival_plans(self) -> Bool {
+  divided = @changes.filter_map(change => if change.action is :revise(:split(id, _)) {
+    @pedigree(id)
+  } else {
+    none
+  })
+
+  @changes.any(
+    change => change.action is :revise(:combine(ids, _))
+      and ids.any(id => divided.has(@pedigree(id)))
+  )
 }
 
 // Whether a deeper decision reaches a tag in place of one that differs.
