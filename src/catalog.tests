@@ -1,22 +1,10 @@
-import ./change { LabelId, Revision, Stamp }
-
-fn id(number: Int) -> ChangeId { ChangeId { node: "paris", number } }
-
-fn label_id(number: Int, part: Int = 0) -> LabelId { LabelId { change: id(number), part } }
-
-fn Vocabulary.revise(edit self, number: Size, revision: Revision) {
-  @apply(Stamp { seen: number, id: id(number) }, revision)
-}
-
-const home = label_id(1)
-const kitchen = label_id(2, 1)
-const garden = label_id(2, 2)
+import ./change { LabelId }
+import ./fixtures { divided_home, garden, home, id, kitchen, stamp }
 
 // Home has been divided, and pan.jpg has a tag for it, which is change 3.
-fn divided_home() -> (Vocabulary, Catalog) {
-  var vocabulary = Vocabulary(), catalog = Catalog()
-  vocabulary.revise(1, :create("Home"))
-  vocabulary.revise(2, :split(home, ["Kitchen", "Garden"]))
+fn pan_in_review() -> (Vocabulary, Catalog) {
+  vocabulary = divided_home()
+  var catalog = Catalog()
   catalog.apply(vocabulary, id(3), "pan.jpg", :tag(home))
   (vocabulary, catalog)
 }
@@ -31,14 +19,14 @@ fn Catalog.summary(self, vocabulary: Vocabulary) -> List<Text> {
 }
 
 test "a tag for a divided label waits for a choice" {
-  var (vocabulary, catalog) = divided_home()
+  var (vocabulary, catalog) = pan_in_review()
   expect catalog.summary(vocabulary) == ["review 3"]
   catalog.apply(vocabulary, id(4), "pan.jpg", :choose([id(3)], [], kitchen))
   expect catalog.summary(vocabulary) == ["pan.jpg in Kitchen"]
 }
 
 test "choices that disagree go back to review, until one replaces them both" {
-  var (vocabulary, catalog) = divided_home()
+  var (vocabulary, catalog) = pan_in_review()
   catalog.apply(vocabulary, id(4), "pan.jpg", :choose([id(3)], [], kitchen))
   catalog.apply(vocabulary, id(5), "pan.jpg", :choose([id(3)], [], garden))
   expect catalog.summary(vocabulary) == ["review 3"]
@@ -47,15 +35,15 @@ test "choices that disagree go back to review, until one replaces them both" {
 }
 
 test "a file with a tag for each of the combined labels is counted once" {
-  var (vocabulary, catalog) = divided_home()
+  var (vocabulary, catalog) = pan_in_review()
   catalog.apply(vocabulary, id(4), "pan.jpg", :tag(kitchen))
   catalog.apply(vocabulary, id(5), "pan.jpg", :tag(garden))
-  vocabulary.revise(6, :combine([kitchen, garden], "Living"))
+  vocabulary.apply(stamp(6), :combine([kitchen, garden], "Living"))
   expect catalog.summary(vocabulary) == ["pan.jpg in Living"]
 }
 
 test "a removal spares a tag that it didn't see, and a late choice doesn't undo it" {
-  var (vocabulary, catalog) = divided_home()
+  var (vocabulary, catalog) = pan_in_review()
   catalog.apply(vocabulary, id(4), "pan.jpg", :tag(home))
   catalog.apply(vocabulary, id(5), "pan.jpg", :untag([id(3)]))
   catalog.apply(vocabulary, id(6), "pan.jpg", :choose([id(3)], [], kitchen))
@@ -68,7 +56,7 @@ fn Catalog.decide(edit self, vocabulary: Vocabulary, number: Int, folder: Str, c
 }
 
 test "a decision reaches its folder's tags for its label, whichever came first" {
-  var (vocabulary, catalog) = divided_home()
+  var (vocabulary, catalog) = pan_in_review()
   catalog.apply(vocabulary, id(4), "s/early", :tag(home))
   catalog.decide(vocabulary, 5, "s/", kitchen)
   catalog.apply(vocabulary, id(6), "s/late", :tag(home))
@@ -78,7 +66,7 @@ test "a decision reaches its folder's tags for its label, whichever came first" 
 }
 
 test "a choice that doesn't agree keeps decisions from a file's other tags, until it's untagged" {
-  var (vocabulary, catalog) = divided_home()
+  var (vocabulary, catalog) = pan_in_review()
   catalog.decide(vocabulary, 4, "s/", kitchen)
   catalog.apply(vocabulary, id(5), "s/a", :tag(home))
   catalog.apply(vocabulary, id(6), "s/a", :choose([id(5)], [], garden))

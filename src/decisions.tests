@@ -1,4 +1,4 @@
-fn id(number: Int) -> ChangeId { ChangeId { node: "paris", number } }
+import ./fixtures { id }
 
 fn choice(number: Size) -> Choice { Choice { id: id(number), label: number } }
 

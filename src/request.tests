@@ -156,16 +156,24 @@ test "a name that two of a folder's decided labels have had withdraws neither" {
   ]) fails :ambiguous(_, _)
 }
 
-// This knows nothing of which decision counts, so it doesn't share a mistake in that rule.
-test "a decision moves no tag but its own, and withdrawing a new one puts all of them back" (
-  seed: Int,
-) {
+// Carries out random requests. For each one that's accepted, `check` gets the request, how many
+// came before it, and the library from before and after.
+fn for_each_accepted<E>(seed: Int, check: fn(Request, Size, Library, Library) fails E) {
   var rng = random.new(seed), library = Library()
   for seen in 0..200 {
     request = random_request(edit rng, library)
     before = copy library
     library.carry_out(seen, request) catch _ { continue }
-    :decide(folder, id, replaces, _) = request.action(before) else continue
+    check(request, seen, before, library)
+  }
+}
+
+// This knows nothing of which decision counts, so it doesn't share a mistake in that rule.
+test "a decision moves no tag but its own, and withdrawing a new one puts all of them back" (
+  seed: Int,
+) {
+  for_each_accepted(seed, (request, seen, before, library) => {
+    :decide(folder, id, replaces, _) = request.action(before) else return
     for file in files {
       for at, tag in before.catalog.undecided_tags(file) {
         is_its_own = file.starts_with(folder) and tag.label == library.vocabulary.label(id)
@@ -175,27 +183,23 @@ test "a decision moves no tag but its own, and withdrawing a new one puts all of
       }
     }
 
-    if not replaces.is_empty() { continue }
+    if not replaces.is_empty() { return }
     var undone = copy library
     undone.carry_out(seen + 1, :withdraw(folder, :id(id)))
     expect undone.catalog == before.catalog
-  }
+  })
 }
 
 test "a drop takes its own line out of the vocabulary, and changes no other" (seed: Int) {
-  var rng = random.new(seed), library = Library()
-  for seen in 0..200 {
-    request = random_request(edit rng, library)
-    before = copy library
-    library.carry_out(seen, request) catch _ { continue }
-    :revise(:drop(id, _)) = request.action(before) else continue
+  for_each_accepted(seed, (request, _, before, library) => {
+    :revise(:drop(id, _)) = request.action(before) else return
     lines = report.vocabulary_lines(before)
     others = lines.filter(line => not line.contains("({id})") and not line.contains("({id},"))
     expect report.vocabulary_lines(library) == others and others.size == lines.size - 1
 
     // Typing it again finds nothing else to drop.
     expect request.action(library) fails _
-  }
+  })
 }
 
 test "saving a search again replaces it" {

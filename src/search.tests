@@ -1,4 +1,4 @@
-import ./change { ChangeId, Stamp }
+import ./fixtures { divided_home, home, id, kitchen }
 import ./tags { Choice }
 
 // Each tag is given by its options, which are parts of label 0.
@@ -30,14 +30,9 @@ test judge {
   [3], false, [[1, 2]]      => :no
 }
 
-fn id(number: Int) -> ChangeId { ChangeId { node: "paris", number } }
-
 test "a search for a divided label keeps its files, and one for a part holds them as pending" {
-  home = LabelId { change: id(1) }
-  kitchen = LabelId { change: id(2), part: 1 }
-  var vocabulary = Vocabulary(), catalog = Catalog()
-  vocabulary.apply(Stamp { seen: 0, id: id(1) }, :create("Home"))
-  vocabulary.apply(Stamp { seen: 1, id: id(2) }, :split(home, ["Kitchen", "Garden"]))
+  vocabulary = divided_home()
+  var catalog = Catalog()
   catalog.apply(vocabulary, id(3), "rake.jpg", :tag(home))
   catalog.apply(vocabulary, id(4), "pan.jpg", :tag(kitchen))
 
