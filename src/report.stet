@@ -128,9 +128,9 @@ fn heading(vocabulary: Vocabulary, label: Label) -> Text {
 fn title(vocabulary: Vocabulary, label: Label) -> Text {
   name = vocabulary.name(label)
   namesakes = if vocabulary.lineage.is_current(label) {
-    vocabulary.holders(name)
+    vocabulary.now_called(name)
   } else {
-    vocabulary.all_meanings(:name(name))
+    vocabulary.ever_called(:name(name))
   }
 
   if namesakes.all(other => other == label) {

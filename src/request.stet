@@ -173,8 +173,7 @@ fn drop(library: Library, reference: Reference) -> Revision {
 
   vocabulary = library.vocabulary
   label = find_current(vocabulary, reference)
-  if reference is :name(name)
-      and unicode.name_key(name) != unicode.name_key(vocabulary.name(label)) {
+  if reference is :name(name) and not vocabulary.is_now_called(label, unicode.name_key(name)) {
     fail Refusal.old_name(reference)
   }
 
@@ -192,7 +191,7 @@ fn untag(library: Library, file: Str, reference: Reference) -> Tagging {
   _ = find(vocabulary, reference)  // This refuses a name that's unknown or ambiguous.
 
   // A name may stand for several labels that have ended up together, and any of them will do.
-  namesakes = Set.of(vocabulary.candidates(reference))
+  namesakes = Set.of(vocabulary.now_or_else_once_called(reference))
   tags = library.catalog.decided_tags(vocabulary.lineage, file)
   var removed = List<ChangeId>()
   for at, tag in tags {
@@ -251,9 +250,9 @@ fn find_open_tags(library: Library, file: Str, tagged: Reference) -> List<Tag> {
   }
 
   vocabulary = library.vocabulary
-  meanings = vocabulary.all_meanings(tagged)
+  namesakes = vocabulary.ever_called(tagged)
   open = in_review(vocabulary.lineage, library.catalog.undecided_tags(file))
-    .filter(tag => meanings.has(tag.label))
+    .filter(tag => namesakes.has(tag.label))
   prove every tag: Tag {
     open.has(tag) == (tags.has(tag) and is_open(vocabulary, tag, tagged))
   }
@@ -308,17 +307,12 @@ fn find_divided(vocabulary: Vocabulary, reference: Reference) -> Label {
   claim succeeds == any label: Label { is_only_divided(vocabulary, reference, label) }
   claim if succeeds { is_only_divided(vocabulary, reference, result) }
 
-  labels = vocabulary.all_meanings(reference).filter(label => vocabulary.lineage.is_divided(label))
+  labels = vocabulary.ever_called(reference).filter(label => vocabulary.lineage.is_divided(label))
   prove every label: Label {
     labels.has(label) == is_divided(vocabulary, reference, label)
   }
 
-  prove if labels.size > 1 {
-    labels[0] != labels[1] and labels.has(labels[0]) and labels.has(labels[1])
-  }
-
-  if labels.size > 1 { fail ambiguity(vocabulary, reference, labels) }
-  labels.first() else fail Refusal.not_divided(reference)
+  at_most_one(vocabulary, reference, labels) else fail Refusal.not_divided(reference)
 }
 
 fn withdraw(library: Library, folder: Str, tagged: Reference) -> Action {
@@ -326,18 +320,13 @@ fn withdraw(library: Library, folder: Str, tagged: Reference) -> Action {
   claim if succeeds { is_withdrawal(library, folder, tagged, result) }
 
   vocabulary = library.vocabulary
-  labels = vocabulary.all_meanings(tagged)
+  labels = vocabulary.ever_called(tagged)
     .filter(label => library.catalog.decisions.standing.has(Scope { folder, label }))
   prove every label: Label {
     labels.has(label) == is_decided(library, folder, tagged, label)
   }
 
-  prove if labels.size > 1 {
-    labels[0] != labels[1] and labels.has(labels[0]) and labels.has(labels[1])
-  }
-
-  if labels.size > 1 { fail ambiguity(vocabulary, tagged, labels) }
-  label = labels.first() else fail Refusal.not_decided(tagged)
+  label = at_most_one(vocabulary, tagged, labels) else fail Refusal.not_decided(tagged)
   :withdraw(folder, vocabulary.id(label), standing_ids(library, Scope { folder, label }))
 }
 
@@ -351,9 +340,8 @@ fn find(vocabulary: Vocabulary, reference: Reference) -> Label {
   claim succeeds == is_clear(vocabulary, reference)
   claim if succeeds { is_meaning(vocabulary, reference, result) }
 
-  labels = vocabulary.meanings(reference)
-  if labels.size > 1 { fail ambiguity(vocabulary, reference, labels) }
-  labels.first() else fail Refusal.unknown(reference)
+  labels = vocabulary.meaning_or_candidates(reference)
+  at_most_one(vocabulary, reference, labels) else fail Refusal.unknown(reference)
 }
 
 fn find_current(vocabulary: Vocabulary, reference: Reference) -> Label {
@@ -379,6 +367,19 @@ fn find_all_current(vocabulary: Vocabulary, references: [Reference]) -> List<Lab
   references.map(reference => find_current(vocabulary, reference))
 }
 
+// The label that a lookup found, if it found any. If it found several, the reference is refused.
+fn at_most_one(vocabulary: Vocabulary, reference: Reference, labels: [Label]) -> Label? {
+  claim succeeds == (labels.size <= 1)
+  claim if succeeds { result == labels.first() }
+  claim if fails and every label: Label { labels.count_of(label) <= 1 } {
+    any one: Label, other: Label { one != other and labels.has(one) and labels.has(other) }
+  }
+
+  prove if labels.size > 1 { labels.has(labels[0]) and labels.has(labels[1]) }
+  if labels.size > 1 { fail ambiguity(vocabulary, reference, labels) }
+  labels.first()
+}
+
 fn ambiguity(vocabulary: Vocabulary, reference: Reference, labels: [Label]) -> Refusal {
   :ambiguous(reference, labels.map(label => vocabulary.id(label)).sorted())
 }
@@ -389,7 +390,7 @@ fn check_name(vocabulary: Vocabulary, name: Str, replaced: [Label]) {
     if vocabulary.holds(holder, name) { replaced.has(holder) }
   }
 
-  if vocabulary.holders(name).any(label => not replaced.has(label)) {
+  if vocabulary.now_called(name).any(label => not replaced.has(label)) {
     fail Refusal.name_taken(name)
   }
 }

@@ -131,8 +131,8 @@ pub spec fn Vocabulary.clearly_means(self, reference: Reference, label: Label) -
   }
 }
 
-// Every label that a reference could mean, including retired ones and those that once had the name.
-pub fn Vocabulary.all_meanings(self, reference: Reference) -> List<Label> {
+// Every label, current or retired, that has ever had this name or id, unless it's dropped.
+pub fn Vocabulary.ever_called(self, reference: Reference) -> List<Label> {
   claim every label: Label { result.has(label) == @answers_to(label, reference) }
   claim every label: Label { result.count_of(label) <= 1 }
 
@@ -145,24 +145,30 @@ pub fn Vocabulary.all_meanings(self, reference: Reference) -> List<Label> {
 }
 
 // The current labels that have this name. Offices that were out of touch may have made several.
-pub fn Vocabulary.holders(self, name: Str) -> List<Label> {
+pub fn Vocabulary.now_called(self, name: Str) -> List<Label> {
   claim every label: Label { result.has(label) == @holds(label, name) }
 
   key = unicode.name_key(name)
-  @all_meanings(:name(name))
-    .filter(label => @lineage.is_current(label) and unicode.name_key(@name(label)) == key)
+  @ever_called(:name(name)).filter(label => @is_now_called(label, key))
 }
 
-// The labels that a reference points at today. A name's holders hide those that once had it.
-pub fn Vocabulary.candidates(self, reference: Reference) -> List<Label> {
+// Whether the label is current, and its name today has this name_key.
+pub fn Vocabulary.is_now_called(self, label: Label, key: Str) -> Bool {
+  @lineage.is_current(label) and unicode.name_key(@name(label)) == key
+}
+
+// A reference's candidates: the labels that have the name now, or else those that once did.
+pub fn Vocabulary.now_or_else_once_called(self, reference: Reference) -> List<Label> {
   claim every label: Label { result.has(label) == @is_candidate(label, reference) }
 
-  holders = if reference is :name(name) { @holders(name) } else { [] }
-  if holders.is_empty() { @all_meanings(reference) } else { holders }
+  holders = if reference is :name(name) { @now_called(name) } else { [] }
+  prove if holders.size > 0 { holders.has(holders[0]) }
+  if holders.is_empty() { @ever_called(reference) } else { holders }
 }
 
-// What a reference means today. It's ambiguous if this returns several labels.
-pub fn Vocabulary.meanings(self, reference: Reference) -> List<Label> {
+// The one label that a reference clearly means. Failing that it's all the candidates, of which
+// there are none if the reference is unknown, and several if it's ambiguous.
+pub fn Vocabulary.meaning_or_candidates(self, reference: Reference) -> List<Label> {
   claim (result.size == 1) == any label: Label { @clearly_means(reference, label) }
   claim if result is [label] { @clearly_means(reference, label) }
   claim if result.size != 1 {
@@ -174,7 +180,7 @@ pub fn Vocabulary.meanings(self, reference: Reference) -> List<Label> {
     if @clearly_means(reference, label) and @lineage.has_heir(label, label) { result == [label] }
   }
 
-  labels = @candidates(reference)
+  labels = @now_or_else_once_called(reference)
   prove if labels is [only] { @clearly_means(reference, only) }
   if labels.size == 1 { return labels }
 

@@ -1,7 +1,7 @@
 import ./fixtures { label_id, stamp, vocabulary_after }
 
 fn Vocabulary.ids_for(self, name: Str) -> List<LabelId> {
-  @meanings(:name(name)).map(label => @id(label))
+  @meaning_or_candidates(:name(name)).map(label => @id(label))
 }
 
 expect "{label_id(3)} {label_id(3, 2)}" == "@paris.3 @paris.3.2"
@@ -26,7 +26,7 @@ test "a name that two labels have given up is ambiguous until they're combined" 
     :rename(label_id(3), "Glow"),
   ])
   expect vocabulary.ids_for("Spark") == [label_id(1), label_id(3)]
-  expect vocabulary.meanings(:id(label_id(1))) == [0]
+  expect vocabulary.meaning_or_candidates(:id(label_id(1))) == [0]
   vocabulary.apply(stamp(5), :combine([label_id(1), label_id(3)], "Light"))
   expect vocabulary.ids_for("Spark") == [label_id(3)]
 }
