@@ -14,7 +14,8 @@ pub data Condition { labels: Set<Label>, is_excluded: Bool }
 // `pending` has the files that may or may not match, once their tags have been reviewed.
 pub data Results { matches: List<Text> = [], pending: List<Text> = [] }
 
-pub type Verdict = yes | no | maybe
+// What a whole search makes of a file.
+type Verdict = matches | left_out | pending
 
 // Whether one of the clause's labels has become this current one.
 spec fn is_sought(vocabulary: Vocabulary, clause: Clause<LabelId>, heir: Label) -> Bool {
@@ -105,16 +106,16 @@ spec fn cannot_match(conditions: [Condition], lineage: Lineage, tags: [Tag]) -> 
 }
 
 spec fn due_verdict(conditions: [Condition], lineage: Lineage, tags: [Tag]) -> Verdict {
-  if cannot_match(conditions, lineage, tags) { return :no }
-  if must_match(conditions, lineage, tags) { :yes } else { :maybe }
+  if cannot_match(conditions, lineage, tags) { return :left_out }
+  if must_match(conditions, lineage, tags) { :matches } else { :pending }
 }
 
 pub fn run(vocabulary: Vocabulary, catalog: Catalog, conditions: [Condition]) -> Results {
   // Every file is judged, and is listed once or not at all.
   claim every file: Text {
     due = due_verdict(conditions, vocabulary.lineage, catalog.as_decided(vocabulary.lineage, file))
-    result.matches.count_of(file) == Int(catalog.files.has(file) and due == :yes)
-      and result.pending.count_of(file) == Int(catalog.files.has(file) and due == :maybe)
+    result.matches.count_of(file) == Int(catalog.files.has(file) and due == :matches)
+      and result.pending.count_of(file) == Int(catalog.files.has(file) and due == :pending)
   }
 
   var results = Results {}, sieve = Sieve(vocabulary.lineage, conditions)
@@ -129,8 +130,8 @@ pub fn run(vocabulary: Vocabulary, catalog: Catalog, conditions: [Condition]) ->
         vocabulary.lineage,
         catalog.as_decided(vocabulary.lineage, name),
       )
-      results.matches.count_of(name) == Int(is_done and due == :yes)
-        and results.pending.count_of(name) == Int(is_done and due == :maybe)
+      results.matches.count_of(name) == Int(is_done and due == :matches)
+        and results.pending.count_of(name) == Int(is_done and due == :pending)
     }
 
     judged = if needs_decisions {
@@ -141,9 +142,9 @@ pub fn run(vocabulary: Vocabulary, catalog: Catalog, conditions: [Condition]) ->
     }
 
     match judged {
-      :yes => results.matches.push(file)
-      :maybe => results.pending.push(file)
-      :no => {}
+      :matches => results.matches.push(file)
+      :pending => results.pending.push(file)
+      :left_out => {}
     }
   }
 
@@ -172,8 +173,8 @@ pub proof fn verdicts_never_guess(
   chosen: [Label],
 ) {
   require can_settle(lineage, tags, chosen)
-  claim if due_verdict(conditions, lineage, tags) == :yes { is_match(conditions, chosen) }
-  claim if due_verdict(conditions, lineage, tags) == :no { not is_match(conditions, chosen) }
+  claim if due_verdict(conditions, lineage, tags) == :matches { is_match(conditions, chosen) }
+  claim if due_verdict(conditions, lineage, tags) == :left_out { not is_match(conditions, chosen) }
 }
 
 // The same, from a search as it was saved to the lists of files that it finds.

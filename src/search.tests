@@ -18,16 +18,16 @@ fn judge(labels: [Label], is_excluded: Bool, options: [List<Label>]) -> Verdict 
 }
 
 test judge {
-  [1], false, []            => :no
-  [1], true, []             => :yes
-  [1], false, [[1]]         => :yes
-  [1], true, [[1]]          => :no
-  [1], false, [[1, 2]]      => :maybe
-  [1], true, [[1, 2]]       => :maybe
-  [1], false, [[1, 2], [1]] => :yes
-  [1, 2], false, [[1, 2]]   => :yes
-  [1, 2], true, [[1, 2]]    => :no
-  [3], false, [[1, 2]]      => :no
+  [1], false, []            => :left_out
+  [1], true, []             => :matches
+  [1], false, [[1]]         => :matches
+  [1], true, [[1]]          => :left_out
+  [1], false, [[1, 2]]      => :pending
+  [1], true, [[1, 2]]       => :pending
+  [1], false, [[1, 2], [1]] => :matches
+  [1, 2], false, [[1, 2]]   => :matches
+  [1, 2], true, [[1, 2]]    => :left_out
+  [3], false, [[1, 2]]      => :left_out
 }
 
 test "a search for a divided label keeps its files, and one for a part holds them as pending" {

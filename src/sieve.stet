@@ -2,18 +2,22 @@
 // become of the label adds nothing to the cost of each of its tags.
 part of search
 
-// `known` has, for each condition, whether it finds each retired label that has come up so far.
-type Sieve { lineage: read Lineage, conditions: [Condition], known: List<Map<Label, Verdict>> }
+// Whether one of a condition's labels is there. This is the same under `with` and `without`, which
+// draw opposite verdicts from it.
+type Finding = found | absent | uncertain
+
+// `known` has each condition's finding for each retired label that has come up so far.
+type Sieve { lineage: read Lineage, conditions: [Condition], known: List<Map<Label, Finding>> }
   claim @known.size == @conditions.size
   claim every at, known in @known {
-    every label, found in known { @conditions[at].has_answer(@lineage, label, found) }
+    every label, finding in known { @conditions[at].has_finding(@lineage, label, finding) }
   }
 
-// The answer is yes if the condition has all of the label's heirs, and no if it has none.
-spec fn Condition.has_answer(self, lineage: Lineage, label: Label, found: Verdict) -> Bool {
+// A label is found if the condition has all of its heirs, and absent if it has none.
+spec fn Condition.has_finding(self, lineage: Lineage, label: Label, finding: Finding) -> Bool {
   has_all = every heir: Label { not lineage.has_heir(label, heir) or @labels.has(heir) }
   has_none = every heir: Label { not lineage.has_heir(label, heir) or not @labels.has(heir) }
-  (found == :yes) == has_all and (found == :no) == has_none
+  (finding == :found) == has_all and (finding == :absent) == has_none
 }
 
 fn Sieve.new(lineage: Lineage, conditions: [Condition]) -> Sieve {
@@ -24,15 +28,15 @@ fn Sieve.judge(edit self, tags: [Tag]) -> Verdict {
   claim result == due_verdict(@conditions, @lineage, tags)
 
   // Only a file that's in review is left undecided.
-  claim if every tag in tags { not tag.is_in_review(@lineage) } { result != :maybe }
+  claim if every tag in tags { not tag.is_in_review(@lineage) } { result != :pending }
 
-  var verdict = Verdict.yes
+  var verdict = Verdict.matches
   for at in 0..@conditions.size {
-    invariant verdict == due_verdict(@conditions[..at], @lineage, tags) and verdict != :no
+    invariant verdict == due_verdict(@conditions[..at], @lineage, tags) and verdict != :left_out
 
-    match (@finds_file(at, tags), @conditions[at].is_excluded) {
-      (:yes, true) | (:no, false) => return :no
-      (:maybe, _) => verdict = :maybe
+    match (@finding_for_file(at, tags), @conditions[at].is_excluded) {
+      (:found, true) | (:absent, false) => return :left_out
+      (:uncertain, _) => verdict = :pending
       else => {}
     }
   }
@@ -57,8 +61,9 @@ fn Sieve.depends_on(edit self, decisions: Decisions) -> Bool {
 
 spec fn are_alike(conditions: [Condition], lineage: Lineage, one: Label, other: Label) -> Bool {
   every condition in conditions {
-    any found: Verdict {
-      condition.has_answer(lineage, one, found) and condition.has_answer(lineage, other, found)
+    any finding: Finding {
+      condition.has_finding(lineage, one, finding)
+        and condition.has_finding(lineage, other, finding)
     }
   }
 }
@@ -67,64 +72,70 @@ fn Sieve.tells_apart(edit self, one: Label, other: Label) -> Bool {
   claim result or are_alike(@conditions, @lineage, one, other)
 
   for at in 0..@conditions.size {
-    if @finds_label(at, one) != @finds_label(at, other) { return true }
+    if @finding_for_label(at, one) != @finding_for_label(at, other) { return true }
   }
 
   false
 }
 
 // In these, `at` says which condition is looking.
-fn Sieve.finds_file(edit self, at: Size, tags: [Tag]) -> Verdict {
+fn Sieve.finding_for_file(edit self, at: Size, tags: [Tag]) -> Finding {
   require at < @conditions.size
-  claim (result == :yes) == @conditions[at].is_surely_found(@lineage, tags)
-  claim (result == :no) == @conditions[at].is_surely_absent(@lineage, tags)
+  claim (result == :found) == @conditions[at].is_surely_found(@lineage, tags)
+  claim (result == :absent) == @conditions[at].is_surely_absent(@lineage, tags)
 
-  var found = Verdict.no
+  var finding = Finding.absent
   for done, tag in tags {
-    invariant found != :yes and not @conditions[at].is_surely_found(@lineage, tags[..done])
+    invariant finding != :found and not @conditions[at].is_surely_found(@lineage, tags[..done])
 
-    match @finds_tag(at, tag) {
-      :yes => return :yes
-      :maybe => found = :maybe
-      :no => {}
+    match @finding_for_tag(at, tag) {
+      :found => return :found
+      :uncertain => finding = :uncertain
+      :absent => {}
     }
   }
 
-  found
+  finding
 }
 
-fn Sieve.finds_tag(edit self, at: Size, tag: Tag) -> Verdict {
+fn Sieve.finding_for_tag(edit self, at: Size, tag: Tag) -> Finding {
   require at < @conditions.size
-  claim (result == :yes) == @conditions[at].is_surely_found(@lineage, [tag])
-  claim (result == :no) == @conditions[at].is_surely_absent(@lineage, [tag])
+  claim (result == :found) == @conditions[at].is_surely_found(@lineage, [tag])
+  claim (result == :absent) == @conditions[at].is_surely_absent(@lineage, [tag])
 
-  first = tag.choices.first() else return @finds_label(at, tag.label)
-  found = @finds_label(at, first.label)
+  first = tag.choices.first() else return @finding_for_label(at, tag.label)
+  finding = @finding_for_label(at, first.label)
   for next in 1..tag.choices.size {
     invariant every choice in tag.choices[..next] {
-      @conditions[at].has_answer(@lineage, choice.label, found)
+      @conditions[at].has_finding(@lineage, choice.label, finding)
     }
 
-    if @finds_label(at, tag.choices[next].label) != found { return :maybe }
+    if @finding_for_label(at, tag.choices[next].label) != finding { return :uncertain }
   }
 
-  found
+  finding
 }
 
-fn Sieve.finds_label(edit self, at: Size, label: Label) -> Verdict {
+fn Sieve.finding_for_label(edit self, at: Size, label: Label) -> Finding {
   require at < @conditions.size
-  claim @conditions[at].has_answer(@lineage, label, result)
+  claim @conditions[at].has_finding(@lineage, label, result)
 
   if @lineage.is_current(label) {
-    return if @conditions[at].labels.has(label) { :yes } else { :no }
+    return if @conditions[at].labels.has(label) { :found } else { :absent }
   }
 
-  if @known[at].get(label) is some(found) { return found }
-  found = @conditions[at].finds(@lineage.heirs([label]))
-  @known[at][label] = found
-  found
+  if @known[at].get(label) is some(finding) { return finding }
+  finding = @conditions[at].finding_for_heirs(@lineage.heirs([label]))
+  @known[at][label] = finding
+  finding
 }
 
-fn Condition.finds(self, heirs: Set<Label>) -> Verdict {
-  if @labels.has_all(heirs) { :yes } else if @labels.has_any(heirs) { :maybe } else { :no }
+fn Condition.finding_for_heirs(self, heirs: Set<Label>) -> Finding {
+  if @labels.has_all(heirs) {
+    :found
+  } else if @labels.has_any(heirs) {
+    :uncertain
+  } else {
+    :absent
+  }
 }
