@@ -153,31 +153,13 @@ pub fn run(vocabulary: Vocabulary, catalog: Catalog, conditions: [Condition]) ->
   results
 }
 
-// What a search means for a file that's under exactly these labels.
-pub spec fn is_match(conditions: [Condition], labels: [Label]) -> Bool {
-  every condition in conditions {
-    condition.is_excluded != any label in labels { condition.labels.has(label) }
-  }
-}
-
 // Whether these are choices that people could make, one for each tag.
 spec fn can_settle(lineage: Lineage, tags: [Tag], chosen: [Label]) -> Bool {
   chosen.size == tags.size and every at, tag in tags { tag.could_mean(lineage, chosen[at]) }
 }
 
-// A yes or a no stays right, whichever option a person goes on to choose for each tag.
-pub proof fn verdicts_never_guess(
-  conditions: [Condition],
-  lineage: Lineage,
-  tags: [Tag],
-  chosen: [Label],
-) {
-  require can_settle(lineage, tags, chosen)
-  claim if due_verdict(conditions, lineage, tags) == :matches { is_match(conditions, chosen) }
-  claim if due_verdict(conditions, lineage, tags) == :left_out { not is_match(conditions, chosen) }
-}
-
-// The same, from a search as it was saved to the lists of files that it finds.
+// Calling a file a match, or leaving it out, stays right whichever option a person goes on to
+// choose for each tag. This goes from a search as it was saved to the lists of files that it finds.
 pub proof fn searches_never_guess(
   vocabulary: Vocabulary,
   catalog: Catalog,
