@@ -15,7 +15,7 @@ pub fn vocabulary_lines(library: Library) -> List<Text> {
   for label in in_order(vocabulary, List.filled_by(files.size, label => Label(label))) {
     if vocabulary.is_dropped(label) { continue }
     if vocabulary.lineage.is_current(label) {
-      current.push("{heading(vocabulary, label)}: {files[label].size.with_noun("file", "files")}")
+      current.push(total(heading(vocabulary, label), files[label].size))
       for file in files[label].sorted() { current.push("  {shlex.quote(file)}") }
     } else {
       heirs = alternatives(vocabulary, vocabulary.lineage.heirs([label]))
@@ -46,9 +46,7 @@ pub fn search_lines(library: Library, clauses: [Clause<LabelId>], prefix: Str = 
   })
 
   query = phrases.join(" ")
-  var lines: List<Text> = [
-    "{prefix}{query.trim_prefix("with ")}: {results.matches.size.with_noun("file", "files")}",
-  ]
+  var lines: List<Text> = [total("{prefix}{query.trim_prefix("with ")}", results.matches.size)]
   for (is_excluded, verb) in [(false, "takes in"), (true, "leaves out")] {
     labels = search.brought_in(library.vocabulary, clauses, is_excluded)
     if labels.is_empty() { continue }
@@ -60,31 +58,33 @@ pub fn search_lines(library: Library, clauses: [Clause<LabelId>], prefix: Str = 
   lines
 }
 
-// The choices that are waiting for a person. Tags that pose the same question share a line.
-pub fn review_lines(library: Library) -> List<Text> {
+// Passes on each tag that's in review: its file, and its label and options as they're printed.
+fn for_each_in_review(library: Library, visit: fn(Str, Str, Str)) {
   vocabulary = library.vocabulary
-  var lines = Set<Text>()
   for file, _ in library.catalog.files {
     for tag in library.catalog.tags_in_review(vocabulary.lineage, file) {
       options = alternatives(vocabulary, tag.options(vocabulary.lineage))
-      lines.put("{shlex.quote(file)}, tagged {title(vocabulary, tag.label)}: choose {options}")
+      visit(file, title(vocabulary, tag.label), options)
     }
   }
+}
+
+// The choices that are waiting for a person. Tags that pose the same question share a line.
+pub fn review_lines(library: Library) -> List<Text> {
+  var lines = Set<Text>()
+  for_each_in_review(library, (file, tagged, options) => {
+    lines.put("{shlex.quote(file)}, tagged {tagged}: choose {options}")
+  })
 
   lines.keys().sorted()
 }
 
 // The review list in totals: the files that pose each question, and then those in each folder.
 pub fn backlog_lines(library: Library) -> List<Text> {
-  vocabulary = library.vocabulary
   var questions = Map<Text, Set<Text>>()
-  for file, _ in library.catalog.files {
-    for tag in library.catalog.tags_in_review(vocabulary.lineage, file) {
-      options = alternatives(vocabulary, tag.options(vocabulary.lineage))
-      question = "tagged {title(vocabulary, tag.label)}, choose {options}"
-      questions.get_or_insert(question, Set()).add(file)
-    }
-  }
+  for_each_in_review(library, (file, tagged, options) => {
+    questions.get_or_insert("tagged {tagged}, choose {options}", Set()).add(file)
+  })
 
   questions
     .map((question, files) => [total(question, files.size)] + folder_totals(files))
