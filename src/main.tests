@@ -4,6 +4,9 @@ import server/scenarios { CommandResult, run_command, write_file }
 
 with scenarios
 
+const readme: Str = embed "../README.md"
+const first: Str = embed "../examples/first.txt"
+const first_output: Str = embed "../examples/first.out"
 const rebrand: Str = embed "../examples/rebrand.txt"
 const rebrand_output: Str = embed "../examples/rebrand.out"
 const folders: Str = embed "../examples/folders.txt"
@@ -31,8 +34,12 @@ test "the example has the same outcome on a good network and a bad one" {
   })
 }
 
-test "the example of folders prints what README.md shows" {
-  expect run_script(folders) == CommandResult { stdout: folders_output }
+test "the scripts in README.md print what it shows" {
+  (input, stdout) = each((first, first_output), (folders, folders_output))
+  expect run_script(input) == CommandResult { stdout }
+
+  shown = readme.replace("\n    ", "\n")
+  expect shown.contains(input) and shown.contains(stdout)
 }
 
 test "each option reaches the simulation" {
