@@ -186,23 +186,23 @@ These are proved, provided that the program neither hangs nor panics. The number
 - **Combinations and splits (2, 3, 4).** Whatever led to one of the old labels then leads to all of the new ones, and nothing else moves. That holds even if a rival change has already retired the old labels. Repeating a combination or a split moves nothing, and gets the labels that the first one made, however they've been renamed. Dividing a current label leaves in review every tag that was under it or had it as an option. A combination takes over every tag that was under one of its labels.
 - **Tags (2, 4).** A new tag has no choice. `untag` and `choose` touch only the tags that their node picked out when it accepted them. No other change removes a tag or gives one a choice of its own.
 - **Decisions (10).** A decision reaches exactly the tags made with its label in its folder, unless a deeper folder has one for that label, or the tag has a choice of its own, or another of the file's tags with that label has a choice that doesn't agree. It then counts as their choice in labels' lists, in searches, in finding the tags in review, and in `untag`. The number of files that it reaches is right.
-- **Replacing and withdrawing (11).** A decision or a withdrawal ends just the decisions that stood at its node for that folder and label, and nothing else makes or ends one. Neither changes a tag or a file's own choice, and whatever decisions stand, every tag is under a label or in review.
-- **Dropping (4, 5, 12, 13, 15).** A drop hits only the label that has the typed name today, or the typed id. It changes no label's names, ids or history, and no tag, decision or saved search. It carries the number of tags, saved searches and decisions that its node had ever seen made with the label. A label is left out of lookups from when a drop arrives whose number equals the node's own, until another use arrives, and at no other time. One that came from a combination or a split is never dropped. Each time a drop takes effect, the program checks that its label has no standing use. So neither a tag's label nor anything that it has become is ever hidden. Leaving out the vocabulary's line, and where reports print ids, are only tested.
+- **Replacing and withdrawing (4).** A decision or a withdrawal ends just the decisions that stood at its node for that folder and label, and nothing else makes or ends one. Neither changes a tag or a file's own choice, and whatever decisions stand, every tag is under a label or in review.
+- **Dropping (4, 5, 11).** A drop hits only the label that has the typed name today, or the typed id. It changes no label's names, ids or history, and no tag, decision or saved search. It carries the number of tags, saved searches and decisions that its node had ever seen made with the label. A label is left out of lookups from when a drop arrives whose number equals the node's own, until another use arrives, and at no other time. One that came from a combination or a split is never dropped. Each time a drop takes effect, the program checks that its label has no standing use. So neither a tag's label nor anything that it has become is ever hidden. Leaving out the vocabulary's line, and where reports print ids, are only tested.
 - **Untagging (8).** `untag` picks out exactly the file's tags whose every route, as NOTES.md defines it, passes through a label that the name means. If the name is clear, it's refused only when there are none.
 - **Translation (2, 4).** Translating a tag finds exactly the current labels that it could mean, and there's always at least one. If there's just one, the file is under it. Otherwise the tag is in review.
 - **Counting (3).** A label's list has each of its files exactly once, and no other file.
 - **Searches (5).** A saved search is replaced only by one with its name that wins over it, by the rule in NOTES.md. It looks for just what its labels have become, and lists no file twice. A file is called a match, or left out, only if that's right for every option that its tags have now. It depends on review only if one of its tags has options both inside and outside one of the search's conditions.
-- **Offered choices (5, 16).** Choosing one of the options that a tag has at a node adds to the options of none of the file's tags there, even if the choice misses some of them. This takes it that a decided label descends from the one that it was decided for, which is only tested.
+- **Offered choices (5, 12).** Choosing one of the options that a tag has at a node adds to the options of none of the file's tags there, even if the choice misses some of them. This takes it that a decided label descends from the one that it was decided for, which is only tested.
 - **Widened searches (9).** The labels that are worked out for the two `now also` lines are exactly those that the search's conditions have brought in, by the rule in NOTES.md. A condition that names only current labels brings in none. If a condition can find an unrelated label's files, it always reports a label as brought in. Unrelated means neither an ancestor nor a descendant of any label that the condition names. Printing the lines is only tested.
 - **Nodes (6).** A node's library is always what comes of applying each change in its journal once, an accepted request is recorded once, and a journal never holds a change twice. No message removes a change, and nothing that the network does, even a crash, takes away a node's own. A node takes all the changes in a message, if it already has those that they build on. When it asks a peer for news, one answer brings every change that the peer had, unless the asker has crashed in between. When `sync` ends, the running nodes that can reach each other have the same changes, on disk. A node that's down hears nothing while time passes.
-- **Remembering (14).** Once a running node has printed a report, or accepted or refused a command, every change that it had then is on its disk. No command, and no crash, takes a change off a disk.
+- **Remembering (6).** Once a running node has printed a report, or accepted or refused a command, every change that it had then is on its disk. No command, and no crash, takes a change off a disk.
 
 The following is only tested:
 
 - Nodes with the same changes show the same, in whatever order those came (7). The proofs say what each change does, and not that two orders agree.
 - `sync` ends, and nothing panics.
 - `untag` and `choose` reach each node after the tags that they act on, and `decide` and `withdraw` after the decisions that they end.
-- A drop reaches each node after all that its author had seen. That's why equal numbers mean that it had seen every use (15), and had seen each one end.
+- A drop reaches each node after all that its author had seen. That's why equal numbers mean that it had seen every use (11), and had seen each one end.
 - A rename or a saved search wins over all those that its author had seen.
 - Every tag has a route, since a label that's chosen or decided descends from the tag's own on every node.
 - The network really has the faults that were asked for.
