@@ -183,7 +183,9 @@ pub fn Library.apply(edit self, change: Change) {
   match change.action {
     :revise(revision) => {
       @vocabulary.apply(stamp, revision)
-      prove every _, saved in @searches { are_named(@vocabulary, saved.clauses, saved.labels) }
+
+      // A search names the same labels as before, since no id changes its meaning.
+      proof names_are_kept(old @vocabulary, @vocabulary, stamp.id, @searches)
     }
     :retag(file, tagging) => @retag(stamp.id, file, tagging)
     :decide(folder, tagged, replaces, chosen) => {
@@ -236,6 +238,17 @@ fn named_labels(vocabulary: Vocabulary, clauses: [Clause<LabelId>]) -> List<Labe
   Set.of(labels).keys()
 }
 
+proof fn names_are_kept(
+  before: Vocabulary,
+  after: Vocabulary,
+  change: ChangeId,
+  searches: Map<Text, SavedSearch>,
+) {
+  require after.keeps_ids_of(before, change)
+  require every _, saved in searches { are_named(before, saved.clauses, saved.labels) }
+  claim every _, saved in searches { are_named(after, saved.clauses, saved.labels) }
+}
+
 pub proof fn uses_are_counted(library: Library, label: Label) {
   claim library.vocabulary.usage.standing(label) >= 0
   claim (library.vocabulary.usage.standing(label) > 0) == library.is_in_use(label)
@@ -244,6 +257,7 @@ pub proof fn uses_are_counted(library: Library, label: Label) {
 pub proof fn dropped_labels_are_unused(library: Library, label: Label) {
   claim not (library.vocabulary.is_dropped(label) and library.is_in_use(label))
 
+  // A dropped label's count of standing uses is 0, and that count is never stale.
   uses_are_counted(library, label)
 }
 
